@@ -1,0 +1,51 @@
+// The railway as a graph: pieces of track that meet at named joints.
+part layout_reader
+
+import ./source { BadLine, Line, Mistake, Rejected }
+
+pub type Meters = Int where it >= 0
+pub type Position = normal | reverse
+pub data Lock { points: Text, position: Position }
+
+// The ways that the track can stop.
+pub type End =
+  | buffer    // Trains are sent here, and may stand and set off again.
+  | trap      // A run-off beyond trap points. No train is sent here, and none comes out.
+  | boundary  // The line goes on outside the layout, and trains come and go.
+  | exit      // The line goes on outside the layout, and trains only leave.
+
+pub type PieceId = index of Layout.pieces
+
+// A stretch of plain track, a set of points or a diamond crossing. Several may share a section.
+pub data Piece { section: Text, moves: List<Move> }
+
+// One way over a piece, in one direction. Over points, it has the position that leads that way.
+pub data Move { from: Text, to: Text, length: Meters, lock: Lock? = none }
+
+// A joint, as seen by a train that's about to run over it into the piece.
+pub data Entrance { joint: Text, piece: PieceId }
+
+pub data Signal { name: Text, entrance: Entrance, overlap: Meters }
+
+// What a train meets when it leaves a piece.
+pub type Beyond = track(Entrance) | end(End)
+
+// Only `parse` makes a Layout, so each joint has either two pieces, or one piece and an end.
+pub type Layout {
+  pub readonly pieces: List<Piece>,
+  pub readonly ends: Map<Text, End>,
+  pub readonly signals: Map<Entrance, Signal>,
+  joints: Map<Text, List<PieceId>>,
+}
+
+// There are two moves at the toe of points, and one anywhere else.
+pub fn Layout.moves(self, entrance: Entrance) -> List<Move> {
+  @pieces[entrance.piece].moves.filter(move => move.from == entrance.joint)
+}
+
+pub fn Layout.beyond(self, piece: PieceId, joint: Str) -> Beyond {
+  match @joints[joint].first_where(other => other != piece) {
+    some(next) => :track(Entrance { joint, piece: next })
+    none => :end(@ends[joint])
+  }
+}

@@ -1,0 +1,73 @@
+const station: Str = embed "../examples/station.layout"
+
+// A valid layout of five lines, which the cases below add to.
+const siding = "overlap 100\nboundary w\nbuffer e\ntrack A from w to e 50\nsignal S at w into A\n"
+
+fn mistakes_in(text: Str) -> Text {
+  _ = parse(text) catch rejected {
+    return rejected.mistakes.map(each => "{each.line else 0}: {each.message}").join("\n")
+  }
+
+  ""
+}
+
+test "the pieces of the station are joined up" {
+  layout = parse(station)
+  s5 = layout.signals.values()[4]
+  expect s5.name == "S5" and s5.overlap == 180
+  expect layout.moves(s5.entrance).map(move => "{move.to} {move.length}") == ["spur 40", "j8 30"]
+  expect layout.beyond(s5.entrance.piece, "spur") == :end(:trap)
+  expect layout.beyond(s5.entrance.piece, "j8") is :track(next)
+    and layout.moves(next)[0].lock == Lock { points: "P2", position: :reverse }
+}
+
+test "a signal's own overlap replaces the layout's" {
+  layout = parse(siding + "signal T at e into A overlap 0")
+  expect layout.signals.values().map(signal => signal.overlap) == [100, 0]
+}
+
+test "a line that can't be read is refused" {
+  expect mistakes_in(siding) == ""
+  expect mistakes_in(siding + "track B a b")
+    == "6: expected: track SECTION from JOINT to JOINT METERS"
+  expect mistakes_in(siding + "bridge B").starts_with("6: bridge isn't one of: overlap, track, ")
+  expect mistakes_in(siding + "track B from a to a 5") == "6: the line names a joint twice"
+
+  length = each("0", "-5", "1.5", "5m", "99999999999999999999")
+  expect mistakes_in(siding + "track B from a to b {length}")
+    == "6: expected a whole number of meters, at least 1, but found {length}"
+}
+
+test "nothing may be given twice" {
+  expect mistakes_in(siding + "overlap 5") == "6: the overlap is given twice"
+  expect mistakes_in(siding + "trap e") == "6: the end e is given twice"
+  expect mistakes_in(siding + "signal S at e into A") == "6: signal S is given twice"
+  expect mistakes_in(siding + "signal e at e into A") == "6: e names both a signal and an end"
+  expect mistakes_in(siding + "signal T at w into A")
+    == "6: S already stands there, facing the same way"
+  expect mistakes_in(siding + "points P in B toe a normal b 5 reverse c 5\n".repeat(2))
+    == "7: points P are given twice"
+  expect mistakes_in(siding + "track A from a to b 5\ntrap a\ntrap b")
+    == "6: this part of section A doesn't touch the rest of it"
+}
+
+test "each joint has to join two things" {
+  expect mistakes_in(siding.replace("buffer e", ""))
+    == "4: e is a loose end: join it, or make it a buffer, trap, boundary or exit"
+  expect mistakes_in(siding + "exit x") == "6: x isn't on any track"
+  expect mistakes_in(siding + "track B from e to x 5\nexit x")
+    == "6: e is given as an end, but the track goes on there"
+  expect mistakes_in(station + "track X from j1 to x 5\nexit x")
+    .ends_with(": j1 joins more than two pieces of track")
+}
+
+test "a signal has to stand at the edge of a section, and have an overlap length" {
+  expect mistakes_in("") == "0: the layout has no signals"
+  expect mistakes_in(siding + "signal T at x into A") == "6: no track has a joint x"
+  expect mistakes_in(siding + "signal T at e into B") == "6: section B doesn't reach e"
+  expect mistakes_in(
+    siding.replace("buffer e", "track A from e to x 5") + "exit x\nsignal T at e into A"
+  ) == "7: e is inside section A, and not at its edge"
+  expect mistakes_in(siding.replace("overlap 100", ""))
+    == "5: signal S has no overlap length, and there's no line `overlap METERS`"
+}

@@ -1,0 +1,180 @@
+// Reads a layout file, and refuses one whose pieces don't fit together.
+part of layout
+
+// The word that begins a line, and the form that the line has to take.
+table Keyword | form: Str {
+  overlap     | "overlap METERS"
+  track       | "track SECTION from JOINT to JOINT METERS"
+  points      | "points NAME in SECTION toe JOINT normal JOINT METERS reverse JOINT METERS"
+  crossing    | "crossing SECTION from JOINT to JOINT METERS and JOINT to JOINT METERS"
+  signal      | "signal NAME at JOINT into SECTION [overlap METERS]"
+  buffer      | "buffer JOINT"
+  trap        | "trap JOINT"
+  boundary    | "boundary JOINT"
+  exit        | "exit JOINT"
+}
+
+data SignalLine { line: Int, joint: Text, section: Text, overlap: Meters? }
+
+// The file as far as it has been read. Lines may come in any order, so signals are placed last.
+type Draft {
+  layout: Layout = Layout { pieces: [], ends: Map(), signals: Map(), joints: Map() },
+  overlap: Meters? = none,
+  points: Set<Text> = Set(),
+  signals: Map<Text, SignalLine> = Map(),
+  piece_lines: List<Int> = [],
+  joint_lines: Map<Text, Int> = Map(),  // The last line that names each joint.
+}
+
+pub fn parse(text: Str) -> Layout fails Rejected {
+  var draft = Draft {}
+  source.read_lines(text, line => draft.add_line(line))
+
+  var mistakes = draft.joint_mistakes() + draft.section_mistakes()
+  for name, signal in copy draft.signals {
+    draft.place_signal(name, signal) catch bad {
+      mistakes.push(Mistake { line: signal.line, message: bad.message })
+    }
+  }
+
+  if draft.signals.is_empty() {
+    mistakes.push(Mistake { line: none, message: "the layout has no signals" })
+  }
+
+  mistakes.sort_by(mistake => mistake.line else 0)
+  if not mistakes.is_empty() { fail Rejected { mistakes } }
+
+  draft.layout
+}
+
+fn Draft.add_line(edit self, line: Line) fails BadLine {
+  match line.words {
+    ["overlap", length] => {
+      if @overlap is not none { fail BadLine { message: "the overlap is given twice" } }
+      @overlap = meters(length, least: 0)
+    }
+    ["track", section, "from", a, "to", b, length] =>
+      @add_piece(line.number, section, [a, b], both_ways(a, b, length))
+    ["crossing", section, "from", a, "to", b, first, "and", c, "to", d, second] => {
+      moves = both_ways(a, b, first) + both_ways(c, d, second)
+      @add_piece(line.number, section, [a, b, c, d], moves)
+    }
+    ["points", name, "in", section, "toe", toe, "normal", a, first, "reverse", b, second] => {
+      points = source.name(name)
+      if not @points.add(points) { fail BadLine { message: "points {name} are given twice" } }
+      moves = both_ways(toe, a, first, Lock { points, position: :normal })
+        + both_ways(toe, b, second, Lock { points, position: :reverse })
+      @add_piece(line.number, section, [toe, a, b], moves)
+    }
+    ["signal", name, "at", joint, "into", section] =>
+      @add_signal(name, SignalLine { line: line.number, joint, section, overlap: none })
+    ["signal", name, "at", joint, "into", section, "overlap", length] => {
+      overlap = meters(length, least: 0)
+      @add_signal(name, SignalLine { line: line.number, joint, section, overlap })
+    }
+    [word, joint] if End.from_name(word) is some(end) => {
+      if @layout.ends.has(joint) { fail BadLine { message: "the end {joint} is given twice" } }
+      @layout.ends[source.name(joint)] = end
+      @joint_lines[joint] = line.number
+    }
+    else => fail BadLine { message: expected_form(line.words[0]) }
+  }
+}
+
+fn expected_form(word: Str) -> Text {
+  if Keyword.from_name(word) is some(keyword) { return "expected: {keyword.form}" }
+  "{word} isn't one of: {Keyword.all.map(keyword => keyword.name).join(", ")}"
+}
+
+fn meters(word: Str, least: Meters) -> Meters fails BadLine {
+  if word.to_int() is some(length) and length >= least { return length }
+  fail BadLine { message: "expected a whole number of meters, at least {least}, but found {word}" }
+}
+
+fn both_ways(a: Str, b: Str, length: Str, lock: Lock? = none) -> List<Move> fails BadLine {
+  move = Move { from: source.name(a), to: source.name(b), length: meters(length, least: 1), lock }
+  [move, Move { ..move, from: b, to: a }]
+}
+
+fn Draft.add_piece(edit self, line: Int, section: Str, joints: [Str], take moves: List<Move>) {
+  if Set.of(joints).size < joints.size { fail BadLine { message: "the line names a joint twice" } }
+
+  @layout.pieces.push(Piece { section: source.name(section), moves })
+  @piece_lines.push(line)
+  piece = PieceId.at(@layout.pieces, @layout.pieces.size - 1)
+  for joint in joints {
+    @layout.joints.get_or_insert(joint, []).push(piece)
+    @joint_lines[joint] = line
+  }
+}
+
+fn Draft.add_signal(edit self, name: Str, take signal: SignalLine) fails BadLine {
+  if @signals.has(name) { fail BadLine { message: "signal {name} is given twice" } }
+  @signals[source.name(name)] = signal
+}
+
+fn Draft.joint_mistakes(self) -> List<Mistake> {
+  @joint_lines.filter_map((joint, line) => {
+    pieces = @layout.joints.get(joint)?.size else 0
+    Mistake { line, message: "{joint} {try joint_fault(pieces, @layout.ends.has(joint))}" }
+  })
+}
+
+table joint_fault(pieces: Int, is_end: Bool) -> Str? {
+  1 | true  => none
+  2 | false => none
+  0 | _     => "isn't on any track"
+  1 | false => "is a loose end: join it, or make it a buffer, trap, boundary or exit"
+  _ | true  => "is given as an end, but the track goes on there"
+  _ | false => "joins more than two pieces of track"
+}
+
+// A section's pieces have to touch each other, or else its name was used twice by accident.
+fn Draft.section_mistakes(self) -> List<Mistake> {
+  var mistakes = List<Mistake>(), sections = Set<Text>(), seen = Set<PieceId>()
+  for id: PieceId, piece in @layout.pieces {
+    if not seen.add(id) { continue }
+    if not sections.add(piece.section) {
+      message = "this part of section {piece.section} doesn't touch the rest of it"
+      mistakes.push(Mistake { line: @piece_lines[Int(id)], message })
+    }
+
+    var waiting: List<PieceId> = [id]
+    while waiting.pop() is some(next) {
+      for other in @layout.pieces[next].moves.flat_map(move => copy @layout.joints[move.to]) {
+        if @layout.pieces[other].section == piece.section and seen.add(other) {
+          waiting.push(other)
+        }
+      }
+    }
+  }
+
+  mistakes
+}
+
+fn Draft.place_signal(edit self, name: Str, signal: SignalLine) fails BadLine {
+  // A route's exit is a signal or an end, so a name has to say which.
+  if @layout.ends.has(name) {
+    fail BadLine { message: "{name} names both a signal and an end" }
+  }
+
+  entrance = @layout.entrance_into(signal.section, signal.joint)
+  if @layout.signals.get(entrance) is some(other) {
+    fail BadLine { message: "{other.name} already stands there, facing the same way" }
+  }
+
+  overlap = signal.overlap else @overlap else fail BadLine {
+    message: "signal {name} has no overlap length, and there's no line `overlap METERS`",
+  }
+
+  @layout.signals[entrance] = Signal { name, entrance, overlap }
+}
+
+fn Layout.entrance_into(self, section: Str, joint: Str) -> Entrance fails BadLine {
+  pieces = @joints.get(joint) else fail BadLine { message: "no track has a joint {joint}" }
+  match pieces.filter(piece => @pieces[piece].section == section) {
+    [piece] => Entrance { joint, piece }
+    [] => fail BadLine { message: "section {section} doesn't reach {joint}" }
+    else => fail BadLine { message: "{joint} is inside section {section}, and not at its edge" }
+  }
+}

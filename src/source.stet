@@ -1,0 +1,58 @@
+// What the two file formats share: lines of words, with comments that start at `#`.
+
+pub data Line { number: Int, words: List<Str> }
+
+// Something wrong in a file. It has no line if the fault is in the file as a whole.
+pub data Mistake { line: Int?, message: Text }
+
+// The failure for a file that can't be used. It holds all the mistakes that were found.
+pub data Rejected { mistakes: List<Mistake> }
+
+// The failure for one line, whose number the caller knows.
+pub data BadLine { message: Text }
+
+// Passes each line that has any words to `handle`. If some lines are bad, it still tries the rest.
+pub fn read_lines(text: Str, handle: fn(Line) fails BadLine) fails Rejected {
+  var mistakes = List<Mistake>()
+  for index, line in text.trim_prefix("\u{feff}").lines() {
+    (content, _) = line.cut('#')
+    words = content.words().list()
+    if words.is_empty() { continue }
+
+    number = index + 1
+    if words.any(word => word.char_list().any(char => char.is_unsafe_to_print())) {
+      mistakes.push(Mistake { line: number, message: "the line has a control character" })
+      continue
+    }
+
+    handle(Line { number, words }) catch bad {
+      mistakes.push(Mistake { line: number, message: bad.message })
+    }
+  }
+
+  if not mistakes.is_empty() { fail Rejected { mistakes } }
+}
+
+// A name can't have `=` in it, since that would read as a setting of points.
+pub fn name(word: Str) -> Text fails BadLine {
+  if word.has('=') { fail BadLine { message: "the name {word} can't contain =" } }
+  word
+}
+
+test "comments, blank lines and a byte-order mark are skipped" {
+  var seen = List<Text>()
+  read_lines("\u{feff}a  b # c\r\n\n# d\n\te", line => {
+    seen.push("{line.number}:{line.words.join(",")}")
+  })
+
+  expect seen == ["1:a,b", "4:e"]
+}
+
+test "every bad line is reported" {
+  expect read_lines("a=b\nok\nx\u{1b}", line => { _ = name(line.words[0]) }) fails Rejected {
+    mistakes: [
+      Mistake { line: 1, message: "the name a=b can't contain =" },
+      Mistake { line: 3, message: "the line has a control character" },
+    ],
+  }
+}
