@@ -7,6 +7,11 @@ pub type Meters = Int where it >= 0
 pub type Position = normal | reverse
 pub data Lock { points: Text, position: Position }
 
+// Writes locks as a control table does, as in "P1=normal P2=reverse".
+pub fn lock_words(locks: [Lock]) -> Text {
+  locks.map(lock => "{lock.points}={lock.position.name}").join(" ")
+}
+
 // The ways that the track can stop.
 pub type End =
   | buffer    // Trains are sent here, and may stand and set off again.

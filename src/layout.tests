@@ -1,4 +1,4 @@
-const station: Str = embed "../examples/station.layout"
+import ./samples { station }
 
 // A valid layout of five lines, which the cases below add to.
 const siding = "overlap 100\nboundary w\nbuffer e\ntrack A from w to e 50\nsignal S at w into A\n"

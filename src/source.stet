@@ -5,6 +5,10 @@ pub data Line { number: Int, words: List<Str> }
 // Something wrong in a file. It has no line if the fault is in the file as a whole.
 pub data Mistake { line: Int?, message: Text }
 
+pub fn Mistake.located(self, file: Str) -> Text {
+  if @line is some(line) { "{file}:{line}: {@message}" } else { "{file}: {@message}" }
+}
+
 // The failure for a file that can't be used. It holds all the mistakes that were found.
 pub data Rejected { mistakes: List<Mistake> }
 
