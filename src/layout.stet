@@ -24,6 +24,8 @@ pub type PieceId = index of Layout.pieces
 // A stretch of plain track, a set of points or a diamond crossing. Several may share a section.
 pub data Piece { section: Text, moves: List<Move> }
 
+pub fn Piece.is_plain(self) -> Bool { @moves.size == 2 }
+
 // One way over a piece, in one direction. Over points, it has the position that leads that way.
 pub data Move { from: Text, to: Text, length: Meters, lock: Lock? = none }
 
@@ -53,4 +55,11 @@ pub fn Layout.beyond(self, piece: PieceId, joint: Str) -> Beyond {
     some(next) => :track(Entrance { joint, piece: next })
     none => :end(@ends[joint])
   }
+}
+
+// The way in from one of the layout's ends.
+pub fn Layout.entrance_at(self, end: Str) -> Entrance {
+  require @ends.has(end)
+
+  Entrance { joint: end, piece: @joints[end][0] }
 }

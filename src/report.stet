@@ -25,5 +25,7 @@ fn gap_words(gap: Gap) -> Text {
     :endless_route(signal, section) =>
       "a train from {signal} comes back to {section} without meeting a signal"
     :no_route(signal) => "no route starts at {signal}"
+    :unsignaled(end, section) => "a train from {end} gets to {section} without meeting a signal"
+    :unreached(section) => "no route or approach runs over all of {section}"
   }
 }

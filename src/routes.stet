@@ -1,6 +1,6 @@
 // Derives every route of a layout, and notes where the layout says too little for that.
-import ./layout { Layout, Signal, lock_words }
-import ./walks { Step }
+import ./layout { Layout, PieceId, Signal, lock_words }
+import ./walks { Step, Stop, Walk }
 
 // A route goes to the next signal that faces the same way, or else to where the track stops.
 pub data Route {
@@ -12,23 +12,68 @@ pub data Route {
 }
 
 // A way in which a layout is incomplete, although its pieces fit together.
-pub type Gap = endless_route(signal: Text, section: Text) | no_route(signal: Text)
+pub type Gap =
+  | endless_route(signal: Text, section: Text)
+  | no_route(signal: Text)
+  | unsignaled(end: Text, section: Text)
+  | unreached(section: Text)
 
 pub data Survey { routes: List<Route> = [], gaps: List<Gap> = [] }
 
 pub fn survey(layout: Layout) -> Survey {
-  var found = Survey {}
-  for _, signal in layout.signals { found.add_routes_from(layout, signal) }
+  var found = Survey {}, reached = Set<PieceId>()
+  for _, signal in layout.signals {
+    ways = walks.explore(
+      layout,
+      signal.entrance,
+      (steps, next) => not steps.is_empty() and layout.signals.has(next),
+    )
+
+    found.add_routes(layout, signal, ways)
+    for way in ways { reached.extend(way.steps.map(step => step.piece)) }
+  }
+
+  for joint, end in layout.ends {
+    if end is :trap | :exit { continue }
+    way = approach_from(layout, joint)
+    reached.extend(way.steps.map(step => step.piece))
+    if unsignaled_section(layout, way) is some(section) {
+      found.gaps.push(:unsignaled(joint, section))
+    }
+  }
+
+  var unreached = Set<Text>()
+  for id: PieceId, piece in layout.pieces {
+    if not reached.has(id) and unreached.add(piece.section) {
+      found.gaps.push(:unreached(piece.section))
+    }
+  }
+
   found
 }
 
-fn Survey.add_routes_from(edit self, layout: Layout, signal: Signal) {
+// The plain track from an end up to the first signal, points or crossing.
+fn approach_from(layout: Layout, end: Str) -> Walk {
   ways = walks.explore(
     layout,
-    signal.entrance,
-    (steps, next) => not steps.is_empty() and layout.signals.has(next),
+    layout.entrance_at(end),
+    (_, next) => layout.signals.has(next) or not layout.pieces[next.piece].is_plain(),
   )
 
+  ways[0]
+}
+
+// A train that comes in has to meet a signal first, or else its movement would be in no route.
+// Returns the section that it gets to without one.
+fn unsignaled_section(layout: Layout, approach: Walk) -> Text? {
+  match approach.stop {
+    :arrived(next) if layout.signals.has(next) => none
+    :arrived(next) => layout.pieces[next.piece].section
+    :ended(_, _) | :looped(_) => approach.steps[approach.steps.size - 1].section
+  }
+}
+
+fn Survey.add_routes(edit self, layout: Layout, signal: Signal, ways: [Walk]) {
   var exits = Map<Text, Int>()
   for way in ways {
     if exit_name(layout, way.stop) is some(exit) { exits.increment(exit) }
@@ -48,7 +93,7 @@ fn Survey.add_routes_from(edit self, layout: Layout, signal: Signal) {
 }
 
 // Returns none if a walk that stops like this isn't a route.
-fn exit_name(layout: Layout, stop: walks.Stop) -> Text? {
+fn exit_name(layout: Layout, stop: Stop) -> Text? {
   match stop {
     :arrived(entrance) => layout.signals[entrance].name
     :ended(joint, :buffer | :boundary | :exit) => joint

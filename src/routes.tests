@@ -29,3 +29,20 @@ test "a route may end at the signal where it began" {
 test "a loop with no signal in it is a gap" {
   expect survey_of(balloon).gaps == [:endless_route("S1", "B"), :no_route("S1")]
 }
+
+test "a train that comes in has to meet a signal before any points" {
+  expect survey_of(station.replace("signal S1 at j1 into TB", "")).gaps
+    .has(:unsignaled("west", "TC"))
+  expect survey_of(station.replace("trap spur", "buffer spur")).gaps == [:unsignaled("spur", "TG")]
+}
+
+test "a line with signals for one direction has to end in an exit" {
+  line = "overlap 0\nboundary w\nexit e\ntrack A from w to e 9\nsignal S at w into A"
+  expect survey_of(line).gaps == []
+  expect survey_of(line.replace("exit", "boundary")).gaps == [:unsignaled("e", "A")]
+}
+
+test "track that no train can reach is a gap" {
+  ring = "track X from x to y 9\ntrack Y from y to x 9"
+  expect survey_of(station + ring).gaps == [:unreached("X"), :unreached("Y")]
+}
