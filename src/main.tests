@@ -24,7 +24,6 @@ test "routes exits with 2 if the layout has a gap" with scenarios {
           a train from S1 comes back to B without meeting a signal
           no route starts at S1
 
-
         0 routes.
 
         """,

@@ -1,12 +1,21 @@
 // Puts what was found into words.
 import ./layout { lock_words }
-import ./routes { Gap, Survey }
+import ./routes { Gap, Route, Survey }
 import ./walks { Step }
 
 pub fn route_list(survey: Survey) -> Text {
   var text = gap_list(survey.gaps)
-  for route in survey.routes { text.add("Route {route.title}: {path_words(route.steps)}\n") }
-  text + "\n{survey.routes.size.with_noun("route", "routes")}.\n"
+  for route in survey.routes { text.add(route_words(route) + "\n") }
+  text + "{survey.routes.size.with_noun("route", "routes")}.\n"
+}
+
+fn route_words(route: Route) -> Text {
+  var text = "Route {route.title}: {path_words(route.steps)}\n"
+  for overlap in route.overlaps {
+    if not overlap.steps.is_empty() { text.add("  overlap: {path_words(overlap.steps)}\n") }
+  }
+
+  text
 }
 
 fn path_words(steps: [Step]) -> Text {
@@ -15,7 +24,7 @@ fn path_words(steps: [Step]) -> Text {
   if locks.is_empty() { sections } else { "{sections} with {lock_words(locks)}" }
 }
 
-fn gap_list(gaps: [Gap]) -> Text {
+fn gap_list(gaps: Set<Gap>) -> Text {
   if gaps.is_empty() { return "" }
   "The layout is incomplete\n{gaps.map(gap => "  {gap_words(gap)}\n").join("")}\n"
 }
@@ -27,5 +36,9 @@ fn gap_words(gap: Gap) -> Text {
     :no_route(signal) => "no route starts at {signal}"
     :unsignaled(end, section) => "a train from {end} gets to {section} without meeting a signal"
     :unreached(section) => "no route or approach runs over all of {section}"
+    :short_overlap(route, :leaves_layout(end, missing)) =>
+      "the overlap of {route} needs {missing} m of track beyond {end}"
+    :short_overlap(route, :turns_back(section)) =>
+      "the overlap of {route} comes back to {section}, which the train has already run over"
   }
 }

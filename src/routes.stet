@@ -1,5 +1,6 @@
 // Derives every route of a layout, and notes where the layout says too little for that.
 import ./layout { Layout, PieceId, Signal, lock_words }
+import ./overlaps { Overlap, Shortfall }
 import ./walks { Step, Stop, Walk }
 
 // A route goes to the next signal that faces the same way, or else to where the track stops.
@@ -8,6 +9,7 @@ pub data Route {
   exit: Text,
   title: Text,  // Such as "S1 to S3", with a `via` if there are several ways between the two.
   steps: List<Step>,
+  overlaps: List<Overlap>,  // One for each fork. If there's no exit signal, there's one empty one.
   leaves_layout: Bool,
 }
 
@@ -17,8 +19,9 @@ pub type Gap =
   | no_route(signal: Text)
   | unsignaled(end: Text, section: Text)
   | unreached(section: Text)
+  | short_overlap(route: Text, Shortfall)
 
-pub data Survey { routes: List<Route> = [], gaps: List<Gap> = [] }
+pub data Survey { routes: List<Route> = [], gaps: Set<Gap> = Set() }
 
 pub fn survey(layout: Layout) -> Survey {
   var found = Survey {}, reached = Set<PieceId>()
@@ -38,15 +41,12 @@ pub fn survey(layout: Layout) -> Survey {
     way = approach_from(layout, joint)
     reached.extend(way.steps.map(step => step.piece))
     if unsignaled_section(layout, way) is some(section) {
-      found.gaps.push(:unsignaled(joint, section))
+      found.gaps.add(:unsignaled(joint, section))
     }
   }
 
-  var unreached = Set<Text>()
   for id: PieceId, piece in layout.pieces {
-    if not reached.has(id) and unreached.add(piece.section) {
-      found.gaps.push(:unreached(piece.section))
-    }
+    if not reached.has(id) { found.gaps.add(:unreached(piece.section)) }
   }
 
   found
@@ -77,19 +77,38 @@ fn Survey.add_routes(edit self, layout: Layout, signal: Signal, ways: [Walk]) {
   var exits = Map<Text, Int>()
   for way in ways {
     if exit_name(layout, way.stop) is some(exit) { exits.increment(exit) }
-    if way.stop is :looped(section) { @gaps.push_unique(:endless_route(signal.name, section)) }
+    if way.stop is :looped(section) { @gaps.add(:endless_route(signal.name, section)) }
   }
 
-  if exits.is_empty() { @gaps.push(:no_route(signal.name)) }
+  if exits.is_empty() { @gaps.add(:no_route(signal.name)) }
 
   for way in ways {
     exit = exit_name(layout, way.stop) else continue
     var title = "{signal.name} to {exit}"
     if exits[exit] > 1 { title.add(" via {lock_words(walks.choices(way.steps))}") }
 
-    leaves_layout = way.stop is :ended(_, :boundary | :exit)
-    @routes.push(Route { entry: signal.name, exit, title, steps: way.steps, leaves_layout })
+    @add_route(Route {
+      entry: signal.name,
+      exit,
+      title,
+      steps: way.steps,
+      overlaps: overlaps_of(layout, way),
+      leaves_layout: way.stop is :ended(_, :boundary | :exit),
+    })
   }
+}
+
+fn Survey.add_route(edit self, take route: Route) {
+  for overlap in route.overlaps {
+    if overlap.shortfall is some(shortfall) { @gaps.add(:short_overlap(route.title, shortfall)) }
+  }
+
+  @routes.push(route)
+}
+
+fn overlaps_of(layout: Layout, way: Walk) -> List<Overlap> {
+  :arrived(entrance) = way.stop else return [Overlap { steps: [] }]
+  overlaps.beyond(layout, way.steps, layout.signals[entrance])
 }
 
 // Returns none if a walk that stops like this isn't a route.

@@ -10,7 +10,7 @@ test "a route passes signals that face the other way, and never leads into a tra
     "S3 to east", "S4 to west", "S5 to east", "S6 to west",
   ]
 
-  expect survey_of(station).gaps == []
+  expect survey_of(station).gaps.keys() == []
 }
 
 test "a trap that's made a buffer is the end of a route" {
@@ -27,22 +27,70 @@ test "a route may end at the signal where it began" {
 }
 
 test "a loop with no signal in it is a gap" {
-  expect survey_of(balloon).gaps == [:endless_route("S1", "B"), :no_route("S1")]
+  expect survey_of(balloon).gaps.keys() == [:endless_route("S1", "B"), :no_route("S1")]
 }
 
 test "a train that comes in has to meet a signal before any points" {
   expect survey_of(station.replace("signal S1 at j1 into TB", "")).gaps
     .has(:unsignaled("west", "TC"))
-  expect survey_of(station.replace("trap spur", "buffer spur")).gaps == [:unsignaled("spur", "TG")]
+  expect survey_of(station.replace("trap spur", "buffer spur")).gaps.keys()
+    == [:unsignaled("spur", "TG")]
 }
 
 test "a line with signals for one direction has to end in an exit" {
   line = "overlap 0\nboundary w\nexit e\ntrack A from w to e 9\nsignal S at w into A"
-  expect survey_of(line).gaps == []
-  expect survey_of(line.replace("exit", "boundary")).gaps == [:unsignaled("e", "A")]
+  expect survey_of(line).gaps.keys() == []
+  expect survey_of(line.replace("exit", "boundary")).gaps.keys() == [:unsignaled("e", "A")]
 }
 
 test "track that no train can reach is a gap" {
   ring = "track X from x to y 9\ntrack Y from y to x 9"
-  expect survey_of(station + ring).gaps == [:unreached("X"), :unreached("Y")]
+  expect survey_of(station + ring).gaps.keys() == [:unreached("X"), :unreached("Y")]
+}
+
+// The sections of each fork of a route's overlap.
+fn overlap_sections(text: Str, title: Str) -> List<Text> {
+  routes = survey_of(text).routes
+  route = routes.first_where(each => each.title == title) else panic("no such route")
+  route.overlaps.map(overlap => walks.sections(overlap.steps).keys().join(" "))
+}
+
+fn station_with_overlap(length: Int) -> Text { station.replace("overlap 180", "overlap {length}") }
+
+test "an overlap takes in each section that begins within its length" {
+  expect overlap_sections(station_with_overlap(0), "S1 to S3") == [""]
+  expect overlap_sections(station_with_overlap(each(1, 50)), "S1 to S3") == ["TF"]
+  expect overlap_sections(station_with_overlap(each(51, 250)), "S1 to S3") == ["TF TH"]
+  expect overlap_sections(station_with_overlap(251), "S1 to S3") == ["TF TH TJ"]
+}
+
+test "an overlap is measured along the leg that it takes" {
+  expect overlap_sections(station_with_overlap(55), "S2 to S4") == ["TC TB"]
+  expect overlap_sections(station_with_overlap(55), "S2 to S6") == ["TC"]
+}
+
+test "an overlap forks at facing points, and may end in a trap" {
+  expect overlap_sections(station, "S1 to S5") == ["TG", "TG TF TH"]
+}
+
+test "an overlap takes in points beyond its length, if they're in its last section" {
+  text = station_with_overlap(1).replace("P2 in TF", "P2 in TG").replace("into TF", "into TG")
+  loop_route = survey_of(text).routes[1]
+  expect loop_route.overlaps[1].steps.map(step => copy step.move.to) == ["j8", "j7"]
+}
+
+test "an overlap that runs off the layout is a gap" {
+  expect survey_of(two_ways).gaps.is_empty()
+  expect survey_of(two_ways.replace("overlap 100", "overlap 101")).gaps.keys() == [
+    :short_overlap("S1 to S2 via P1=normal", :leaves_layout("e", 1)),
+    :short_overlap("S1 to S2 via P1=reverse", :leaves_layout("e", 1)),
+  ]
+
+  expect not survey_of(station_with_overlap(Int.max_value())).gaps.is_empty()
+}
+
+test "an overlap that needs its own route's points the other way is a gap" {
+  signaled = balloon + "signal S2 at d into D\nsignal S3 at d into C overlap "
+  expect survey_of(signaled + "300").gaps.is_empty()
+  expect survey_of(signaled + "301").gaps.keys() == [:short_overlap("S1 to S3", :turns_back("B"))]
 }
