@@ -7,6 +7,10 @@ pub type Meters = Int where it >= 0
 pub type Position = normal | reverse
 pub data Lock { points: Text, position: Position }
 
+pub fn Lock.opposite(self) -> Lock {
+  Lock { ..self, position: if @position is :normal { :reverse } else { :normal } }
+}
+
 // Writes locks as a control table does, as in "P1=normal P2=reverse".
 pub fn lock_words(locks: [Lock]) -> Text {
   locks.map(lock => "{lock.points}={lock.position.name}").join(" ")

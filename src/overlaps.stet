@@ -12,7 +12,7 @@ pub data Overlap { steps: List<Step>, shortfall: Shortfall? = none }
 
 // Returns an overlap for each way through the facing points that lie within its length.
 pub fn beyond(layout: Layout, route: [Step], exit: Signal) -> List<Overlap> {
-  on_route = Set.of(route.map(step => step.piece))
+  on_route = walks.pieces(route)
   ways = walks.explore(
     layout,
     exit.entrance,

@@ -1,4 +1,5 @@
 // Puts what was found into words.
+import ./flank { Guard }
 import ./layout { lock_words }
 import ./routes { Gap, Route, Survey }
 import ./walks { Step }
@@ -11,11 +12,25 @@ pub fn route_list(survey: Survey) -> Text {
 
 fn route_words(route: Route) -> Text {
   var text = "Route {route.title}: {path_words(route.steps)}\n"
-  for overlap in route.overlaps {
-    if not overlap.steps.is_empty() { text.add("  overlap: {path_words(overlap.steps)}\n") }
+  for fork in route.forks {
+    if not fork.overlap.steps.is_empty() {
+      text.add("  overlap: {path_words(fork.overlap.steps)}\n")
+    }
+
+    if not fork.flank.is_empty() {
+      text.add("    flank: {fork.flank.map(each => guard_words(each.guard)).join(" ")}\n")
+    }
   }
 
   text
+}
+
+fn guard_words(guard: Guard) -> Text {
+  match guard {
+    :signal(name) => name
+    :points(lock) => lock_words([lock])
+    :nothing(end) => "(open to {end})"
+  }
 }
 
 fn path_words(steps: [Step]) -> Text {
@@ -40,5 +55,7 @@ fn gap_words(gap: Gap) -> Text {
       "the overlap of {route} needs {missing} m of track beyond {end}"
     :short_overlap(route, :turns_back(section)) =>
       "the overlap of {route} comes back to {section}, which the train has already run over"
+    :open_flank(route, section, end) =>
+      "nothing can stop a vehicle from {end} running into the side of {route} at {section}"
   }
 }

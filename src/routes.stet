@@ -1,4 +1,5 @@
 // Derives every route of a layout, and notes where the layout says too little for that.
+import ./flank { Protection }
 import ./layout { Layout, PieceId, Signal, lock_words }
 import ./overlaps { Overlap, Shortfall }
 import ./walks { Step, Stop, Walk }
@@ -9,9 +10,12 @@ pub data Route {
   exit: Text,
   title: Text,  // Such as "S1 to S3", with a `via` if there are several ways between the two.
   steps: List<Step>,
-  overlaps: List<Overlap>,  // One for each fork. If there's no exit signal, there's one empty one.
+  forks: List<Fork>,  // If there's no exit signal, there's one fork, whose overlap is empty.
   leaves_layout: Bool,
 }
+
+// One way that a route's overlap can run, and the flank protection for the two together.
+pub data Fork { overlap: Overlap, flank: List<Protection> }
 
 // A way in which a layout is incomplete, although its pieces fit together.
 pub type Gap =
@@ -20,6 +24,7 @@ pub type Gap =
   | unsignaled(end: Text, section: Text)
   | unreached(section: Text)
   | short_overlap(route: Text, Shortfall)
+  | open_flank(route: Text, section: Text, end: Text)
 
 pub data Survey { routes: List<Route> = [], gaps: Set<Gap> = Set() }
 
@@ -33,13 +38,13 @@ pub fn survey(layout: Layout) -> Survey {
     )
 
     found.add_routes(layout, signal, ways)
-    for way in ways { reached.extend(way.steps.map(step => step.piece)) }
+    for way in ways { reached.add_all(walks.pieces(way.steps)) }
   }
 
   for joint, end in layout.ends {
     if end is :trap | :exit { continue }
     way = approach_from(layout, joint)
-    reached.extend(way.steps.map(step => step.piece))
+    reached.add_all(walks.pieces(way.steps))
     if unsignaled_section(layout, way) is some(section) {
       found.gaps.add(:unsignaled(joint, section))
     }
@@ -92,23 +97,35 @@ fn Survey.add_routes(edit self, layout: Layout, signal: Signal, ways: [Walk]) {
       exit,
       title,
       steps: way.steps,
-      overlaps: overlaps_of(layout, way),
+      forks: forks_of(layout, way),
       leaves_layout: way.stop is :ended(_, :boundary | :exit),
     })
   }
 }
 
 fn Survey.add_route(edit self, take route: Route) {
-  for overlap in route.overlaps {
-    if overlap.shortfall is some(shortfall) { @gaps.add(:short_overlap(route.title, shortfall)) }
+  for fork in route.forks {
+    if fork.overlap.shortfall is some(shortfall) {
+      @gaps.add(:short_overlap(route.title, shortfall))
+    }
+
+    for protection in fork.flank {
+      if protection.guard is :nothing(end) {
+        @gaps.add(:open_flank(route.title, protection.place.section, end))
+      }
+    }
   }
 
   @routes.push(route)
 }
 
-fn overlaps_of(layout: Layout, way: Walk) -> List<Overlap> {
-  :arrived(entrance) = way.stop else return [Overlap { steps: [] }]
-  overlaps.beyond(layout, way.steps, layout.signals[entrance])
+fn forks_of(layout: Layout, way: Walk) -> List<Fork> {
+  found: List<Overlap> = match way.stop {
+    :arrived(entrance) => overlaps.beyond(layout, way.steps, layout.signals[entrance])
+    :ended(_, _) | :looped(_) => [Overlap { steps: [] }]
+  }
+
+  found.map(overlap => Fork { overlap, flank: flank.protections(layout, way.steps, overlap.steps) })
 }
 
 // Returns none if a walk that stops like this isn't a route.

@@ -33,8 +33,12 @@ test "a loop with no signal in it is a gap" {
 test "a train that comes in has to meet a signal before any points" {
   expect survey_of(station.replace("signal S1 at j1 into TB", "")).gaps
     .has(:unsignaled("west", "TC"))
-  expect survey_of(station.replace("trap spur", "buffer spur")).gaps.keys()
-    == [:unsignaled("spur", "TG")]
+  expect survey_of(station.replace("trap spur", "buffer spur")).gaps.keys() == [
+    :open_flank("S1 to S5", "TG", "spur"),
+    :open_flank("S2 to S6", "TG", "spur"),
+    :open_flank("S5 to east", "TG", "spur"),
+    :unsignaled("spur", "TG"),
+  ]
 }
 
 test "a line with signals for one direction has to end in an exit" {
@@ -52,7 +56,7 @@ test "track that no train can reach is a gap" {
 fn overlap_sections(text: Str, title: Str) -> List<Text> {
   routes = survey_of(text).routes
   route = routes.first_where(each => each.title == title) else panic("no such route")
-  route.overlaps.map(overlap => walks.sections(overlap.steps).keys().join(" "))
+  route.forks.map(fork => walks.sections(fork.overlap.steps).keys().join(" "))
 }
 
 fn station_with_overlap(length: Int) -> Text { station.replace("overlap 180", "overlap {length}") }
@@ -76,7 +80,7 @@ test "an overlap forks at facing points, and may end in a trap" {
 test "an overlap takes in points beyond its length, if they're in its last section" {
   text = station_with_overlap(1).replace("P2 in TF", "P2 in TG").replace("into TF", "into TG")
   loop_route = survey_of(text).routes[1]
-  expect loop_route.overlaps[1].steps.map(step => copy step.move.to) == ["j8", "j7"]
+  expect loop_route.forks[1].overlap.steps.map(step => copy step.move.to) == ["j8", "j7"]
 }
 
 test "an overlap that runs off the layout is a gap" {

@@ -28,3 +28,29 @@ pub const balloon = """
   signal S1 at w into A
 
   """
+
+// Two lines with a scissors crossover between them, and a signal at each corner.
+//
+//   aw -- SA> -- A1 ----AM---- A2 -- <SC -- ae
+//                     \  X  /
+//                     /     \
+//   bw -- SB> -- B1 ----BM---- B2 -- <SD -- be
+pub const scissors = """
+  overlap 0
+  boundary aw
+  boundary ae
+  boundary bw
+  boundary be
+  points A1 in TA1 toe aw normal a1 30 reverse x1 30
+  track AM from a1 to a2 40
+  points A2 in TA2 toe ae normal a2 30 reverse x2 30
+  points B1 in TB1 toe bw normal b1 30 reverse x3 30
+  track BM from b1 to b2 40
+  points B2 in TB2 toe be normal b2 30 reverse x4 30
+  crossing X from x1 to x4 45 and x3 to x2 45
+  signal SA at aw into TA1
+  signal SB at bw into TB1
+  signal SC at ae into TA2
+  signal SD at be into TB2
+
+  """

@@ -11,6 +11,10 @@ pub type Stop =
 
 pub data Walk { steps: List<Step>, stop: Stop }
 
+// Where on a train's way something is needed.
+pub data Place { section: Text, part: Part }
+pub type Part = route | overlap
+
 // A walk that's still under way.
 type Trail { steps: List<Step>, seen: Set<PieceId>, joint: Text, ahead: Beyond }
 
@@ -65,3 +69,4 @@ pub fn choices(steps: [Step]) -> List<Lock> {
 }
 
 pub fn sections(steps: [Step]) -> Set<Text> { Set.of(steps.map(step => copy step.section)) }
+pub fn pieces(steps: [Step]) -> Set<PieceId> { Set.of(steps.map(step => step.piece)) }

@@ -1,0 +1,81 @@
+// Finds the nearest signals and points that stop anything from running into the side of a path,
+// which is a route together with its overlap.
+import ./layout { Entrance, Layout, Lock, PieceId }
+import ./walks { Part, Place, Step }
+
+pub type Guard =
+  | signal(Text)        // Held at danger.
+  | points(Lock)        // Set to lead away from the path.
+  | nothing(end: Text)  // A vehicle can get from this end to the path, however things are set.
+
+// A guard, and the place whose side it protects.
+pub data Protection { guard: Guard, place: Place }
+
+type Search {
+  on_path: Set<PieceId>,
+  found: List<Protection> = [],
+  met_once: Set<Text> = Set(),   // Points with a leg that leads to the path.
+  met_twice: Set<Text> = Set(),  // Points whose two legs both do, so that they protect nothing.
+}
+
+// The route is searched first, so a guard is only put down to the overlap if the route alone
+// wouldn't need it.
+pub fn protections(layout: Layout, route: [Step], overlap: [Step]) -> List<Protection> {
+  var search = Search { on_path: walks.pieces(route).union(walks.pieces(overlap)) }
+  for step in route { search.protect(layout, step, :route) }
+  for step in overlap { search.protect(layout, step, :overlap) }
+
+  search.found.filter(
+    each => not (each.guard is :points(lock) and search.met_twice.has(lock.points))
+  )
+}
+
+fn Search.protect(edit self, layout: Layout, step: Step, part: Part) {
+  place = Place { section: step.section, part }
+  for side in side_entrances(layout, step) { @trace_back(layout, side, place) }
+}
+
+// The unused leg of points, or the two ends of a crossing's other line.
+fn side_entrances(layout: Layout, step: Step) -> List<Entrance> {
+  layout.pieces[step.piece].moves
+    .filter(move => move.from != step.move.from and move.from != step.move.to)
+    .map(move => Entrance { joint: move.from, piece: step.piece })
+}
+
+// Goes back along every way that a vehicle could take to `side`, as far as something that stops it.
+// Ways only merge at points, which are passed at most once, so no track is traced twice.
+fn Search.trace_back(edit self, layout: Layout, side: Entrance, place: Place) {
+  var threats: List<Entrance> = [side]
+  while threats.pop() is some(threat) {
+    if layout.signals.get(threat) is some(signal) {
+      @found.push(Protection { guard: :signal(signal.name), place })
+      continue
+    }
+
+    match layout.beyond(threat.piece, threat.joint) {
+      :end(:trap | :exit) => {}
+      :end(:buffer | :boundary) => @found.push(Protection { guard: :nothing(threat.joint), place })
+      :track(back) if @on_path.has(back.piece) => {}  // That piece has its own protection.
+      :track(back) => {
+        moves = layout.moves(back)
+        if moves is [only] and only.lock is some(toward) and @try_to_divert(toward, place) {
+          continue
+        }
+
+        for move in reverse moves { threats.push(Entrance { joint: move.to, piece: back.piece }) }
+      }
+    }
+  }
+}
+
+// Sets points away from the leg that leads to the path. Returns false if the other leg leads there
+// too, as in a scissors crossover. The protection then has to come from beyond their toe.
+fn Search.try_to_divert(edit self, toward: Lock, place: Place) -> Bool {
+  if not @met_once.add(toward.points) {
+    @met_twice.add(toward.points)
+    return false
+  }
+
+  @found.push(Protection { guard: :points(toward.opposite()), place })
+  true
+}

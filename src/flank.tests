@@ -1,0 +1,58 @@
+import ./routes
+import ./samples { scissors, station, two_ways }
+
+// For each fork of a route, its guards and the sections that they protect.
+fn guards(text: Str, title: Str) -> List<Text> {
+  all = routes.survey(layout.parse(text)).routes
+  route = all.first_where(each => each.title == title) else panic("no such route")
+  route.forks.map(fork => {
+    fork.flank.map(each => "{guard_name(each.guard)}@{each.place.section}").join(" ")
+  })
+}
+
+fn guard_name(guard: Guard) -> Text {
+  match guard {
+    :signal(name) | :nothing(name) => name
+    :points(lock) => layout.lock_words([lock])
+  }
+}
+
+test "the nearest signal or points protect a route, and its overlap too" {
+  expect guards(station, "S1 to S3") == ["S6@TC P3=normal@TF"]
+  expect guards(station, "S1 to S5") == ["S4@TC P2=normal@TG", "S4@TC S3@TF"]
+}
+
+test "a signal that faces away protects nothing" {
+  turned = station.replace("signal S6 at j4 into TC", "signal S6 at j4 into TE")
+  expect guards(turned, "S4 to west") == ["P2=normal@TC"]
+}
+
+test "the search passes over a crossing" {
+  expect guards(scissors, "SA to ae") == ["B2=normal@TA1 B1=normal@TA2"]
+}
+
+test "points with both legs toward the route give way to what's beyond them" {
+  expect guards(scissors, "SA to be") == ["SC@X SB@TB2"]
+}
+
+test "track that only leads back to the route needs no protection" {
+  expect guards(two_ways, "S1 to S2 via P1=normal") == [""]
+}
+
+test "a crossing needs protection on both sides, unless trains only leave that way" {
+  diamond = """
+    overlap 0
+    boundary w
+    boundary n
+    exit e
+    exit s
+    crossing X from w to e 20 and n to s 20
+    signal SW at w into X
+    signal SN at n into X
+
+    """
+
+  expect guards(diamond, "SW to e") == ["SN@X"]
+  expect guards(diamond.replace("exit s", "boundary s") + "signal SS at s into X", "SW to e")
+    == ["SN@X SS@X"]
+}
