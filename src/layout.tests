@@ -1,15 +1,9 @@
-import ./samples { station }
+import ./samples { mistakes_of, station }
 
 // A valid layout of five lines, which the cases below add to.
 const siding = "overlap 100\nboundary w\nbuffer e\ntrack A from w to e 50\nsignal S at w into A\n"
 
-fn mistakes_in(text: Str) -> Text {
-  _ = parse(text) catch rejected {
-    return rejected.mistakes.map(each => "{each.line else 0}: {each.message}").join("\n")
-  }
-
-  ""
-}
+fn mistakes_in(text: Str) -> Text { mistakes_of(() => parse(text).pieces.size) }
 
 test "the pieces of the station are joined up" {
   layout = parse(station)

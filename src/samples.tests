@@ -1,4 +1,14 @@
-// Layouts that several modules' tests share.
+// Layouts and helpers that several modules' tests share.
+import ./source { Rejected }
+
+// The mistakes that a reader finds, one to a line.
+pub fn mistakes_of(parse: fn() -> Int fails Rejected) -> Text {
+  _ = parse() catch rejected {
+    return rejected.mistakes.map(each => "{each.line else 0}: {each.message}").join("\n")
+  }
+
+  ""
+}
 
 pub const station: Str = embed "../examples/station.layout"
 

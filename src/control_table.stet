@@ -1,0 +1,92 @@
+// The control table: a row for each route, which says what must hold before its signal clears.
+import ./layout { Lock, Position }
+import ./source { BadLine, Line, Rejected }
+
+pub data Row {
+  name: Text,
+  entry: Text,
+  exit: Text,
+  via: List<Lock> = [],  // Picks one of several routes between the same two signals.
+  line: Int? = none,  // None for the blank row that stands in for one that nobody wrote.
+  clear: Set<Text> = Set(),  // Sections.
+  locks: Map<Text, Position> = Map(),  // Points.
+  holds: Set<Text> = Set(),  // Signals that are held at danger.
+  bars: Set<Text> = Set(),  // The names of rows that can't be set at the same time.
+}
+
+// One thing that a row can demand of the track.
+pub type Control = clear(section: Text) | lock(Lock) | hold(signal: Text)
+
+pub fn Row.has(self, control: Control) -> Bool {
+  match control {
+    :clear(section) => @clear.has(section)
+    :lock(lock) => @locks.get(lock.points) is some(position) and position == lock.position
+    :hold(signal) => @holds.has(signal)
+  }
+}
+
+type Column = clear | lock | hold | bar
+
+const route_form = "route NAME from SIGNAL to SIGNAL-OR-END [via POINTS=POSITION ...]"
+
+// This checks the form of the file. Whether its names are in the layout is part of the audit.
+pub fn parse(text: Str) -> List<Row> fails Rejected {
+  var rows = List<Row>(), names = Set<Text>()
+  source.read_lines(text, line => {
+    if line.words[0] == "route" {
+      rows.push(parse_heading(line))
+      name = line.words[1]
+      if not names.add(name) {
+        fail BadLine { message: "there's already a row named {name}" }
+      }
+    } else {
+      column = Column.from_name(line.words[0])
+        else fail BadLine { message: "{line.words[0]} isn't one of: route, clear, lock, hold, bar" }
+
+      if rows.is_empty() {
+        fail BadLine { message: "a route line has to come before this" }
+      }
+
+      for word in line.words[1..] { rows[rows.size - 1].add(column, word) }
+    }
+  })
+
+  rows
+}
+
+fn parse_heading(line: Line) -> Row fails BadLine {
+  ["route", name, "from", entry, "to", exit, ..] = line.words
+    else fail BadLine { message: "expected: {route_form}" }
+
+  via: List<Lock> = match line.words[6..] {
+    [] => []
+    ["via", _, ..] => line.words[7..].map(parse_lock)
+    else => fail BadLine { message: "expected: {route_form}" }
+  }
+
+  Row { name: source.name(name), entry, exit, via, line: line.number }
+}
+
+fn Row.add(edit self, column: Column, word: Str) fails BadLine {
+  match column {
+    :clear => @clear.add(source.name(word))
+    :hold => @holds.add(source.name(word))
+    :bar => @bars.add(source.name(word))
+    :lock => {
+      lock = parse_lock(word)
+      if @has(:lock(lock.opposite())) {
+        fail BadLine { message: "points {lock.points} are locked both ways" }
+      }
+
+      @locks[lock.points] = lock.position
+    }
+  }
+}
+
+fn parse_lock(word: Str) -> Lock fails BadLine {
+  if word.cut('=') is (points, some(setting)) and not points.is_empty() {
+    if Position.from_name(setting) is some(position) { return Lock { points, position } }
+  }
+
+  fail BadLine { message: "expected POINTS=normal or POINTS=reverse, but found {word}" }
+}

@@ -1,0 +1,49 @@
+import ./samples { mistakes_of }
+
+fn mistakes_in(text: Str) -> Text { mistakes_of(() => parse(text).size) }
+
+test "a row collects the lines below its heading" {
+  rows = parse("""
+    route 1A from S1 to S3 via P1=reverse
+      clear TB TC
+      lock P1=reverse
+      clear TD
+      hold S6
+      bar 2A
+    route 2A from S2 to west
+      bar
+    """)
+
+  expect rows == [
+    Row {
+      name: "1A",
+      entry: "S1",
+      exit: "S3",
+      via: [Lock { points: "P1", position: :reverse }],
+      line: 1,
+      clear: Set.of(["TB", "TC", "TD"]),
+      locks: Map.of_pairs([("P1", :reverse)]),
+      holds: Set.of(["S6"]),
+      bars: Set.of(["2A"]),
+    },
+    Row { name: "2A", entry: "S2", exit: "west", line: 7 },
+  ]
+}
+
+test "a heading has to take its form, and have a name of its own" {
+  heading = each("route", "route A", "route A from S to T via", "route A from S to T P=normal")
+  expect mistakes_in(heading) == "1: expected: {route_form}"
+  expect mistakes_in("route A from S to T\n".repeat(2)) == "2: there's already a row named A"
+  expect mistakes_in("clear TA") == "1: a route line has to come before this"
+  expect mistakes_in("flank S1") == "1: flank isn't one of: route, clear, lock, hold, bar"
+}
+
+test "a lock has to give one position" {
+  heading = "route A from S to T\n"
+  word = each("P", "P=", "=normal", "P=N", "P=normal=reverse")
+  expect mistakes_in(heading + "lock {word}")
+    == "2: expected POINTS=normal or POINTS=reverse, but found {word}"
+  expect mistakes_in(heading + "lock P=normal\nlock P=reverse")
+    == "3: points P are locked both ways"
+  expect mistakes_in(heading + "lock P=normal P=normal") == ""
+}
