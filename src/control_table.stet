@@ -17,6 +17,14 @@ pub data Row {
 // One thing that a row can demand of the track.
 pub type Control = clear(section: Text) | lock(Lock) | hold(signal: Text)
 
+pub fn Control.words(self) -> Text {
+  match self {
+    :clear(section) => "clear {section}"
+    :lock(lock) => "lock {layout.lock_words([lock])}"
+    :hold(signal) => "hold {signal}"
+  }
+}
+
 pub fn Row.has(self, control: Control) -> Bool {
   match control {
     :clear(section) => @clear.has(section)

@@ -1,10 +1,8 @@
-import ./routes
-import ./samples { scissors, station, two_ways }
+import ./samples { route_of, scissors, station, two_ways }
 
 // For each fork of a route, its guards and the sections that they protect.
 fn guards(text: Str, title: Str) -> List<Text> {
-  all = routes.survey(layout.parse(text)).routes
-  route = all.first_where(each => each.title == title) else panic("no such route")
+  route = route_of(text, title)
   route.forks.map(fork => {
     fork.flank.map(each => "{guard_name(each.guard)}@{each.place.section}").join(" ")
   })

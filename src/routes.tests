@@ -1,5 +1,5 @@
 import ./layout
-import ./samples { balloon, station, two_ways }
+import ./samples { balloon, route_of, station, two_ways }
 
 fn survey_of(text: Str) -> Survey { survey(layout.parse(text)) }
 fn titles(text: Str) -> List<Text> { survey_of(text).routes.map(route => copy route.title) }
@@ -54,8 +54,7 @@ test "track that no train can reach is a gap" {
 
 // The sections of each fork of a route's overlap.
 fn overlap_sections(text: Str, title: Str) -> List<Text> {
-  routes = survey_of(text).routes
-  route = routes.first_where(each => each.title == title) else panic("no such route")
+  route = route_of(text, title)
   route.forks.map(fork => walks.sections(fork.overlap.steps).keys().join(" "))
 }
 

@@ -1,5 +1,18 @@
 // Layouts and helpers that several modules' tests share.
+import ./layout
+import ./plans { Plan }
+import ./routes { Route }
 import ./source { Rejected }
+
+pub fn route_of(text: Str, title: Str) -> Route {
+  all = routes.survey(layout.parse(text)).routes
+  all.first_where(each => each.title == title) else panic("no such route")
+}
+
+pub fn plans_of(text: Str, title: Str) -> List<Plan> {
+  route = route_of(text, title)
+  route.forks.map(fork => plans.plan(route, fork))
+}
 
 // The mistakes that a reader finds, one to a line.
 pub fn mistakes_of(parse: fn() -> Int fails Rejected) -> Text {
