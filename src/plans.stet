@@ -1,7 +1,6 @@
 // Turns a route into the list of things that its row has to demand.
 import ./control_table { Control }
 import ./flank { Protection }
-import ./layout { Lock }
 import ./routes { Fork, Route }
 import ./walks { Part, Place, Step }
 
@@ -16,34 +15,39 @@ pub data Need { control: Control, place: Place, reason: Reason }
 pub data Plan {
   entry: Text,
   exit: Text,
-  fork: List<Lock>,  // The facing points in the overlap, which tell this plan from the others.
   route: Set<Text>,  // The sections up to the exit.
   track: Set<Text>,  // Those, and the overlap's.
   needs: List<Need>,
 }
 
 pub fn plan(route: Route, fork: Fork) -> Plan {
-  claim every step in route.steps { result.route.has(step.section) and covers(result, step) }
-  claim every step in fork.overlap.steps { covers(result, step) }
-  claim every protection in fork.flank {
-    match protection.guard {
-      :signal(name) => demands(result.needs, :hold(name))
-      :points(lock) => demands(result.needs, :lock(lock))
-      :nothing(_) => true  // No row could help, so this is a gap in the layout.
-    }
-  }
+  claim is_plan_for(result, route, fork)
 
   overlap = fork.overlap.steps
   Plan {
     entry: route.entry,
     exit: route.exit,
-    fork: walks.choices(overlap),
     route: walks.sections(route.steps),
     track: walks.sections(route.steps).union(walks.sections(overlap)),
     needs: path_needs(route.steps, :route)
       + path_needs(overlap, :overlap)
       + flank_needs(fork.flank),
   }
+}
+
+// Nothing that was derived for the route and this fork is left out of the plan.
+pub spec fn is_plan_for(plan: Plan, route: Route, fork: Fork) -> Bool {
+  plan.entry == route.entry
+    and plan.exit == route.exit
+    and every step in route.steps { plan.route.has(step.section) and covers(plan, step) }
+    and every step in fork.overlap.steps { covers(plan, step) }
+    and every protection in fork.flank {
+      match protection.guard {
+        :signal(name) => demands(plan.needs, :hold(name))
+        :points(lock) => demands(plan.needs, :lock(lock))
+        :nothing(_) => true  // No row could help, so this is a gap in the layout.
+      }
+    }
 }
 
 spec fn demands(needs: [Need], control: Control) -> Bool {

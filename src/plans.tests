@@ -4,7 +4,6 @@ test "a plan needs its route's track and points, then its overlap's, and then it
   [into_trap, _] = plans_of(station, "S1 to S5") else panic("the overlap has two forks")
   expect into_trap.route.keys() == ["TB", "TC", "TE"]
   expect into_trap.track.keys() == ["TB", "TC", "TE", "TG"]
-  expect layout.lock_words(into_trap.fork) == "P3=normal"
   expect into_trap.needs.map(need => {
     "{need.control.words()}, {need.reason.name} {need.place.part.name} {need.place.section}"
   })

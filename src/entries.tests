@@ -1,0 +1,49 @@
+import ./samples { station, two_ways }
+
+fn pairing_of(layout_text: Str, table_text: Str) -> Pairing {
+  track = layout.parse(layout_text)
+  pair(track, routes.survey(track).routes, control_table.parse(table_text))
+}
+
+fn row_names(pairing: Pairing) -> List<Text> { pairing.entries.map(entry => copy entry.row.name) }
+fn faults(pairing: Pairing) -> List<Fault> { pairing.misfits.map(misfit => copy misfit.fault) }
+
+test "via picks one of two routes, and a route with no row gets a blank one" {
+  pairing = pairing_of(two_ways, "route B from S1 to S2 via " + each("P1=reverse", "P2=reverse"))
+  expect row_names(pairing) == ["S1 to S2 via P1=normal", "B", "S2 to e"]
+  expect pairing.misfits == []
+}
+
+test "a row that fits two routes counts for neither" {
+  pairing = pairing_of(two_ways, "route A from S1 to S2")
+  expect not row_names(pairing).has("A")
+  expect faults(pairing) == [:ambiguous(["S1 to S2 via P1=normal", "S1 to S2 via P1=reverse"])]
+}
+
+test "a row may fit no route" {
+  expect faults(pairing_of(station, "route A from S1 to S2")) == [:no_such_route("S1", "S2", [])]
+  expect faults(pairing_of(station, "route A from S1 to S3 via P1=reverse"))
+    == [:no_such_route("S1", "S3", [Lock { points: "P1", position: :reverse }])]
+}
+
+test "a name has to be of the kind that its line asks for" {
+  pairing = pairing_of(station, "route A from S1 to S3\nclear P1\nlock TC=normal\nhold A\nbar S2")
+  expect faults(pairing) == [
+    :unknown(:section, "P1"),
+    :unknown(:points, "TC"),
+    :unknown(:signal, "A"),
+    :unknown(:row, "S2"),
+  ]
+}
+
+// The sections of each fork that's audited.
+fn open_forks(locks: Str) -> List<Text> {
+  entry = pairing_of(station, "route A from S1 to S5\nlock {locks}").entries[1]
+  entry.plans.map(plan => plan.track.difference(plan.route).keys().join(" "))
+}
+
+test "only a lock on its facing points closes a fork of the overlap" {
+  expect open_forks("P3=normal") == ["TG"]
+  expect open_forks("P3=reverse") == ["TG TF TH"]
+  expect open_forks(each("", "P2=normal", "P1=normal")) == ["TG", "TG TF TH"]
+}
