@@ -20,6 +20,10 @@ pub data Plan {
   needs: List<Need>,
 }
 
+pub fn Plan.part_of(self, section: Text) -> Part {
+  if @route.has(section) { :route } else { :overlap }
+}
+
 pub fn plan(route: Route, fork: Fork) -> Plan {
   claim is_plan_for(result, route, fork)
 

@@ -1,0 +1,170 @@
+// Finds what each row leaves out.
+import ./conflicts { conflict_at }
+import ./entries { Entry }
+import ./plans { Need, Plan }
+import ./walks { Part }
+
+// A section that the row's route contests with that of the row named `other`.
+pub data Clash { other: Text, section: Text, own_part: Part, other_part: Part }
+
+pub data Omissions { unmet: Set<Need>, unbarred: Set<Clash> }
+
+pub fn Omissions.is_empty(self) -> Bool { @unmet.is_empty() and @unbarred.is_empty() }
+
+// Returns the omissions of each entry, in the same order.
+pub fn find(entries: [Entry]) -> List<Omissions> {
+  claim result.size == entries.size
+  claim every at in 0..entries.size { is_exact(result[at], entries, at) }
+
+  users = users_by_section(entries)
+  List.filled_by(entries.size, at => omissions_of(entries, at, users))
+}
+
+fn omissions_of(entries: [Entry], at: Int, users: Users) -> Omissions {
+  proved require 0 <= at < entries.size and lists_all(users, entries)
+  claim is_exact(result, entries, at)
+
+  near = neighbors(entries[at], users)
+  Omissions { unmet: unmet_needs(entries[at]), unbarred: unbarred_clashes(entries, at, near) }
+}
+
+// Every omission of the entry at this position is listed, and nothing else is.
+pub spec fn is_exact(found: Omissions, entries: [Entry], at: Int) -> Bool {
+  0 <= at < entries.size
+    and every need: Need { found.unmet.has(need) == is_unmet(entries[at], need) }
+    and every clash: Clash { found.unbarred.has(clash) == is_unbarred(entries, at, clash) }
+}
+
+spec fn is_unmet(entry: Entry, need: Need) -> Bool {
+  not entry.row.has(need.control) and any plan in entry.plans { plan.needs.has(need) }
+}
+
+spec fn is_unbarred(entries: [Entry], at: Int, clash: Clash) -> Bool {
+  any other in 0..entries.size { fails_to_bar(entries, at, other, clash) }
+}
+
+spec fn fails_to_bar(entries: [Entry], at: Int, other: Int, clash: Clash) -> Bool {
+  0 <= at < entries.size
+    and 0 <= other < entries.size
+    and other != at
+    and not entries[at].row.bars.has(entries[other].row.name)
+    and clashes(entries[at], entries[other], clash)
+}
+
+spec fn clashes(entry: Entry, other: Entry, clash: Clash) -> Bool {
+  any a in entry.plans {
+    any b in other.plans { is_clash_of(a, b, other.row.name, clash) }
+  }
+}
+
+spec fn is_clash_of(a: Plan, b: Plan, name: Text, clash: Clash) -> Bool {
+  conflict_at(a, b, clash.section)
+    and clash.other == name
+    and clash.own_part == a.part_of(clash.section)
+    and clash.other_part == b.part_of(clash.section)
+}
+
+fn unmet_needs(entry: Entry) -> Set<Need> {
+  claim every need: Need { result.has(need) == is_unmet(entry, need) }
+
+  var unmet = Set<Need>()
+  for plan in entry.plans {
+    for need in plan.needs {
+      if not entry.row.has(need.control) { unmet.add(need) }
+    }
+  }
+
+  unmet
+}
+
+// For each section, the positions of the entries that need it. With this, a row is only compared
+// with those that are near it.
+type Users = Map<Text, Set<Int>>
+
+spec fn lists_all(users: Users, entries: [Entry]) -> Bool {
+  every at in 0..entries.size {
+    every plan in entries[at].plans {
+      every section in plan.track { lists(users, section, at) }
+    }
+  }
+}
+
+spec fn lists(users: Users, section: Text, at: Int) -> Bool {
+  users.has(section) and users[section].has(at)
+}
+
+fn users_by_section(entries: [Entry]) -> Users {
+  claim lists_all(result, entries)
+
+  var users = Users()
+  for at, entry in entries {
+    invariant lists_all(users, entries[..at])
+
+    add_user(edit users, at, entry)
+  }
+
+  users
+}
+
+fn add_user(edit users: Users, at: Int, entry: Entry) {
+  claim every plan in entry.plans {
+    every section in plan.track { lists(users, section, at) }
+  }
+
+  claim every section: Text, other: Int {
+    if lists(old users, section, other) { lists(users, section, other) }
+  }
+
+  for plan in entry.plans {
+    for section in plan.track { users.get_or_insert(section, Set()).add(at) }
+  }
+}
+
+fn neighbors(entry: Entry, users: Users) -> List<Int> {
+  claim every plan in entry.plans {
+    every section in plan.track {
+      every other: Int {
+        if lists(users, section, other) { result.has(other) }
+      }
+    }
+  }
+
+  sections = entry.plans.flat_map(plan => plan.track.keys())
+  Set.of(sections.flat_map(section => users[section].keys())).keys().sorted()
+}
+
+fn unbarred_clashes(entries: [Entry], at: Int, others: [Int]) -> Set<Clash> {
+  claim every clash: Clash {
+    result.has(clash) == any other in others { fails_to_bar(entries, at, other, clash) }
+  }
+
+  var unbarred = Set<Clash>()
+  for done, other in others {
+    invariant every clash: Clash {
+      unbarred.has(clash) == any each in others[..done] { fails_to_bar(entries, at, each, clash) }
+    }
+
+    if other != at and not entries[at].row.bars.has(entries[other].row.name) {
+      unbarred.extend(clashes_between(entries[at], entries[other]))
+    }
+  }
+
+  unbarred
+}
+
+fn clashes_between(entry: Entry, other: Entry) -> List<Clash> {
+  claim every clash: Clash { result.has(clash) == clashes(entry, other, clash) }
+
+  entry.plans.flat_map(a => other.plans.flat_map(b => clashes_of(a, b, other.row.name)))
+}
+
+fn clashes_of(a: Plan, b: Plan, name: Text) -> List<Clash> {
+  claim every clash: Clash { result.has(clash) == is_clash_of(a, b, name, clash) }
+
+  conflicts.contested(a, b).map(section => Clash {
+    other: name,
+    section,
+    own_part: a.part_of(section),
+    other_part: b.part_of(section),
+  })
+}
