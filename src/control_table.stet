@@ -14,6 +14,8 @@ pub data Row {
   bars: Set<Text> = Set(),  // The names of rows that can't be set at the same time.
 }
 
+pub fn Row.is_written(self) -> Bool { @line is not none }
+
 // One thing that a row can demand of the track.
 pub type Control = clear(section: Text) | lock(Lock) | hold(signal: Text)
 

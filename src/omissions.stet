@@ -28,6 +28,53 @@ fn omissions_of(entries: [Entry], at: Int, users: Users) -> Omissions {
   Omissions { unmet: unmet_needs(entries[at]), unbarred: unbarred_clashes(entries, at, near) }
 }
 
+pub proof fn empty_means_complete(found: Omissions, entries: [Entry], at: Int) {
+  require is_exact(found, entries, at)
+  claim if found.is_empty() { lacks_nothing(entries, at) }
+
+  prove every other in 0..entries.size {
+    are_apart(entries[at], entries[other])
+      or any clash: Clash { clashes(entries[at], entries[other], clash) }
+  } by {
+    conflict_has_clash(entries[at], entries[other])
+  }
+}
+
+// The row demands all that its route needs, and bars every other whose route conflicts with it.
+pub spec fn lacks_nothing(entries: [Entry], at: Int) -> Bool {
+  0 <= at < entries.size
+    and every plan in entries[at].plans {
+      every need in plan.needs { entries[at].row.has(need.control) }
+    }
+    and every other in 0..entries.size {
+      other == at
+        or entries[at].row.bars.has(entries[other].row.name)
+        or are_apart(entries[at], entries[other])
+    }
+}
+
+spec fn are_apart(one: Entry, other: Entry) -> Bool {
+  every a in one.plans {
+    every b in other.plans {
+      every section in a.track { not conflict_at(a, b, section) }
+    }
+  }
+}
+
+proof fn conflict_has_clash(one: Entry, other: Entry) {
+  claim are_apart(one, other) or any clash: Clash { clashes(one, other, clash) }
+
+  prove every a in one.plans {
+    every b in other.plans {
+      every section in a.track {
+        if conflict_at(a, b, section) {
+          clashes(one, other, clash_at(a, b, other.row.name, section))
+        }
+      }
+    }
+  }
+}
+
 // Every omission of the entry at this position is listed, and nothing else is.
 pub spec fn is_exact(found: Omissions, entries: [Entry], at: Int) -> Bool {
   0 <= at < entries.size
@@ -161,10 +208,9 @@ fn clashes_between(entry: Entry, other: Entry) -> List<Clash> {
 fn clashes_of(a: Plan, b: Plan, name: Text) -> List<Clash> {
   claim every clash: Clash { result.has(clash) == is_clash_of(a, b, name, clash) }
 
-  conflicts.contested(a, b).map(section => Clash {
-    other: name,
-    section,
-    own_part: a.part_of(section),
-    other_part: b.part_of(section),
-  })
+  conflicts.contested(a, b).map(section => clash_at(a, b, name, section))
+}
+
+fn clash_at(a: Plan, b: Plan, name: Text, section: Text) -> Clash {
+  Clash { other: name, section, own_part: a.part_of(section), other_part: b.part_of(section) }
 }

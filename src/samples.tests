@@ -24,6 +24,7 @@ pub fn mistakes_of(parse: fn() -> Int fails Rejected) -> Text {
 }
 
 pub const station: Str = embed "../examples/station.layout"
+pub const station_table: Str = embed "../examples/station.table"
 
 // Two ways from S1 to S2, with no signal on either.
 pub const two_ways = """

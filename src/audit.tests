@@ -1,0 +1,71 @@
+import ./control_table
+import ./samples { station, station_table }
+
+fn audit_of(layout_text: Str, table_text: Str) -> Audit {
+  track = layout.parse(layout_text)
+  run(track, routes.survey(track), control_table.parse(table_text))
+}
+
+test "the station's table, which was worked out by hand, is clean" {
+  expect audit_of(station, station_table).verdict() == :clean
+}
+
+// Each omission, as the row's name and the words that would mend it.
+fn mends(audit: Audit) -> List<Text> {
+  var found = Set<Text>()
+  for at, entry in audit.entries {
+    for need in audit.omissions[at].unmet { found.add("{entry.row.name}: {need.control.words()}") }
+    for clash in audit.omissions[at].unbarred { found.add("{entry.row.name}: bar {clash.other}") }
+  }
+
+  found.keys()
+}
+
+test "any one word that's dropped from the table is reported" {
+  lines = station_table.lines()
+  var row = ""
+  for at, line in lines {
+    words = line.words().list()
+    if words is ["route", name, ..] { row = name }
+    [column, ..] = words else continue
+    if column is "route" | "#" { continue }
+
+    for word in words[1..] {
+      var damaged = copy lines
+      shorter = words.filter(other => other != word).join(" ")
+      damaged[at] = shorter
+      audit = audit_of(station, damaged.join("\n"))
+      expect audit.verdict() == :table_at_fault
+      expect mends(audit).has("{row}: {column} {word}")
+
+      // Without its lock on P3, a row into the loop is audited for the other overlap too.
+      expect mends(audit).size == 1 or (row is "1L" | "1T" and word.starts_with("P3="))
+    }
+  }
+}
+
+test "a layout that has lost any one line is never clean" {
+  lines = station.lines()
+  for at, line in lines {
+    if line.is_blank() or line.starts_with("#") { continue }
+    var damaged = copy lines
+    _ = damaged.remove(at)
+    audit = audit_of(damaged.join("\n"), station_table) catch _ { continue }
+
+    // Without one of the inner signals, it's a whole layout of another station. It's the table
+    // that gives the loss away, by naming the signal.
+    is_inner_signal = line.words().list() is ["signal", "S3" | "S4" | "S5" | "S6", ..]
+    expect audit.verdict() == if is_inner_signal { :table_at_fault } else { :layout_incomplete }
+  }
+}
+
+test "a table that fits an incomplete layout perfectly isn't clean" {
+  line = "overlap 0\nboundary w\nexit e\ntrack A from w to e 9\nsignal S at w into A"
+  row = "route R from S to e\nclear A"
+  expect audit_of(line, row).verdict() == :clean
+  expect audit_of(line.replace("exit", "boundary"), row).verdict() == :layout_incomplete
+}
+
+test "an empty table isn't clean, and nor is one with a name that's unknown" {
+  expect audit_of(station, each("", station_table + "clear TX")).verdict() == :table_at_fault
+}
