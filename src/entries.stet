@@ -9,7 +9,7 @@ import ./routes { Fork, Route }
 pub data Entry { title: Text, row: Row, plans: List<Plan> } where not plans.is_empty()
 
 // Something in a row that doesn't fit the layout or the rest of the table.
-pub data Misfit { row: Text, line: Int?, fault: Fault }
+pub data Misfit { row: Text, line: Int, fault: Fault }
 
 pub type Fault =
   | no_such_route(entry: Text, exit: Text, via: List<Lock>)
@@ -29,6 +29,7 @@ pub fn pair(layout: Layout, all_routes: [Route], rows: [Row]) -> Pairing {
   index = index_by_ends(all_routes)
   var rows_of = List.filled(all_routes.size, List<Row>()), misfits = List<Misfit>()
   for row in rows {
+    line = row.line else panic("only written rows are paired")
     var faults = names.unknown_in(row)
     match fitting(all_routes, index, row) {
       [] => faults.insert(0, :no_such_route(row.entry, row.exit, row.via))
@@ -36,9 +37,7 @@ pub fn pair(layout: Layout, all_routes: [Route], rows: [Row]) -> Pairing {
       several => faults.insert(0, :ambiguous(several.map(at => copy all_routes[at].title)))
     }
 
-    for fault in take faults {
-      misfits.push(Misfit { row: row.name, line: row.line, fault })
-    }
+    for fault in take faults { misfits.push(Misfit { row: row.name, line, fault }) }
   }
 
   var entries = List<Entry>()

@@ -1,23 +1,28 @@
 // The command line. This is the only module that reads files or prints.
 import cli
 import io
+import ./audit { Verdict }
+import ./control_table
 import ./layout
+import ./listing
 import ./report
 import ./routes
 import ./source { Rejected }
 
-// Derives the routes of a railway layout.
+// Derives the routes of a railway layout, and audits a control table against them.
 data Options { command: Command }
 
 type Command =
-  | routes(layout: cli.File)  // list the routes of a layout
+  | check(layout: cli.File, table: cli.File)  // report what a control table leaves out
+  | routes(layout: cli.File)  // list the routes, with their overlaps and flank protection
 
 Options is cli.Cli { command as "COMMAND" }
 
-table Exit    | code: u8 {
-  clean       | 0
-  bad_input   | 2
-  output_lost | 3
+table Exit       | code: u8 {
+  clean          | 0
+  table_at_fault | 1
+  bad_input      | 2
+  output_lost    | 3
 }
 
 data Outcome { output: Text, exit: Exit }
@@ -32,14 +37,29 @@ fn load<T: Owned>(file: cli.File, parse: fn(Str) -> T fails Rejected) -> T fails
   }
 }
 
+fn check_table(layout_file: cli.File, table_file: cli.File) -> Outcome {
+  track = load(layout_file, layout.parse)
+  rows = load(table_file, control_table.parse)
+  survey = routes.survey(track)
+  found = audit.run(track, survey, rows)
+  Outcome { output: report.audit_text(found, survey.routes), exit: exit_for(found.verdict()) }
+}
+
+table exit_for(verdict: Verdict) -> Exit {
+  :clean             => :clean
+  :table_at_fault    => :table_at_fault
+  :layout_incomplete => :bad_input
+}
+
 fn list_routes(layout_file: cli.File) -> Outcome {
   survey = routes.survey(load(layout_file, layout.parse))
   exit: Exit = if survey.gaps.is_empty() { :clean } else { :bad_input }
-  Outcome { output: report.route_list(survey), exit }
+  Outcome { output: listing.route_list(survey), exit }
 }
 
 fn run(command: Command) -> Outcome fails BadFile {
   match command {
+    :check(layout_file, table_file) => check_table(layout_file, table_file)
     :routes(layout_file) => list_routes(layout_file)
   }
 }

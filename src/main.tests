@@ -1,9 +1,12 @@
 // These tests run the real main on a simulated machine.
 import server/scenarios { CommandResult, run_command, start_command, write_file }
-import ./samples { balloon, station }
+import ./samples { balloon, station, station_table, two_ways }
+
+const faulty_table: Str = embed "../examples/faulty.table"
 
 fn with_tool(scene: fn()) {
-  scenarios.run(main, autostart: false, files: [("station", station)], scene)
+  files = [("station", station), ("table", station_table), ("faulty", faulty_table)]
+  scenarios.run(main, autostart: false, files: files.map(x => (x.0, x.1.bytes)), scene)
 }
 
 const station_routes: Str = embed "../test/station.routes"
@@ -49,5 +52,126 @@ test "output that's lost isn't a success" with scenarios {
     process = start_command("routes station")
     process.close_output()
     expect process.wait_for_exit(1m) == 3
+  })
+}
+
+test "a complete table is clean" with scenarios {
+  with_tool(() => {
+    expect run_command("check station table") == CommandResult {
+      stdout: """
+        Audited 8 routes.
+        Routes that leave the layout (4) were audited only as far as its edge.
+        CLEAN: the table has no omissions.
+
+        """,
+    }
+  })
+}
+
+test "each omission is reported with its route and its track" with scenarios {
+  with_tool(() => {
+    expect run_command("check station faulty") == CommandResult {
+      exit_code: 1,
+      stdout: """
+        The table has mistakes
+          row 6W (line 52): the layout has no signal named S44
+
+        Route 1M, S1 to S3 (line 3)
+          missing clear TH        the overlap runs over TH
+          missing lock P3=normal  protects the flank of the overlap at TF
+          missing bar 5E          both need TF TH (in this route's overlap)
+
+        Route 6W, S6 to west (line 52)
+          missing lock P1=reverse  the route runs over these points in TC (the row has P1=normal)
+          missing hold S4          protects the flank of the route at TC
+
+        Audited 8 routes.
+        Routes that leave the layout (4) were audited only as far as its edge.
+        FAILED: 5 omissions and 1 mistake in the table.
+
+        """,
+    }
+  })
+}
+
+test "an incomplete layout is reported first, and the audit still goes on" with scenarios {
+  with_tool(() => {
+    write_file("short", two_ways.replace("overlap 100", "overlap 130"))
+    write_file(
+      "rows",
+      """
+        route N from S1 to S2 via P1=normal
+          clear A B D E
+          lock P1=normal P2=normal
+          bar R
+        route R from S1 to S2
+        route X from S2 to e via P2=normal
+        route E from S2 to e
+        """,
+    )
+
+    expect run_command("check short rows") == CommandResult {
+      exit_code: 2,
+      stdout: """
+        The layout is incomplete
+          the overlap of S1 to S2 via P1=normal needs 30 m of track beyond e
+          the overlap of S1 to S2 via P1=reverse needs 30 m of track beyond e
+
+        The table has mistakes
+          row R (line 5): it needs a via that picks one of S1 to S2 via P1=normal; S1 to S2 via P1=reverse
+          row X (line 6): no route goes from S2 to e via P2=normal
+
+        Route N, S1 to S2 via P1=normal (line 1)
+          missing bar S1 to S2 via P1=reverse  both need A D, and E (in both overlaps)
+
+        Route S1 to S2 via P1=reverse
+          missing row              so it lacks all that follows
+          missing clear A          the route runs over A
+          missing lock P1=reverse  the route runs over these points in A
+          missing clear C          the route runs over C
+          missing clear D          the route runs over D
+          missing lock P2=reverse  the route runs over these points in D
+          missing clear E          the overlap runs over E
+          missing bar N            both need A D, and E (in both overlaps)
+
+        Route E, S2 to e (line 7)
+          missing clear E  the route runs over E
+
+        Audited 3 routes.
+        Routes that leave the layout (1) were audited only as far as its edge.
+        INCOMPLETE: mend the layout and check again. So far, 10 omissions and 2 mistakes in the table.
+
+        """,
+    }
+  })
+}
+
+test "a row that leaves the overlap's fork open is audited for both ways" with scenarios {
+  with_tool(() => {
+    write_file("open", station_table.replace("P1=reverse P3=normal", "P1=reverse"))
+    expect run_command("check station open").stdout.starts_with("""
+      Route 1L, S1 to S5 (line 10)
+        missing lock P3=normal   the overlap forks in TG, and the row has to choose one way
+        missing lock P3=reverse  the overlap forks in TG, and the row has to choose one way
+        missing clear TF         the overlap runs over TF
+        missing lock P2=reverse  the overlap runs over these points in TF (the row has P2=normal)
+        missing clear TH         the overlap runs over TH
+        missing hold S3          protects the flank of the overlap at TF
+        missing bar 3E           both need TF TH (in this route's overlap)
+
+      Route 3E, S3 to east (line 35)
+        missing bar 1L  both need TF TH (in that route's overlap)
+
+      """)
+  })
+}
+
+test "a table that can't be read gets no verdict" with scenarios {
+  with_tool(() => {
+    write_file("x", "clear TA")
+    expect run_command("check station x") == CommandResult {
+      exit_code: 2,
+      stderr: "interlock: x:1: a route line has to come before this\n",
+    }
   })
 }

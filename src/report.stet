@@ -1,47 +1,98 @@
-// Puts what was found into words.
-import ./flank { Guard }
+// What the check command prints.
+import unicode
+import ./audit { Audit }
+import ./entries { Entry, Fault, Misfit }
 import ./layout { lock_words }
-import ./routes { Gap, Route, Survey }
-import ./walks { Step }
+import ./omissions { Clash, Omissions }
+import ./plans { Need }
+import ./routes { Gap, Route }
+import ./walks { Part }
 
-pub fn route_list(survey: Survey) -> Text {
-  var text = gap_list(survey.gaps)
-  for route in survey.routes { text.add(route_words(route) + "\n") }
-  text + "{survey.routes.size.with_noun("route", "routes")}.\n"
+pub fn audit_text(audit: Audit, all_routes: [Route]) -> Text {
+  var text = gap_list(audit.gaps) + misfit_list(audit.misfits), omission_count = 0
+  for at, entry in audit.entries {
+    lines = omission_lines(entry, audit.omissions[at])
+    if lines.is_empty() { continue }
+    omission_count += lines.size
+    text.add("{heading(entry)}\n{unicode.format_table(lines, [])}\n")
+  }
+
+  text + scope(all_routes) + verdict_line(audit, omission_count)
 }
 
-fn route_words(route: Route) -> Text {
-  var text = "Route {route.title}: {path_words(route.steps)}\n"
-  for fork in route.forks {
-    if not fork.overlap.steps.is_empty() {
-      text.add("  overlap: {path_words(fork.overlap.steps)}\n")
-    }
+fn heading(entry: Entry) -> Text {
+  line = entry.row.line else return "Route {entry.title}"
+  "Route {entry.row.name}, {entry.title} (line {line})"
+}
 
-    if not fork.flank.is_empty() {
-      text.add("    flank: {fork.flank.map(each => guard_words(each.guard)).join(" ")}\n")
-    }
+// A line for each omission, with a column for what's missing and one for the track that causes it.
+fn omission_lines(entry: Entry, found: Omissions) -> List<List<Text>> {
+  var lines = List<List<Text>>()
+  if not entry.row.is_written() {
+    lines.push(["  missing row", "so it lacks all that follows"])
+  }
+
+  for need in found.unmet {
+    lines.push(["  missing {need.control.words()}", cause(entry, need)])
+  }
+
+  for other, clashes in found.unbarred.keys().group_by(clash => copy clash.other) {
+    lines.push(["  missing bar {other}", "both need {clash_words(clashes)}"])
+  }
+
+  lines
+}
+
+fn cause(entry: Entry, need: Need) -> Text {
+  part = need.place.part.name
+  section = need.place.section
+  text: Text = match need.reason {
+    :runs_over if need.control is :lock(_) => "the {part} runs over these points in {section}"
+    :runs_over => "the {part} runs over {section}"
+    :forks => "the overlap forks in {section}, and the row has to choose one way"
+    :flank => "protects the flank of the {part} at {section}"
+  }
+
+  if need.control is :lock(lock) and entry.row.has(:lock(lock.opposite())) {
+    return "{text} (the row has {lock_words([lock.opposite()])})"
   }
 
   text
 }
 
-fn guard_words(guard: Guard) -> Text {
-  match guard {
-    :signal(name) => name
-    :points(lock) => lock_words([lock])
-    :nothing(end) => "(open to {end})"
+fn clash_words(clashes: [Clash]) -> Text {
+  groups = clashes.group_by(clash => (clash.own_part, clash.other_part))
+  groups
+    .map(((own, other), group) => {
+      group.map(clash => copy clash.section).join(" ") + overlap_note(own, other)
+    })
+    .join(", and ")
+}
+
+table overlap_note(own: Part, other: Part) -> Str {
+  :route   | :route   => ""
+  :overlap | :route   => " (in this route's overlap)"
+  :route   | :overlap => " (in that route's overlap)"
+  :overlap | :overlap => " (in both overlaps)"
+}
+
+fn misfit_list(misfits: [Misfit]) -> Text {
+  lines = misfits.map(each => "row {each.row} (line {each.line}): {fault_words(each.fault)}")
+  headed_list("The table has mistakes", lines)
+}
+
+fn fault_words(fault: Fault) -> Text {
+  match fault {
+    :no_such_route(entry, exit, []) => "no route goes from {entry} to {exit}"
+    :no_such_route(entry, exit, via) => "no route goes from {entry} to {exit} via {lock_words(via)}"
+    :ambiguous(titles) => "it needs a via that picks one of {titles.join("; ")}"
+    :unknown(:row, name) => "it bars {name}, but no row has that name"
+    :unknown(kind, name) => "the layout has no {kind.name} named {name}"
   }
 }
 
-fn path_words(steps: [Step]) -> Text {
-  sections = walks.sections(steps).keys().join(" ")
-  locks = steps.filter_map(step => copy step.move.lock)
-  if locks.is_empty() { sections } else { "{sections} with {lock_words(locks)}" }
-}
-
-fn gap_list(gaps: Set<Gap>) -> Text {
-  if gaps.is_empty() { return "" }
-  "The layout is incomplete\n{gaps.map(gap => "  {gap_words(gap)}\n").join("")}\n"
+pub fn gap_list(gaps: Set<Gap>) -> Text {
+  headed_list("The layout is incomplete", gaps.map(gap_words))
 }
 
 fn gap_words(gap: Gap) -> Text {
@@ -57,5 +108,31 @@ fn gap_words(gap: Gap) -> Text {
       "the overlap of {route} comes back to {section}, which the train has already run over"
     :open_flank(route, section, end) =>
       "nothing can stop a vehicle from {end} running into the side of {route} at {section}"
+  }
+}
+
+fn headed_list(title: Str, lines: [Text]) -> Text {
+  if lines.is_empty() { return "" }
+  "{title}\n{lines.map(line => "  {line}\n").join("")}\n"
+}
+
+// Says what was audited, so that a clean report isn't taken for more than it is.
+fn scope(all_routes: [Route]) -> Text {
+  var text = "Audited {all_routes.size.with_noun("route", "routes")}.\n"
+  leaving = all_routes.count(route => route.leaves_layout)
+  if leaving > 0 {
+    text.add("Routes that leave the layout ({leaving}) were audited only as far as its edge.\n")
+  }
+
+  text
+}
+
+fn verdict_line(audit: Audit, omission_count: Int) -> Text {
+  omitted = omission_count.with_noun("omission", "omissions")
+  counts = "{omitted} and {audit.misfits.size.with_noun("mistake", "mistakes")} in the table"
+  match audit.verdict() {
+    :clean => "CLEAN: the table has no omissions.\n"
+    :table_at_fault => "FAILED: {counts}.\n"
+    :layout_incomplete => "INCOMPLETE: mend the layout and check again. So far, {counts}.\n"
   }
 }
