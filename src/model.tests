@@ -1,0 +1,163 @@
+// Compares the checker with the model railway, on made-up layouts.
+import ./audit
+import ./control_table
+import ./flank { Guard }
+import ./layout
+import ./railway { Pass, Port, Railway, Run }
+import ./routes { Fork, Route, Survey }
+import ./walks { Step }
+
+// A fork of a derived route, in the model's terms.
+data Derived { run: Run, guards: List<Guard> }
+
+fn derive(model: Railway, survey: Survey) -> List<Derived> {
+  survey.routes.flat_map(route => route.forks.map(fork => Derived {
+    run: Run {
+      entry: route.entry,
+      exit: route.exit,
+      route: passes(model, route.steps),
+      overlap: passes(model, fork.overlap.steps),
+    },
+    guards: fork.flank.map(protection => copy protection.guard),
+  }))
+}
+
+fn passes(model: Railway, steps: [Step]) -> List<Pass> {
+  steps.map(step => {
+    part = Int(step.piece)
+    joints = List.filled_by(model.parts[part].ports, number => model.joint(Port { part, number }))
+    from = joints.find(step.move.from) else panic("a move starts on its piece")
+    Pass { part, from, to: joints.find(step.move.to) else panic("a move ends on its piece") }
+  })
+}
+
+fn flank_locks(guards: [Guard]) -> List<Text> {
+  guards.filter_map(guard => if guard is :points(lock) { layout.lock_words([lock]) } else { none })
+}
+
+fn held_signals(guards: [Guard]) -> List<Text> {
+  guards.filter_map(guard => if guard is :signal(name) { copy name } else { none })
+}
+
+// Runs a check on many layouts, leaving out the few that have no signal, which are refused.
+fn for_each_railway(batch: Int, check: fn(Railway, Survey)) {
+  for seed in 250 * batch..250 * (batch + 1) {
+    model = railway.made_up(seed)
+    if not model.signals.is_empty() { check(model, routes.survey(layout.parse(model.text()))) }
+  }
+}
+
+test "the routes and overlaps are just those that trains take, however the points are set" {
+  for_each_railway(each(0..12), (model, survey) => {
+    traffic = model.traffic()
+    runs = derive(model, survey).map(each => copy each.run)
+    expect Set.of(runs) == Set.of(traffic.runs)
+    expect runs.size == traffic.runs.size
+
+    cut_short = survey.gaps.any(gap => gap is :endless_route(_, _) | :short_overlap(_, _))
+    expect cut_short == traffic.is_incomplete
+  })
+}
+
+// Where a vehicle could set off from.
+fn sources(model: Railway) -> List<Port> {
+  model.signals.keys() + model.ends.keys().filter(port => model.ends[port] is "buffer" | "boundary")
+}
+
+fn can_hit(model: Railway, run: Run, starts: [Port], guards: [Guard]) -> Bool {
+  model.can_hit_side(run, starts, flank_locks(guards), held_signals(guards))
+}
+
+test "with its flank protection, nothing runs into a route's side, or else the layout has a gap" {
+  for_each_railway(each(0..12), (model, survey) => {
+    for each in derive(model, survey) {
+      is_open = each.guards.any(guard => guard is :nothing(_))
+      expect can_hit(model, each.run, sources(model), each.guards) == is_open
+      if is_open { expect survey.gaps.any(gap => gap is :open_flank(_, _, _)) }
+    }
+  })
+}
+
+test "without any one of its guards, a vehicle from there runs into a route's side" {
+  for_each_railway(each(0..12), (model, survey) => {
+    for each in derive(model, survey) {
+      for guard in each.guards {
+        start = match guard {
+          :signal(name) => model.signals.keys().filter(port => railway.signal_name(port) == name)
+          :points(lock) => [Port { part: lock.points[1..].to_int() else panic("P3"), number: 0 }]
+          :nothing(_) => continue
+        }
+
+        expect can_hit(model, each.run, start, each.guards.filter(other => other != guard))
+        expect not can_hit(model, each.run, start, each.guards)
+      }
+    }
+  })
+}
+
+fn locks_of(model: Railway, each: Derived) -> List<Text> {
+  each.run.passes().filter_map(pass => model.lock(pass)) + flank_locks(each.guards)
+}
+
+fn sections_of(model: Railway, way: [Pass]) -> List<Text> {
+  way.map(pass => model.section(pass.part))
+}
+
+// From the spec: routes that need the same track conflict, except that a train's onward route may
+// share its overlap when their points agree.
+fn model_conflict(model: Railway, a: Derived, b: Derived) -> Bool {
+  both = Set.of(locks_of(model, a) + locks_of(model, b))
+  agree =
+    not both.any(lock => lock.ends_with("normal") and both.has(lock.replace("normal", "reverse")))
+  sections_of(model, a.run.passes()).any(section => {
+    lent_by_a = a.run.exit == b.run.entry and not sections_of(model, a.run.route).has(section)
+    lent_by_b = b.run.exit == a.run.entry and not sections_of(model, b.run.route).has(section)
+    sections_of(model, b.run.passes()).has(section) and not (agree and (lent_by_a or lent_by_b))
+  })
+}
+
+// A table with a row for each fork, which bars the rows that `bars` gives.
+fn table_of(
+  model: Railway,
+  all: [Derived],
+  bars: fn(Int) -> List<Text>,
+) -> List<control_table.Row> {
+  var text = ""
+  for at, each in all {
+    via = each.run.route.filter_map(pass => model.lock(pass))
+    text.add("route R{at} from {each.run.entry} to {each.run.exit}")
+    if not via.is_empty() { text.add(" via {via.join(" ")}") }
+    text.add("\nclear {sections_of(model, each.run.passes()).join(" ")}")
+    text.add("\nlock {locks_of(model, each).join(" ")}")
+    text.add("\nhold {held_signals(each.guards).join(" ")}\nbar {bars(at).join(" ")}\n")
+  }
+
+  control_table.parse(text)
+}
+
+test "the model's table is clean, and without its bars, just those are reported" {
+  var clean_count = 0
+  for_each_railway(each(0..12), (model, survey) => {
+    all = derive(model, survey)
+    bars = List.filled_by(all.size, at => {
+      others = List
+        .filled_by(all.size, other => other)
+        .filter(other => other != at and model_conflict(model, all[at], all[other]))
+      others.map(other => "R{other}")
+    })
+
+    track = layout.parse(model.text())
+    verdict = audit.run(track, survey, table_of(model, all, at => copy bars[at])).verdict()
+    expect verdict == if survey.gaps.is_empty() { :clean } else { :layout_incomplete }
+    if verdict is :clean { clean_count += 1 }
+
+    unbarred = audit.run(track, survey, table_of(model, all, _ => []))
+    expect unbarred.misfits == [] and unbarred.entries.size == all.size
+    for at, found in unbarred.omissions {
+      expect found.unmet.is_empty()
+      expect Set.of(found.unbarred.map(clash => copy clash.other)) == Set.of(bars[at])
+    }
+  })
+
+  expect clean_count >= 10  // Enough of the made-up layouts are complete.
+}

@@ -1,0 +1,216 @@
+// A model of a railway for tests, which shares nothing with the checker. It makes up a layout, and
+// moves a vehicle over it one piece at a time, with the points in a given setting.
+import random
+
+// Ports are numbered 0 and 1 on plain track. On points, 0 is the toe, 1 normal and 2 reverse. A
+// crossing joins 0 to 1, and 2 to 3.
+pub data Port { part: Int, number: Int }
+
+pub data Part { ports: Int, section: Int, lengths: [Int; 2] }
+
+pub data Railway {
+  parts: List<Part> = [],
+  links: Map<Port, Port> = Map(),
+  ends: Map<Port, Text> = Map(),
+  signals: Map<Port, Int> = Map(),  // At the port that a signal lets trains into, its overlap.
+}
+
+// A vehicle's way over one part.
+pub data Pass { part: Int, from: Int, to: Int }
+
+pub fn made_up(seed: Int) -> Railway {
+  var rng = random.new(seed), railway = Railway {}, free = List<Port>()
+  for part in 0..2 + rng.below(9) {
+    ports = [2, 2, 2, 3, 3, 3, 4][rng.below(7)]
+    lengths = [10 + 10 * rng.below(3), 10 + 10 * rng.below(3)]
+    railway.parts.push(Part { ports, section: part, lengths })
+    for number in 0..ports { free.push(Port { part, number }) }
+  }
+
+  rng.shuffle(edit free)
+  while free.pop() is some(port) {
+    if free.last() is some(other) and other.part != port.part and rng.chance(0.75) {
+      railway.links[port] = other
+      railway.links[other] = port
+      _ = free.pop()
+    } else {
+      railway.ends[port] = ["buffer", "boundary", "trap", "exit"][rng.below(4)]
+    }
+  }
+
+  railway.merge_some_sections(edit rng)
+  railway.add_signals(edit rng)
+  railway
+}
+
+fn Railway.merge_some_sections(edit self, edit rng: random.Rng) {
+  for part in 0..@parts.size {
+    other = @links.get(Port { part, number: 0 }) else continue
+    if other.part < part and rng.chance(0.3) { @parts[part].section = @parts[other.part].section }
+  }
+}
+
+fn Railway.add_signals(edit self, edit rng: random.Rng) {
+  for port, end in @ends {
+    if end is "buffer" | "boundary" and rng.chance(0.9) { @signals[port] = 10 * rng.below(5) }
+  }
+
+  for port, other in @links {
+    is_edge = @parts[port.part].section != @parts[other.part].section
+    if is_edge and rng.chance(0.4) { @signals[port] = 10 * rng.below(5) }
+  }
+}
+
+pub fn signal_name(port: Port) -> Text { "S{port.part}.{port.number}" }
+pub fn Railway.section(self, part: Int) -> Text { "T{@parts[part].section}" }
+
+pub fn Railway.joint(self, port: Port) -> Text {
+  first = if @links.get(port) is some(other) and other.part < port.part { other } else { port }
+  "j{first.part}.{first.number}"
+}
+
+pub fn Railway.text(self) -> Text {
+  var text = ""
+  for id, part in @parts {
+    at = List.filled_by(part.ports, number => @joint(Port { part: id, number }))
+    section = @section(id)
+    [one, two] = part.lengths
+    text.add(match part.ports {
+      2 => "track {section} from {at[0]} to {at[1]} {one}\n"
+      3 => "points P{id} in {section} toe {at[0]} normal {at[1]} {one} reverse {at[2]} {two}\n"
+      else => "crossing {section} from {at[0]} to {at[1]} {one} and {at[2]} to {at[3]} {two}\n"
+    })
+  }
+
+  for port, end in @ends { text.add("{end} {@joint(port)}\n") }
+  for port, overlap in @signals {
+    text.add("signal {signal_name(port)} at {@joint(port)} into {@section(port.part)}")
+    text.add(" overlap {overlap}\n")
+  }
+
+  text
+}
+
+// Every way to set all of the points. A setting is the parts whose points are reversed.
+pub fn Railway.settings(self) -> List<List<Int>> {
+  var all: List<List<Int>> = [[]]
+  for id, part in @parts {
+    if part.ports == 3 { all.append(all.map(setting => copy setting + [id])) }
+  }
+
+  all
+}
+
+// A vehicle runs through trailing points, whichever way they're set.
+pub fn Railway.pass(self, setting: [Int], entered: Port) -> Pass {
+  to = match (@parts[entered.part].ports, entered.number) {
+    (3, 0) => if setting.has(entered.part) { 2 } else { 1 }
+    (3, _) => 0
+    (_, number) => number ^ 1
+  }
+
+  Pass { part: entered.part, from: entered.number, to }
+}
+
+pub fn Pass.way_out(self) -> Port { Port { part: @part, number: @to } }
+fn Pass.is_second_way(self) -> Bool { max(@from, @to) >= 2 }
+
+pub fn Railway.length(self, pass: Pass) -> Int {
+  @parts[pass.part].lengths[if pass.is_second_way() { 1 } else { 0 }]
+}
+
+// The word in a control table that locks the points for this pass.
+pub fn Railway.lock(self, pass: Pass) -> Text? {
+  if @parts[pass.part].ports != 3 { return none }
+  "P{pass.part}={if pass.is_second_way() { "reverse" } else { "normal" }}"
+}
+
+// A train's run from a signal to the end of its overlap.
+pub data Run { entry: Text, exit: Text, route: List<Pass>, overlap: List<Pass> = [] }
+
+pub fn Run.passes(self) -> List<Pass> { @route + @overlap }
+
+// Every run, and whether any train met something that the layout doesn't account for.
+pub data Traffic { runs: List<Run> = [], is_incomplete: Bool = false }
+
+pub fn Railway.traffic(self) -> Traffic {
+  var traffic = Traffic {}
+  for setting in @settings() {
+    for signal, _ in @signals { traffic.drive(self, setting, signal) }
+  }
+
+  traffic
+}
+
+fn Traffic.drive(edit self, railway: Railway, setting: [Int], signal: Port) {
+  var run = Run { entry: signal_name(signal), exit: "", route: [] }, at = signal
+  while run.route.is_empty() or not railway.signals.has(at) {
+    if run.route.any(pass => pass.part == at.part) {
+      @is_incomplete = true
+      return
+    }
+
+    pass = railway.pass(setting, at)
+    run.route.push(pass)
+    if railway.ends.get(pass.way_out()) is some(end) {
+      if end != "trap" {
+        @runs.push_unique(Run { ..run, exit: railway.joint(pass.way_out()) })
+      }
+
+      return
+    }
+
+    at = railway.links[pass.way_out()]
+  }
+
+  run.exit = signal_name(at)
+  if not run.overrun(railway, setting, at) { @is_incomplete = true }
+  @runs.push_unique(run)
+}
+
+// Returns false if the layout can't provide the overlap.
+fn Run.overrun(edit self, railway: Railway, setting: [Int], signal: Port) -> Bool {
+  var at = signal, left = railway.signals[signal]
+  while left > 0
+      or (@overlap.last() is some(last)
+        and railway.section(last.part) == railway.section(at.part)) {
+    if @passes().any(pass => pass.part == at.part) { return false }
+
+    pass = railway.pass(setting, at)
+    @overlap.push(pass)
+    left -= railway.length(pass)
+    if railway.ends.get(pass.way_out()) is some(end) {
+      return left <= 0 or end is "buffer" | "trap"
+    }
+
+    at = railway.links[pass.way_out()]
+  }
+
+  true
+}
+
+// Whether a vehicle that starts at one of `starts` can run into the side of a run, when the points
+// obey `locks`, and it stops at nothing but the signals in `held`.
+pub fn Railway.can_hit_side(self, run: Run, starts: [Port], locks: [Text], held: [Text]) -> Bool {
+  @settings().any(setting => {
+    obeys_locks = every part in 0..@parts.size {
+      not locks.has("P{part}={if setting.has(part) { "normal" } else { "reverse" }}")
+    }
+
+    obeys_locks and starts.any(start => @hits_side(run.passes(), setting, start, held))
+  })
+}
+
+fn Railway.hits_side(self, path: [Pass], setting: [Int], start: Port, held: [Text]) -> Bool {
+  var at = start
+  for _ in 0..4 * @parts.size {
+    if held.has(signal_name(at)) { return false }
+    if path.first_where(pass => pass.part == at.part) is some(pass) {
+      return at.number != pass.from and at.number != pass.to
+    }
+
+    at = @links.get(@pass(setting, at).way_out()) else return false
+  }
+
+  false  // It's going round in circles.
+}
