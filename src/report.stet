@@ -121,7 +121,9 @@ fn scope(all_routes: [Route]) -> Text {
   var text = "Audited {all_routes.size.with_noun("route", "routes")}.\n"
   leaving = all_routes.count(route => route.leaves_layout)
   if leaving > 0 {
-    text.add("Routes that leave the layout ({leaving}) were audited only as far as its edge.\n")
+    text.add(
+      "Routes that leave the layout ({leaving.with_commas()}) were audited only as far as its edge.\n"
+    )
   }
 
   text

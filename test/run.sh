@@ -18,18 +18,20 @@ expect_text() {
   grep -qF -- "$2" "$1" || { echo "expected '$2' in $1, but got: $(cat "$1")"; exit 1; }
 }
 
-cat > siding.layout <<'END'
-overlap 100
-boundary west
-buffer stop
-track A from west to joint 300
-track B from joint to stop 200
-signal S1 at west into A
-signal S2 at joint into A
-END
+examples=$(dirname "$0")/../examples
 
-expect_exit 0 "$PROGRAM" routes siding.layout
-expect_text out 'Route S1 to stop: A B'
+expect_exit 0 "$PROGRAM" routes "$examples/station.layout"
+diff "$(dirname "$0")/station.routes" out
+
+expect_exit 0 "$PROGRAM" check "$examples/station.layout" "$examples/station.table"
+expect_text out CLEAN
+
+expect_exit 1 "$PROGRAM" check "$examples/station.layout" "$examples/faulty.table"
+expect_text out 'FAILED: 5 omissions and 1 mistake'
+
+sed 's/^overlap 180/overlap 900/' "$examples/station.layout" > short.layout
+expect_exit 2 "$PROGRAM" check short.layout "$examples/station.table"
+expect_text out 'the overlap of S1 to S3 needs 50 m of track beyond east'
 
 expect_exit 2 "$PROGRAM" routes missing
 expect_text err 'no such file or folder'

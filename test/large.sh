@@ -1,0 +1,55 @@
+#!/bin/sh
+# Runs the built program on inputs that are far larger than any real interlocking.
+set -eu
+examples=$(dirname "$0")/../examples
+
+expect_last_line() {
+  [ "$(tail -n 1 out)" = "$1" ] || { echo "expected '$1', but got: $(tail -n 1 out)"; exit 1; }
+}
+
+# Prints 2,000 copies of a file, with the copy's number added to each name.
+repeat() {
+  awk '
+    /^#/ || /^overlap/ { next }
+    { lines[++count] = $0 }
+    END {
+      for (copy = 1; copy <= 2000; copy++) for (i = 1; i <= count; i++) {
+        line = lines[i]
+        gsub(/T[A-J]|[PSj][0-9]|[1-6][MLTEW]|west|east|spur/, "&." copy, line)
+        print line
+      }
+    }' "$1"
+}
+
+# 16,000 routes, with a complete table, and then with a signal left out of two rows.
+{ echo 'overlap 180'; repeat "$examples/station.layout"; } > many.layout
+repeat "$examples/station.table" > many.table
+"$PROGRAM" check many.layout many.table > out
+grep -qx 'Audited 16,000 routes.' out
+expect_last_line 'CLEAN: the table has no omissions.'
+
+sed 's/hold  S3.1234 S4.1234$/hold  S4.1234/' many.table > slip.table
+"$PROGRAM" check many.layout slip.table > out || [ $? = 1 ]
+expect_last_line 'FAILED: 2 omissions and 0 mistakes in the table.'
+
+# One route over 100,000 sections, with an empty table.
+awk 'BEGIN {
+  print "overlap 0\nboundary j0\nexit j100000\nsignal S at j0 into T0"
+  for (i = 0; i < 100000; i++) print "track T" i " from j" i " to j" i + 1 " 10"
+}' > long.layout
+: > empty.table
+"$PROGRAM" check long.layout empty.table > out || [ $? = 1 ]
+expect_last_line 'FAILED: 100,001 omissions and 0 mistakes in the table.'
+
+# Eight loops in a row make 256 routes, and each conflicts with all of the others. Each lacks its
+# row, 24 sections, 16 locks and 255 bars.
+awk 'BEGIN {
+  print "overlap 0\nboundary j0\nexit j8\nsignal S at j0 into A0"
+  for (i = 0; i < 8; i++) {
+    print "points P" i " in A" i " toe j" i " normal a" i " 30 reverse b" i " 30"
+    print "track M" i " from a" i " to c" i " 99\ntrack L" i " from b" i " to d" i " 99"
+    print "points Q" i " in B" i " toe j" i + 1 " normal c" i " 30 reverse d" i " 30"
+  }
+}' > dense.layout
+"$PROGRAM" check dense.layout empty.table > out || [ $? = 1 ]
+expect_last_line 'FAILED: 75,776 omissions and 0 mistakes in the table.'
