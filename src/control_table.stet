@@ -28,6 +28,9 @@ pub fn Control.words(self) -> Text {
 }
 
 pub fn Row.has(self, control: Control) -> Bool {
+  // One row can never pass for locking the same points both ways.
+  claim if result and control is :lock(lock) { @locks.get(lock.points) == lock.position }
+
   match control {
     :clear(section) => @clear.has(section)
     :lock(lock) => @locks.get(lock.points) is some(position) and position == lock.position

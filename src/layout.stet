@@ -8,6 +8,8 @@ pub type Position = normal | reverse
 pub data Lock { points: Text, position: Position }
 
 pub fn Lock.opposite(self) -> Lock {
+  claim result.points == @points and result.position != @position
+
   Lock { ..self, position: if @position is :normal { :reverse } else { :normal } }
 }
 
