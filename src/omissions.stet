@@ -144,11 +144,7 @@ fn users_by_section(entries: [Entry]) -> Users {
   claim lists_all(result, entries)
 
   var users = Users()
-  for at, entry in entries {
-    invariant lists_all(users, entries[..at])
-
-    add_user(edit users, at, entry)
-  }
+  for at, entry in entries { add_user(edit users, at, entry) }
 
   users
 }
