@@ -9,6 +9,9 @@
   demanded, already keep such routes apart.
 - **Must the track between a route and its flank protection be clear?** Some railways ask for that.
   The spec doesn't, so it isn't demanded.
+- **Is a layout incomplete if a route runs off its edge?** Every through line has a last signal, so
+  not if the edge is declared as a boundary or an exit. That route is audited as far as the edge,
+  and the report says so. An overlap that doesn't fit inside the edge does make it incomplete.
 
 ## Rules that must always hold
 1. Every route that a signal can send a train along is found, with every way that its overlap can run.
@@ -20,3 +23,24 @@
    its overlap.
 5. An incomplete layout never earns a clean report.
 6. Every omission that's reported is real, so a complete table is reported clean.
+
+## Other rules that a user would notice
+- An overlap may be shorter than its length if it ends at a buffer or in a trap. A length may be 0.
+- A route that ends at a buffer, a boundary or an exit has no overlap.
+- An overlap needs flank protection just as its route does, and so do both sides of a crossing.
+- Only the nearest flank protection is accepted. A signal or points further back don't stand in for it.
+- Points whose two legs both lead to the route, as in a scissors crossover, protect nothing. What
+  lies beyond their toe is demanded instead.
+- A flank that leads only to a trap, to an exit or back to the route needs no protection.
+- Whether two routes' points agree takes in their flank locks too.
+- Each set of points is locked by its own name, even if two ends of a crossover work together.
+- Two rows for the same route have to bar each other.
+- A route with no row is reported with all that it would need, for every fork of its overlap, and so
+  is each row that would have to bar it.
+- A row may demand more than is needed, but a name that's unknown, or a row that fits no route or
+  several, is a mistake that keeps the table from being clean.
+- A table is refused if it locks points both ways in one row, or gives two rows the same name.
+- A file that's refused has its mistakes printed on standard error, with their lines, and no verdict.
+- Names are case-sensitive. A signal can't have the name of an end, and has to stand where two
+  sections meet, or at an end.
+- The report follows the order of the layout's signals, and not that of the table's rows.
