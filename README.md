@@ -48,8 +48,8 @@ track meet at named joints, and lengths are whole meters. The lines may come in 
 
 Pieces that touch may share a section. Build a slip from points and a crossing in one section.
 
-A layout is refused if a joint is loose or overfull, a name is repeated or unknown, or a signal or
-an overlap length is lacking. It's audited, but reported as incomplete, if:
+A layout is refused if a joint doesn't join exactly two things, a name is repeated or unknown, or it
+has no signals or no overlap length. It's audited, but reported as incomplete, if:
 - an overlap runs past a boundary or an exit, or back onto its own route
 - a train from a buffer or a boundary gets to points, a crossing or another end before a signal
 - nothing can protect a flank
