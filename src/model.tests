@@ -4,6 +4,7 @@ import ./control_table
 import ./flank { Guard }
 import ./layout
 import ./railway { Pass, Port, Railway, Run }
+import ./report
 import ./routes { Fork, Route, Survey }
 import ./walks { Step }
 
@@ -53,16 +54,19 @@ test "the routes and overlaps are just those that trains take, however the point
     runs = derive(model, survey).map(each => copy each.run)
     expect Set.of(runs) == Set.of(traffic.runs)
     expect runs.size == traffic.runs.size
+  })
+}
 
-    cut_short = survey.gaps.any(gap => gap is :endless_route(_, _) | :short_overlap(_, _))
-    expect cut_short == traffic.is_incomplete
+test "the gaps that are reported are just those that trains run into" {
+  for_each_railway(each(0..12), (model, survey) => {
+    gaps = Set.of(survey.gaps.keys().filter(gap => gap is not :open_flank(_, _, _)))
+    reported = report.gap_list(gaps).lines().filter_map(line => line.strip_prefix("  "))
+    expect reported.map(line => "{line}").sorted() == model.traffic().gaps(model).keys().sorted()
   })
 }
 
 // Where a vehicle could set off from.
-fn sources(model: Railway) -> List<Port> {
-  model.signals.keys() + model.ends.keys().filter(port => model.ends[port] is "buffer" | "boundary")
-}
+fn sources(model: Railway) -> List<Port> { model.signals.keys() + model.ways_in() }
 
 fn can_hit(model: Railway, run: Run, starts: [Port], guards: [Guard]) -> Bool {
   model.can_hit_side(run, starts, flank_locks(guards), held_signals(guards))

@@ -130,8 +130,13 @@ pub data Run { entry: Text, exit: Text, route: List<Pass>, overlap: List<Pass> =
 
 pub fn Run.passes(self) -> List<Pass> { @route + @overlap }
 
-// Every run, and whether any train met something that the layout doesn't account for.
-pub data Traffic { runs: List<Run> = [], is_incomplete: Bool = false }
+// What happens when a train is sent from each signal and each end, in every setting of the points.
+pub data Traffic {
+  runs: List<Run> = [],
+  shortfalls: Map<Run, Text> = Map(),  // What's wrong with a run's overlap.
+  strays: Set<Text> = Set(),           // A sentence about each train whose way is in no route.
+  visited: Set<Int> = Set(),           // The parts that any train ran over.
+}
 
 pub fn Railway.traffic(self) -> Traffic {
   var traffic = Traffic {}
@@ -139,19 +144,27 @@ pub fn Railway.traffic(self) -> Traffic {
     for signal, _ in @signals { traffic.drive(self, setting, signal) }
   }
 
+  for end in @ways_in() { traffic.come_in(self, end) }
   traffic
+}
+
+// The ends that a vehicle can come from.
+pub fn Railway.ways_in(self) -> List<Port> {
+  @ends.keys().filter(port => @ends[port] is "buffer" | "boundary")
 }
 
 fn Traffic.drive(edit self, railway: Railway, setting: [Int], signal: Port) {
   var run = Run { entry: signal_name(signal), exit: "", route: [] }, at = signal
   while run.route.is_empty() or not railway.signals.has(at) {
     if run.route.any(pass => pass.part == at.part) {
-      @is_incomplete = true
+      section = railway.section(at.part)
+      @strays.add("a train from {run.entry} comes back to {section} without meeting a signal")
       return
     }
 
     pass = railway.pass(setting, at)
     run.route.push(pass)
+    @visited.add(pass.part)
     if railway.ends.get(pass.way_out()) is some(end) {
       if end != "trap" {
         @runs.push_unique(Run { ..run, exit: railway.joint(pass.way_out()) })
@@ -164,29 +177,79 @@ fn Traffic.drive(edit self, railway: Railway, setting: [Int], signal: Port) {
   }
 
   run.exit = signal_name(at)
-  if not run.overrun(railway, setting, at) { @is_incomplete = true }
+  if run.overrun(railway, setting, at) is some(shortfall) { @shortfalls[run] = shortfall }
   @runs.push_unique(run)
 }
 
-// Returns false if the layout can't provide the overlap.
-fn Run.overrun(edit self, railway: Railway, setting: [Int], signal: Port) -> Bool {
+// Returns what's wrong, if the layout can't provide the overlap.
+fn Run.overrun(edit self, railway: Railway, setting: [Int], signal: Port) -> Text? {
   var at = signal, left = railway.signals[signal]
   while left > 0
       or (@overlap.last() is some(last)
         and railway.section(last.part) == railway.section(at.part)) {
-    if @passes().any(pass => pass.part == at.part) { return false }
+    if @passes().any(pass => pass.part == at.part) {
+      return "comes back to {railway.section(at.part)}, which the train has already run over"
+    }
 
     pass = railway.pass(setting, at)
     @overlap.push(pass)
     left -= railway.length(pass)
     if railway.ends.get(pass.way_out()) is some(end) {
-      return left <= 0 or end is "buffer" | "trap"
+      if left <= 0 or end is "buffer" | "trap" { return none }
+      return "needs {left} m of track beyond {railway.joint(pass.way_out())}"
     }
 
     at = railway.links[pass.way_out()]
   }
 
-  true
+  none
+}
+
+// Until it meets a signal, a train from an end may only run over plain track.
+fn Traffic.come_in(edit self, railway: Railway, end: Port) {
+  var at = end
+  while not railway.signals.has(at) {
+    if railway.parts[at.part].ports == 2 {
+      @visited.add(at.part)
+      if railway.links.get(railway.pass([], at).way_out()) is some(next) {
+        at = next
+        continue
+      }
+    }
+
+    section = railway.section(at.part)
+    @strays.add("a train from {railway.joint(end)} gets to {section} without meeting a signal")
+    return
+  }
+}
+
+// How a report names a run's route.
+pub fn Traffic.title(self, railway: Railway, run: Run) -> Text {
+  has_twin = @runs.any(
+    other => other.entry == run.entry and other.exit == run.exit and other.route != run.route
+  )
+  via = run.route.filter(pass => pass.from == 0).filter_map(pass => railway.lock(pass))
+  "{run.entry} to {run.exit}" + if has_twin { " via {via.join(" ")}" } else { "" }
+}
+
+// What a report has to say about the layout, apart from open flanks.
+pub fn Traffic.gaps(self, railway: Railway) -> Set<Text> {
+  var gaps = copy @strays
+  for run, shortfall in @shortfalls {
+    gaps.add("the overlap of {@title(railway, run)} {shortfall}")
+  }
+
+  for signal in railway.signals.keys().map(signal_name) {
+    if not @runs.any(run => run.entry == signal) { gaps.add("no route starts at {signal}") }
+  }
+
+  for part in 0..railway.parts.size {
+    if not @visited.has(part) {
+      gaps.add("no route or approach runs over all of {railway.section(part)}")
+    }
+  }
+
+  gaps
 }
 
 // Whether a vehicle that starts at one of `starts` can run into the side of a run, when the points

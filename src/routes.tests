@@ -41,6 +41,39 @@ test "a train that comes in has to meet a signal before any points" {
   ]
 }
 
+test "a train that comes in has to meet a signal before a crossing, even if there's one after it" {
+  text = """
+    overlap 0
+    boundary w
+    {each("boundary", "buffer")} n
+    exit e
+    exit s
+    track A from n to a 50
+    crossing X from w to e 20 and a to b 20
+    track B from b to s 50
+    signal SW at w into X
+    signal SB at b into B
+
+    """
+
+  expect survey_of(text).gaps.keys() == [:open_flank("SW to e", "X", "n"), :unsignaled("n", "X")]
+  expect survey_of(text + "signal SN at a into X").gaps.is_empty()
+}
+
+test "a signal whose only way leads into a trap has no route" {
+  text = """
+    overlap 0
+    boundary w
+    trap t
+    track A from w to a 50
+    track B from a to t 50
+    signal S1 at w into A
+    signal S2 at a into B
+    """
+
+  expect survey_of(text).gaps.keys() == [:no_route("S2")]
+}
+
 test "a line with signals for one direction has to end in an exit" {
   line = "overlap 0\nboundary w\nexit e\ntrack A from w to e 9\nsignal S at w into A"
   expect survey_of(line).gaps.keys() == []
