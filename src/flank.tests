@@ -54,3 +54,23 @@ test "a crossing needs protection on both sides, unless trains only leave that w
   expect guards(diamond.replace("exit s", "boundary s") + "signal SS at s into X", "SW to e")
     == ["SN@X SS@X"]
 }
+
+test "the flank of a crossing in an overlap is put down to the overlap" {
+  text = """
+    overlap 10
+    boundary w
+    boundary n
+    exit e
+    exit s
+    track A from w to a 100
+    crossing X from a to e 20 and n to s 20
+    signal S1 at w into A
+    signal S2 at a into X
+    signal SN at n into X
+    """
+
+  expect route_of(text, "S1 to S2").forks[0].flank
+    == [Protection { guard: :signal("SN"), place: Place { section: "X", part: :overlap } }]
+  expect route_of(text, "S2 to e").forks[0].flank
+    == [Protection { guard: :signal("SN"), place: Place { section: "X", part: :route } }]
+}

@@ -1,15 +1,17 @@
 // Compares the checker with the model railway, on made-up layouts.
 import ./audit
 import ./control_table
-import ./flank { Guard }
+import ./flank { Guard, Protection }
 import ./layout
-import ./railway { Pass, Port, Railway, Run }
+import ./railway { Flank, Pass, Port, Railway, Run, Spot }
 import ./report
 import ./routes { Fork, Route, Survey }
 import ./walks { Step }
 
 // A fork of a derived route, in the model's terms.
-data Derived { run: Run, guards: List<Guard> }
+data Derived { run: Run, flank: List<Protection> }
+
+fn Derived.guards(self) -> List<Guard> { @flank.map(protection => copy protection.guard) }
 
 fn derive(model: Railway, survey: Survey) -> List<Derived> {
   survey.routes.flat_map(route => route.forks.map(fork => Derived {
@@ -19,7 +21,7 @@ fn derive(model: Railway, survey: Survey) -> List<Derived> {
       route: passes(model, route.steps),
       overlap: passes(model, fork.overlap.steps),
     },
-    guards: fork.flank.map(protection => copy protection.guard),
+    flank: fork.flank,
   }))
 }
 
@@ -59,8 +61,7 @@ test "the routes and overlaps are just those that trains take, however the point
 
 test "the gaps that are reported are just those that trains run into" {
   for_each_railway(each(0..12), (model, survey) => {
-    gaps = Set.of(survey.gaps.keys().filter(gap => gap is not :open_flank(_, _, _)))
-    reported = report.gap_list(gaps).lines().filter_map(line => line.strip_prefix("  "))
+    reported = report.gap_list(survey.gaps).lines().filter_map(line => line.strip_prefix("  "))
     expect reported.map(line => "{line}").sorted() == model.traffic().gaps(model).keys().sorted()
   })
 }
@@ -75,8 +76,8 @@ fn can_hit(model: Railway, run: Run, starts: [Port], guards: [Guard]) -> Bool {
 test "with its flank protection, nothing runs into a route's side, or else the layout has a gap" {
   for_each_railway(each(0..12), (model, survey) => {
     for each in derive(model, survey) {
-      is_open = each.guards.any(guard => guard is :nothing(_))
-      expect can_hit(model, each.run, sources(model), each.guards) == is_open
+      is_open = each.guards().any(guard => guard is :nothing(_))
+      expect can_hit(model, each.run, sources(model), each.guards()) == is_open
       if is_open { expect survey.gaps.any(gap => gap is :open_flank(_, _, _)) }
     }
   })
@@ -85,22 +86,41 @@ test "with its flank protection, nothing runs into a route's side, or else the l
 test "without any one of its guards, a vehicle from there runs into a route's side" {
   for_each_railway(each(0..12), (model, survey) => {
     for each in derive(model, survey) {
-      for guard in each.guards {
+      for guard in each.guards() {
         start = match guard {
           :signal(name) => model.signals.keys().filter(port => railway.signal_name(port) == name)
           :points(lock) => [Port { part: lock.points[1..].to_int() else panic("P3"), number: 0 }]
           :nothing(_) => continue
         }
 
-        expect can_hit(model, each.run, start, each.guards.filter(other => other != guard))
-        expect not can_hit(model, each.run, start, each.guards)
+        expect can_hit(model, each.run, start, each.guards().filter(other => other != guard))
+        expect not can_hit(model, each.run, start, each.guards())
       }
     }
   })
 }
 
+test "the guards are just the nearest ones, and each is put down to the track that it protects" {
+  for_each_railway(each(0..12), (model, survey) => {
+    for each in derive(model, survey) {
+      var found = Flank {}
+      for protection in each.flank {
+        spot = Spot { part: protection.place.part.name, section: protection.place.section }
+        match protection.guard {
+          :signal(name) => found.holds[name] = spot
+          :points(lock) => found.locks[layout.lock_words([lock])] = spot
+          :nothing(end) => found.open_ends[end] = spot
+        }
+      }
+
+      expect found == model.flank(each.run)
+      expect each.flank.size == found.holds.size + found.locks.size + found.open_ends.size
+    }
+  })
+}
+
 fn locks_of(model: Railway, each: Derived) -> List<Text> {
-  each.run.passes().filter_map(pass => model.lock(pass)) + flank_locks(each.guards)
+  each.run.passes().filter_map(pass => model.lock(pass)) + flank_locks(each.guards())
 }
 
 fn sections_of(model: Railway, way: [Pass]) -> List<Text> {
@@ -133,7 +153,7 @@ fn table_of(
     if not via.is_empty() { text.add(" via {via.join(" ")}") }
     text.add("\nclear {sections_of(model, each.run.passes()).join(" ")}")
     text.add("\nlock {locks_of(model, each).join(" ")}")
-    text.add("\nhold {held_signals(each.guards).join(" ")}\nbar {bars(at).join(" ")}\n")
+    text.add("\nhold {held_signals(each.guards()).join(" ")}\nbar {bars(at).join(" ")}\n")
   }
 
   control_table.parse(text)

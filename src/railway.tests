@@ -232,11 +232,18 @@ pub fn Traffic.title(self, railway: Railway, run: Run) -> Text {
   "{run.entry} to {run.exit}" + if has_twin { " via {via.join(" ")}" } else { "" }
 }
 
-// What a report has to say about the layout, apart from open flanks.
+// What a report has to say about the layout.
 pub fn Traffic.gaps(self, railway: Railway) -> Set<Text> {
   var gaps = copy @strays
   for run, shortfall in @shortfalls {
     gaps.add("the overlap of {@title(railway, run)} {shortfall}")
+  }
+
+  for run in @runs {
+    for end, spot in railway.flank(run).open_ends {
+      side = "the side of {@title(railway, run)} at {spot.section}"
+      gaps.add("nothing can stop a vehicle from {end} running into {side}")
+    }
   }
 
   for signal in railway.signals.keys().map(signal_name) {
@@ -260,20 +267,74 @@ pub fn Railway.can_hit_side(self, run: Run, starts: [Port], locks: [Text], held:
       not locks.has("P{part}={if setting.has(part) { "normal" } else { "reverse" }}")
     }
 
-    obeys_locks and starts.any(start => @hits_side(run.passes(), setting, start, held))
+    obeys_locks and starts.any(start => @side_hit(run.passes(), setting, start, held) is not none)
   })
 }
 
-fn Railway.hits_side(self, path: [Pass], setting: [Int], start: Port, held: [Text]) -> Bool {
+// Returns the position in the path at which a vehicle runs into its side, if it does.
+fn Railway.side_hit(self, path: [Pass], setting: [Int], start: Port, held: [Text]) -> Int? {
   var at = start
   for _ in 0..4 * @parts.size {
-    if held.has(signal_name(at)) { return false }
-    if path.first_where(pass => pass.part == at.part) is some(pass) {
-      return at.number != pass.from and at.number != pass.to
+    if held.has(signal_name(at)) { return none }
+    if path.find_where(pass => pass.part == at.part) is some(hit) {
+      return if at.number == path[hit].from or at.number == path[hit].to { none } else { hit }
     }
 
-    at = @links.get(@pass(setting, at).way_out()) else return false
+    at = try @links.get(@pass(setting, at).way_out())
   }
 
-  false  // It's going round in circles.
+  none  // It's going round in circles.
+}
+
+// The part of a run, "route" or "overlap", and the section there.
+pub data Spot { part: Text, section: Text }
+
+pub fn Railway.spot(self, run: Run, at: Int) -> Spot {
+  part = if at < run.route.size { "route" } else { "overlap" }
+  Spot { part, section: @section(run.passes()[at].part) }
+}
+
+// If no setting of the points saves a run's side from this vehicle, returns the furthest spot along
+// the run that it can hit.
+fn Railway.certain_hit(self, run: Run, start: Port, held: [Text]) -> Spot? {
+  path = run.passes()
+  var furthest = 0
+  for setting in @settings() {
+    furthest = max(furthest, try @side_hit(path, setting, start, held))
+  }
+
+  @spot(run, furthest)
+}
+
+// The last chances to stop a vehicle from hitting a run's side, each with the spot that it would
+// hit.
+pub data Flank {
+  holds: Map<Text, Spot> = Map(),
+  locks: Map<Text, Spot> = Map(),
+  open_ends: Map<Text, Spot> = Map(),  // From these, there's no chance at all.
+}
+
+// This drives vehicles toward the run, where the checker searches outward from it.
+pub fn Railway.flank(self, run: Run) -> Flank {
+  var flank = Flank {}
+  signals = @signals.keys().map(signal_name)
+  for port, _ in @signals {
+    name = signal_name(port)
+    if @certain_hit(run, port, signals.filter(other => other != name)) is some(spot) {
+      flank.holds[name] = spot
+    }
+  }
+
+  for part in 0..@parts.size {
+    if @parts[part].ports != 3 or run.passes().any(pass => pass.part == part) { continue }
+    by_leg = [1, 2].map(number => @certain_hit(run, try @links.get(Port { part, number }), signals))
+    if by_leg is [some(spot), none] { flank.locks["P{part}=reverse"] = spot }
+    if by_leg is [none, some(spot)] { flank.locks["P{part}=normal"] = spot }
+  }
+
+  for end in @ways_in() {
+    if @certain_hit(run, end, signals) is some(spot) { flank.open_ends[@joint(end)] = spot }
+  }
+
+  flank
 }
