@@ -1,5 +1,8 @@
 // These tests run the real main on a simulated machine.
+import random
 import server/scenarios { CommandResult, run_command, start_command, write_file }
+import ./model_table
+import ./railway
 import ./samples { balloon, station, station_table, two_ways }
 
 const faulty_table: Str = embed "../examples/faulty.table"
@@ -173,5 +176,65 @@ test "a table that can't be read gets no verdict" with scenarios {
       exit_code: 2,
       stderr: "interlock: x:1: a route line has to come before this\n",
     }
+  })
+}
+
+test "a missing bar names every section that both routes need" with scenarios {
+  with_tool(() => {
+    write_file("x", station_table.replace("1M 1L 1T 2L 3E 5E 6W", "1L 1T 2L 3E 5E 6W"))
+    expect run_command("check station x").stdout.starts_with("""
+      Route 2M, S2 to S4 (line 23)
+        missing bar 1M  both need TH TF (in that route's overlap), and TD, and TC TB (in this route's overlap)
+
+      """)
+
+    write_file("x", station_table.replace("1M 1L 2M 2L 3E\n", "1M 1L 2M 2L\n"))
+    expect run_command("check station x").stdout.starts_with("""
+      Route 5E, S5 to east (line 46)
+        missing bar 3E  both need TF TH TJ
+
+      """)
+  })
+}
+
+// Checks a made-up layout and a damaged table, with their lines and rows in any order, and returns
+// the exit code.
+fn check_against_model(model: railway.Railway, edit rng: random.Rng) -> Int {
+  var lines = model.text().lines().map(line => "{line}")
+  var rows = model_table.damaged_table(model, edit rng)
+  rng.shuffle(edit lines)
+  write_file("made-up.layout", lines.join("\n"))
+  write_file("made-up.table", model_table.write_table(model, edit rows))
+  result = run_command("check made-up.layout made-up.table")
+
+  expected = model_table.findings(model, rows)
+  expect model_table.read_report(result.stdout) == expected
+
+  counts = "{expected.line_count.with_noun("omission", "omissions")} and 0 mistakes in the table"
+  gaps = model.traffic().gaps(model)
+  (exit_code, verdict) = if not gaps.is_empty() {
+    (2, "INCOMPLETE: mend the layout and check again. So far, {counts}.")
+  } else if expected.line_count > 0 {
+    (1, "FAILED: {counts}.")
+  } else {
+    (0, "CLEAN: the table has no omissions.")
+  }
+
+  for gap in gaps { expect result.stdout.contains("\n  {gap}\n") }
+  expect result.stdout.lines().last() == verdict
+  expect result.exit_code == exit_code and result.stderr == ""
+  exit_code
+}
+
+test "the report on a damaged table says just what the model says" with scenarios {
+  batch = each(0..12)
+  with_tool(() => {
+    var rng = random.new(batch), exit_codes = Set<Int>()
+    for seed in 250 * batch..250 * (batch + 1) {
+      model = railway.made_up(seed)
+      if not model.signals.is_empty() { exit_codes.add(check_against_model(model, edit rng)) }
+    }
+
+    expect exit_codes == Set.of([0, 1, 2])
   })
 }

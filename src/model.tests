@@ -1,8 +1,9 @@
 // Compares the checker with the model railway, on made-up layouts.
-import ./audit
+import ./audit { Audit }
 import ./control_table
 import ./flank { Guard, Protection }
 import ./layout
+import ./model_table { Row }
 import ./railway { Flank, Pass, Port, Railway, Run, Spot }
 import ./report
 import ./routes { Fork, Route, Survey }
@@ -119,67 +120,33 @@ test "the guards are just the nearest ones, and each is put down to the track th
   })
 }
 
-fn locks_of(model: Railway, each: Derived) -> List<Text> {
-  each.run.passes().filter_map(pass => model.lock(pass)) + flank_locks(each.guards())
-}
-
-fn sections_of(model: Railway, way: [Pass]) -> List<Text> {
-  way.map(pass => model.section(pass.part))
-}
-
-// From the spec: routes that need the same track conflict, except that a train's onward route may
-// share its overlap when their points agree.
-fn model_conflict(model: Railway, a: Derived, b: Derived) -> Bool {
-  both = Set.of(locks_of(model, a) + locks_of(model, b))
-  agree =
-    not both.any(lock => lock.ends_with("normal") and both.has(lock.replace("normal", "reverse")))
-  sections_of(model, a.run.passes()).any(section => {
-    lent_by_a = a.run.exit == b.run.entry and not sections_of(model, a.run.route).has(section)
-    lent_by_b = b.run.exit == a.run.entry and not sections_of(model, b.run.route).has(section)
-    sections_of(model, b.run.passes()).has(section) and not (agree and (lent_by_a or lent_by_b))
-  })
-}
-
-// A table with a row for each fork, which bars the rows that `bars` gives.
-fn table_of(
-  model: Railway,
-  all: [Derived],
-  bars: fn(Int) -> List<Text>,
-) -> List<control_table.Row> {
-  var text = ""
-  for at, each in all {
-    via = each.run.route.filter_map(pass => model.lock(pass))
-    text.add("route R{at} from {each.run.entry} to {each.run.exit}")
-    if not via.is_empty() { text.add(" via {via.join(" ")}") }
-    text.add("\nclear {sections_of(model, each.run.passes()).join(" ")}")
-    text.add("\nlock {locks_of(model, each).join(" ")}")
-    text.add("\nhold {held_signals(each.guards()).join(" ")}\nbar {bars(at).join(" ")}\n")
-  }
-
-  control_table.parse(text)
+fn audit_of(model: Railway, survey: Survey, take rows: List<Row>) -> Audit {
+  text = model_table.write_table(model, edit rows)
+  audit.run(layout.parse(model.text()), survey, control_table.parse(text))
 }
 
 test "the model's table is clean, and without its bars, just those are reported" {
   var clean_count = 0
   for_each_railway(each(0..12), (model, survey) => {
-    all = derive(model, survey)
-    bars = List.filled_by(all.size, at => {
-      others = List
-        .filled_by(all.size, other => other)
-        .filter(other => other != at and model_conflict(model, all[at], all[other]))
-      others.map(other => "R{other}")
-    })
-
-    track = layout.parse(model.text())
-    verdict = audit.run(track, survey, table_of(model, all, at => copy bars[at])).verdict()
+    rows = model_table.complete_table(model, model_table.duties(model))
+    verdict = audit_of(model, survey, rows).verdict()
     expect verdict == if survey.gaps.is_empty() { :clean } else { :layout_incomplete }
     if verdict is :clean { clean_count += 1 }
 
-    unbarred = audit.run(track, survey, table_of(model, all, _ => []))
-    expect unbarred.misfits == [] and unbarred.entries.size == all.size
-    for at, found in unbarred.omissions {
+    without_bars = rows.map(row => Row {
+      ..row,
+      words: row.words.filter(words => not words.starts_with("bar ")),
+    })
+
+    unbarred = audit_of(model, survey, without_bars)
+    expect unbarred.misfits == [] and unbarred.entries.size == rows.size
+    for row in rows {
+      at = unbarred.entries.find_where(entry => entry.row.name == row.name)
+        else panic("a row is lost")
+      found = unbarred.omissions[at]
       expect found.unmet.is_empty()
-      expect Set.of(found.unbarred.map(clash => copy clash.other)) == Set.of(bars[at])
+      expect Set.of(found.unbarred.map(clash => "bar {clash.other}"))
+        == Set.of(row.words.filter(words => words.starts_with("bar ")))
     }
   })
 

@@ -53,3 +53,13 @@ awk 'BEGIN {
 }' > dense.layout
 "$PROGRAM" check dense.layout empty.table > out || [ $? = 1 ]
 expect_last_line 'FAILED: 75,776 omissions and 0 mistakes in the table.'
+
+# However many sections two routes contest, the report names them all. Here a line of 1,000 has a
+# route each way.
+awk 'BEGIN {
+  print "overlap 0\nboundary j0\nboundary j1000\nsignal S at j0 into T0\nsignal N at j1000 into T999"
+  for (i = 0; i < 1000; i++) print "track T" i " from j" i " to j" i + 1 " 10"
+}' > both_ways.layout
+"$PROGRAM" check both_ways.layout empty.table > out || [ $? = 1 ]
+sections=$(awk 'BEGIN { for (i = 0; i < 1000; i++) printf " T" i }')
+grep -qxF "  missing bar N to j0  both need$sections" out || { echo "a section isn't named"; exit 1; }
