@@ -29,7 +29,9 @@ pub fn Control.words(self) -> Text {
 
 pub fn Row.has(self, control: Control) -> Bool {
   // One row can never pass for locking the same points both ways.
-  claim if result and control is :lock(lock) { @locks.get(lock.points) == lock.position }
+  claim if control is :lock(lock) { result == (@locks.get(lock.points) == lock.position) }
+  claim if control is :clear(section) { result == @clear.has(section) }
+  claim if control is :hold(signal) { result == @holds.has(signal) }
 
   match control {
     :clear(section) => @clear.has(section)

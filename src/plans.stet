@@ -21,11 +21,14 @@ pub data Plan {
 }
 
 pub fn Plan.part_of(self, section: Text) -> Part {
+  claim (result is :route) == @route.has(section)
+
   if @route.has(section) { :route } else { :overlap }
 }
 
 pub fn plan(route: Route, fork: Fork) -> Plan {
   claim is_plan_for(result, route, fork)
+  claim leaves_nothing_out(result, route, fork)
 
   overlap = fork.overlap.steps
   Plan {
@@ -39,11 +42,51 @@ pub fn plan(route: Route, fork: Fork) -> Plan {
   }
 }
 
-// Nothing that was derived for the route and this fork is left out of the plan.
+// The plan has just the track and the needs of the route and this fork.
 pub spec fn is_plan_for(plan: Plan, route: Route, fork: Fork) -> Bool {
   plan.entry == route.entry
     and plan.exit == route.exit
-    and every step in route.steps { plan.route.has(step.section) and covers(plan, step) }
+    and every section: Text { plan.route.has(section) == runs_over(route.steps, section) }
+    and every section: Text { plan.track.has(section) == takes_up(route, fork, section) }
+    and every need: Need { plan.needs.has(need) == is_needed(route, fork, need) }
+}
+
+spec fn runs_over(steps: [Step], section: Text) -> Bool {
+  any step in steps { step.section == section }
+}
+
+pub spec fn takes_up(route: Route, fork: Fork, section: Text) -> Bool {
+  runs_over(route.steps, section) or runs_over(fork.overlap.steps, section)
+}
+
+// Something in the route or this fork calls for the need, which names the track that causes it.
+pub spec fn is_needed(route: Route, fork: Fork, need: Need) -> Bool {
+  any step in route.steps { is_need_of_step(need, step, :route) }
+    or any step in fork.overlap.steps { is_need_of_step(need, step, :overlap) }
+    or any protection in fork.flank { is_need_of_flank(need, protection) }
+}
+
+spec fn is_need_of_step(need: Need, step: Step, part: Part) -> Bool {
+  is_choice = part is :overlap and step.is_facing
+  need.place.section == step.section and need.place.part == part and match need.control {
+    :clear(section) => section == step.section and need.reason is :runs_over
+    :lock(lock) => step.move.lock == lock
+      and need.reason == if is_choice { :forks } else { :runs_over }
+    :hold(_) => false
+  }
+}
+
+spec fn is_need_of_flank(need: Need, protection: Protection) -> Bool {
+  need.place == protection.place and need.reason is :flank and match need.control {
+    :clear(_) => false
+    :lock(lock) => protection.guard == :points(lock)
+    :hold(signal) => protection.guard == :signal(signal)
+  }
+}
+
+// Whatever the reasons that it gives, the plan demands all that was derived.
+spec fn leaves_nothing_out(plan: Plan, route: Route, fork: Fork) -> Bool {
+  every step in route.steps { plan.route.has(step.section) and covers(plan, step) }
     and every step in fork.overlap.steps { covers(plan, step) }
     and every protection in fork.flank {
       match protection.guard {
@@ -70,6 +113,9 @@ spec fn secures(needs: [Need], step: Step) -> Bool {
 
 fn path_needs(steps: [Step], part: Part) -> List<Need> {
   claim every step in steps { secures(result, step) }
+  claim every need: Need {
+    result.has(need) == any step in steps { is_need_of_step(need, step, part) }
+  }
 
   var needs = List<Need>()
   for step in steps {
@@ -85,6 +131,10 @@ fn path_needs(steps: [Step], part: Part) -> List<Need> {
 }
 
 fn flank_needs(protections: [Protection]) -> List<Need> {
+  claim every need: Need {
+    result.has(need) == any each in protections { is_need_of_flank(need, each) }
+  }
+
   protections.filter_map(protection => {
     control: Control = match protection.guard {
       :signal(name) => :hold(name)
