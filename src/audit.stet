@@ -1,6 +1,6 @@
 // Audits a control table against a layout's routes, and gives the verdict.
 import ./control_table { Row }
-import ./entries { Entry, Misfit, stands_for }
+import ./entries { Entry, Misfit, is_pairing_of }
 import ./layout { Layout }
 import ./omissions { Omissions }
 import ./routes { Gap, Survey }
@@ -16,10 +16,7 @@ pub type Verdict = clean | table_at_fault | layout_incomplete
 
 pub fn run(layout: Layout, survey: Survey, rows: [Row]) -> Audit {
   claim (result.verdict() is :layout_incomplete) == not survey.gaps.is_empty()
-  claim every route in survey.routes {
-    any entry in result.entries { stands_for(entry, route) }
-  }
-
+  claim is_pairing_of(result.entries, survey.routes, rows)
   claim if result.verdict() is :clean { is_safe(result.entries) }
 
   pairing = entries.pair(layout, survey.routes, rows)

@@ -21,41 +21,180 @@ pub type Kind = section | points | signal | row
 pub data Pairing { entries: List<Entry>, misfits: List<Misfit> }
 
 pub fn pair(layout: Layout, all_routes: [Route], rows: [Row]) -> Pairing {
-  claim every route in all_routes {
-    any entry in result.entries { stands_for(entry, route) }
-  }
+  claim is_pairing_of(result.entries, all_routes, rows)
+  claim every row in rows { is_accounted_for(row, all_routes, result.misfits) }
 
   names = Names.of(layout, rows)
   index = index_by_ends(all_routes)
-  var rows_of = List.filled(all_routes.size, List<Row>()), misfits = List<Misfit>()
-  for row in rows {
-    line = row.line else panic("only written rows are paired")
-    var faults = names.unknown_in(row)
-    match fitting(all_routes, index, row) {
-      [] => faults.insert(0, :no_such_route(row.entry, row.exit, row.via))
-      [at] => rows_of[at].push(row)
-      several => faults.insert(0, :ambiguous(several.map(at => copy all_routes[at].title)))
-    }
+  Pairing {
+    entries: all_entries(all_routes, index, rows),
+    misfits: rows.flat_map(row => misfits_of(row, all_routes, index, names)),
+  }
+}
 
-    for fault in take faults { misfits.push(Misfit { row: row.name, line, fault }) }
+// No row is dropped in silence: it's for one route, or else it's reported.
+pub spec fn is_accounted_for(row: Row, all_routes: [Route], misfits: [Misfit]) -> Bool {
+  any at in 0..all_routes.size { is_row_for(row, all_routes, at) }
+    or any misfit in misfits { misfit.row == row.name }
+}
+
+fn misfits_of(row: Row, all_routes: [Route], index: RouteIndex, names: Names) -> List<Misfit> {
+  proved require is_index_of(index, all_routes, all_routes.size)
+  claim is_accounted_for(row, all_routes, result)
+
+  line = row.line else panic("only written rows are paired")
+  var faults = names.unknown_in(row)
+  match fitting(all_routes, index, row) {
+    [] => faults.insert(0, :no_such_route(row.entry, row.exit, row.via))
+    [_] => {}
+    several => faults.insert(0, :ambiguous(several.map(at => copy all_routes[at].title)))
   }
 
-  var entries = List<Entry>()
-  for at, route in all_routes { entries.append(entries_of(route, rows_of[at])) }
+  faults.map(fault => Misfit { row: row.name, line, fault })
+}
 
-  Pairing { entries, misfits }
+fn all_entries(all_routes: [Route], index: RouteIndex, rows: [Row]) -> List<Entry> {
+  proved require is_index_of(index, all_routes, all_routes.size)
+  claim is_pairing_of(result, all_routes, rows)
+
+  rows_of = rows_by_route(all_routes, index, rows)
+  var entries = List<Entry>()
+  for done, route in all_routes {
+    invariant every at in 0..done {
+      are_audited(rows_for(rows, all_routes, at), all_routes[at], entries)
+    }
+
+    invariant every entry in entries {
+      any at in 0..done {
+        comes_from(entry, all_routes[at], rows_for(rows, all_routes, at))
+      }
+    }
+
+    entries.append(entries_of(route, rows_of[done]))
+  }
+
+  entries
+}
+
+fn rows_by_route(all_routes: [Route], index: RouteIndex, rows: [Row]) -> List<List<Row>> {
+  proved require is_index_of(index, all_routes, all_routes.size)
+  claim result.size == all_routes.size
+  claim every at in 0..all_routes.size { identical(result[at], rows_for(rows, all_routes, at)) }
+
+  var rows_of = List.filled(all_routes.size, List<Row>())
+  for done, row in rows {
+    invariant rows_of.size == all_routes.size
+    invariant every at in 0..all_routes.size {
+      identical(rows_of[at], rows_for(rows[..done], all_routes, at))
+    }
+
+    if fitting(all_routes, index, row) is [at] { rows_of[at].push(row) }
+  }
+
+  rows_of
+}
+
+pub spec fn is_pairing_of(entries: [Entry], all_routes: [Route], rows: [Row]) -> Bool {
+  every at in 0..all_routes.size {
+    are_audited(rows_for(rows, all_routes, at), all_routes[at], entries)
+  }
+    and every entry in entries {
+      any at in 0..all_routes.size {
+        comes_from(entry, all_routes[at], rows_for(rows, all_routes, at))
+      }
+    }
+}
+
+// The route is audited, and so is each of the rows that the table gives for it.
+spec fn are_audited(rows: [Row], route: Route, entries: [Entry]) -> Bool {
+  any entry in entries { comes_from(entry, route, rows) } and every row in rows {
+    any entry in entries { identical(entry.row, row) and stands_for(entry, route) }
+  }
+}
+
+// The entry's row is one that the table gives for the route, or a blank one if there are none.
+spec fn comes_from(entry: Entry, route: Route, rows: [Row]) -> Bool {
+  stands_for(entry, route)
+    and if rows.is_empty() {
+      is_blank(entry.row, route)
+    } else {
+      any row in rows { identical(entry.row, row) }
+    }
+}
+
+spec fn is_blank(row: Row, route: Route) -> Bool {
+  row.name == route.title
+    and row.line is none
+    and row.clear.is_empty()
+    and row.locks.is_empty()
+    and row.holds.is_empty()
+    and row.bars.is_empty()
+}
+
+spec fn rows_for(rows: [Row], all_routes: [Route], at: Int) -> [Row] {
+  rows.filter(row => is_row_for(row, all_routes, at))
+}
+
+// The row fits the route at this position, and no other.
+pub spec fn is_row_for(row: Row, all_routes: [Route], at: Int) -> Bool {
+  opaque
+  0 <= at < all_routes.size
+    and fits(row, all_routes[at])
+    and every other in 0..all_routes.size { other == at or not fits(row, all_routes[other]) }
+}
+
+// The route goes from the row's entry to its exit, by way of all the points after its `via`.
+pub spec fn fits(row: Row, route: Route) -> Bool {
+  row.entry == route.entry and row.exit == route.exit and every lock in row.via {
+    any step in route.steps { step.move.lock == lock }
+  }
 }
 
 // The positions of the routes that have each entry and exit.
 type RouteIndex = Map<(Text, Text), List<Int>>
 
+spec fn is_index_of(index: RouteIndex, all_routes: [Route], count: Int) -> Bool {
+  0 <= count <= all_routes.size
+    and every at in 0..count {
+      index.get((all_routes[at].entry, all_routes[at].exit)) is some(positions)
+        and positions.has(at)
+    }
+    and every ends, positions in index {
+      is_rising(positions) and every at in positions {
+        0 <= at < count and all_routes[at].entry == ends.0 and all_routes[at].exit == ends.1
+      }
+    }
+}
+
+spec fn is_rising(positions: [Int]) -> Bool {
+  every i in 0..positions.size {
+    every j in 0..i { positions[j] < positions[i] }
+  }
+}
+
 fn index_by_ends(all_routes: [Route]) -> RouteIndex {
+  claim is_index_of(result, all_routes, all_routes.size)
+
   var index = RouteIndex()
-  for at, route in all_routes { index.get_or_insert((route.entry, route.exit), []).push(at) }
+  for at, route in all_routes {
+    invariant is_index_of(index, all_routes, at)
+
+    index.get_or_insert((route.entry, route.exit), []).push(at)
+  }
+
   index
 }
 
 fn fitting(all_routes: [Route], index: RouteIndex, row: Row) -> List<Int> {
+  proved require is_index_of(index, all_routes, all_routes.size)
+  claim every at: Int {
+    result.has(at) == (0 <= at < all_routes.size and fits(row, all_routes[at]))
+  }
+
+  claim every at: Int {
+    is_row_for(row, all_routes, at) == (result.size == 1 and result[0] == at)
+  }
+
   candidates = index.get((row.entry, row.exit)) else return []
   candidates.filter(
     at => row.via.all(lock => all_routes[at].steps.any(step => step.move.lock == lock))
@@ -66,27 +205,50 @@ fn fitting(all_routes: [Route], index: RouteIndex, row: Row) -> List<Int> {
 // is every row that ought to bar it. That row's name has spaces in it, so it's never a written
 // one's.
 fn entries_of(route: Route, rows: [Row]) -> List<Entry> {
-  claim any entry in result { stands_for(entry, route) }
+  claim are_audited(rows, route, result)
+  claim every entry in result { comes_from(entry, route, rows) }
+  claim result.size == max(rows.size, 1)
 
   if not rows.is_empty() { return rows.map(row => entry_of(route, row)) }
   [entry_of(route, Row { name: route.title, entry: route.entry, exit: route.exit })]
 }
 
 fn entry_of(route: Route, row: Row) -> Entry {
-  claim stands_for(result, route)
+  claim identical(result.row, row) and stands_for(result, route)
 
   open = route.forks.filter(fork => not closes(row, fork))
   Entry { title: route.title, row, plans: open.map(fork => plans.plan(route, fork)) }
 }
 
+// The entry has a plan for each fork that its row leaves open, and no others.
 pub spec fn stands_for(entry: Entry, route: Route) -> Bool {
-  every fork in route.forks {
-    closes(entry.row, fork) or any plan in entry.plans { plans.is_plan_for(plan, route, fork) }
+  entry.title == route.title
+    and every fork in route.forks {
+      if leaves_open(entry.row, fork) {
+        any plan in entry.plans { plans.is_plan_for(plan, route, fork) }
+      }
+    }
+    and every plan in entry.plans {
+      any fork in route.forks {
+        leaves_open(entry.row, fork) and plans.is_plan_for(plan, route, fork)
+      }
+    }
+}
+
+// An overrunning train could go this way: wherever it has a choice, the row either doesn't lock the
+// points, or locks them for this way. Trailing points don't steer it, however they're locked.
+pub spec fn leaves_open(row: Row, fork: Fork) -> Bool {
+  every step in fork.overlap.steps {
+    if step.is_facing and step.move.lock is some(lock) and row.locks.get(lock.points) is some(set) {
+      set == lock.position
+    }
   }
 }
 
 // The row locks facing points so that a train can't overrun this way.
 fn closes(row: Row, fork: Fork) -> Bool {
+  claim result == not leaves_open(row, fork)
+
   fork.overlap.steps.any(step => {
     step.is_facing and step.move.lock is some(lock) and row.has(:lock(lock.opposite()))
   })
