@@ -4,6 +4,7 @@ import ./entries { Entry, Misfit, is_pairing_of }
 import ./layout { Layout }
 import ./omissions { Omissions }
 import ./routes { Gap, Survey }
+import ./safety
 
 pub data Audit {
   gaps: Set<Gap>,
@@ -17,14 +18,29 @@ pub type Verdict = clean | table_at_fault | layout_incomplete
 pub fn run(layout: Layout, survey: Survey, rows: [Row]) -> Audit {
   claim (result.verdict() is :layout_incomplete) == not survey.gaps.is_empty()
   claim is_pairing_of(result.entries, survey.routes, rows)
-  claim if result.verdict() is :clean { is_safe(result.entries) }
+  claim result.gaps == survey.gaps
+  claim result.omissions.size == result.entries.size
+  claim every at in 0..result.entries.size {
+    omissions.is_exact(result.omissions[at], result.entries, at)
+  }
+
+  claim (result.verdict() is :clean)
+    == (survey.gaps.is_empty() and result.misfits.is_empty() and safety.is_complete(result.entries))
+
+  claim if result.verdict() is :clean { safety.keeps_trains_safe(rows, survey.routes) }
 
   pairing = entries.pair(layout, survey.routes, rows)
   found = omissions.find(pairing.entries)
   prove every at in 0..found.size {
-    if found[at].is_empty() { omissions.lacks_nothing(pairing.entries, at) }
+    found[at].is_empty() == omissions.lacks_nothing(pairing.entries, at)
   } by {
     omissions.empty_means_complete(found[at], pairing.entries, at)
+  }
+
+  prove if pairing.misfits.is_empty() and safety.is_complete(pairing.entries) {
+    safety.keeps_trains_safe(rows, survey.routes)
+  } by {
+    safety.complete_is_safe(pairing.entries, survey.routes, rows)
   }
 
   Audit { gaps: survey.gaps, misfits: pairing.misfits, entries: pairing.entries, omissions: found }
@@ -37,11 +53,4 @@ pub fn Audit.verdict(self) -> Verdict {
     and @entries.all(entry => entry.row.is_written())
     and @omissions.all(each => each.is_empty())
   if is_complete { :clean } else { :table_at_fault }
-}
-
-// Every route has a row that demands all that it needs, and bars all that conflict with it.
-spec fn is_safe(all: [Entry]) -> Bool {
-  every at in 0..all.size {
-    all[at].row.is_written() and omissions.lacks_nothing(all, at)
-  }
 }

@@ -30,7 +30,7 @@ fn omissions_of(entries: [Entry], at: Int, users: Users) -> Omissions {
 
 pub proof fn empty_means_complete(found: Omissions, entries: [Entry], at: Int) {
   require is_exact(found, entries, at)
-  claim if found.is_empty() { lacks_nothing(entries, at) }
+  claim found.is_empty() == lacks_nothing(entries, at)
 
   prove every other in 0..entries.size {
     are_apart(entries[at], entries[other])

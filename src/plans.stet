@@ -28,7 +28,6 @@ pub fn Plan.part_of(self, section: Text) -> Part {
 
 pub fn plan(route: Route, fork: Fork) -> Plan {
   claim is_plan_for(result, route, fork)
-  claim leaves_nothing_out(result, route, fork)
 
   overlap = fork.overlap.steps
   Plan {
@@ -49,9 +48,10 @@ pub spec fn is_plan_for(plan: Plan, route: Route, fork: Fork) -> Bool {
     and every section: Text { plan.route.has(section) == runs_over(route.steps, section) }
     and every section: Text { plan.track.has(section) == takes_up(route, fork, section) }
     and every need: Need { plan.needs.has(need) == is_needed(route, fork, need) }
+    and leaves_nothing_out(plan, route, fork)
 }
 
-spec fn runs_over(steps: [Step], section: Text) -> Bool {
+pub spec fn runs_over(steps: [Step], section: Text) -> Bool {
   any step in steps { step.section == section }
 }
 
