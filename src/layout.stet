@@ -53,10 +53,30 @@ pub type Layout {
 
 // There are two moves at the toe of points, and one anywhere else.
 pub fn Layout.moves(self, entrance: Entrance) -> List<Move> {
+  claim every move: Move { result.has(move) == @has_move(entrance, move) }
+
   @pieces[entrance.piece].moves.filter(move => move.from == entrance.joint)
 }
 
+pub spec fn Layout.has_move(self, entrance: Entrance, move: Move) -> Bool {
+  @piece(entrance.piece) is some(piece) and piece.moves.has(move) and move.from == entrance.joint
+}
+
+pub spec fn Layout.piece(self, id: PieceId) -> Piece? { @pieces.get(Int(id)) }
+
+// The other piece at a joint, or else the end that's there.
+pub spec fn Layout.across(self, piece: PieceId, joint: Text) -> Beyond? {
+  pieces = try @joints.get(joint)
+  if pieces.first_where(other => other != piece) is some(next) {
+    return :track(Entrance { joint, piece: next })
+  }
+
+  :end(try @ends.get(joint))
+}
+
 pub fn Layout.beyond(self, piece: PieceId, joint: Str) -> Beyond {
+  claim @across(piece, joint) == result
+
   match @joints[joint].first_where(other => other != piece) {
     some(next) => :track(Entrance { joint, piece: next })
     none => :end(@ends[joint])

@@ -1,4 +1,6 @@
 // Follows the track as a train would, taking both ways at facing points.
+part proofs/walks
+
 import ./layout { Beyond, End, Entrance, Layout, Lock, Move, PieceId }
 
 // One piece that a train runs over. It's facing if the train could have gone another way there.
@@ -25,22 +27,65 @@ pub fn explore(
   start: Entrance,
   is_far_enough: fn([Step], Entrance) -> Bool,
 ) -> List<Walk> {
+  claim every walk: Walk {
+    result.has(walk) == is_walk(layout, start, walk, is_far_enough)
+  }
+
   var walks = List<Walk>()
   var trails: List<Trail> = [
     Trail { steps: [], seen: Set(), joint: start.joint, ahead: :track(start) },
   ]
 
   while trails.pop() is some(trail) {
+    invariant every walk in walks { is_walk(layout, start, walk, is_far_enough) }
+    invariant every each in trails {
+      is_way(layout, start, each.steps, is_far_enough) and is_tracked(layout, start, each)
+    }
+
+    invariant every walk: Walk {
+      if is_walk(layout, start, walk, is_far_enough) {
+        walks.has(walk) or is_under_way(walk, trails)
+      }
+    }
+
+    spec so_far = trail.steps
+    prove every walk: Walk {
+      if is_walk(layout, start, walk, is_far_enough) {
+        walks.has(walk) or is_under_way(walk, trails) or begins_with(walk, so_far)
+      }
+    }
+
     stop: Stop = match trail.ahead {
       :end(end) => :ended(trail.joint, end)
       :track(next) if is_far_enough(trail.steps, next) => :arrived(next)
       :track(next) if trail.seen.has(next.piece) => :looped(layout.pieces[next.piece].section)
       :track(next) => {
         steps = steps_from(layout, next)
-        for step in reverse steps[1..] { trails.push(trail.extended(layout, step)) }
-        trails.push(trail.extended(layout, steps[0]))
+        prove every step in steps { goes_on(layout, start, so_far, step, is_far_enough) }
+        prove every step in steps { is_way(layout, start, so_far + [step], is_far_enough) } by {
+          way_grows(layout, start, so_far, step, is_far_enough)
+        }
+
+        prove every walk: Walk {
+          if is_walk(layout, start, walk, is_far_enough) and begins_with(walk, so_far) {
+            any step in steps { begins_with(walk, so_far + [step]) }
+          }
+        } by {
+          walk_goes_on(layout, start, so_far, walk, is_far_enough)
+        }
+
+        trail.branch(layout, steps, edit trails)
         continue
       }
+    }
+
+    prove stops(layout, start, so_far, stop, is_far_enough)
+    prove every walk: Walk {
+      if is_walk(layout, start, walk, is_far_enough) and begins_with(walk, so_far) {
+        walk.steps == so_far and walk.stop == stop
+      }
+    } by {
+      walk_goes_on(layout, start, so_far, walk, is_far_enough)
     }
 
     walks.push(Walk { steps: trail.steps, stop })
@@ -49,7 +94,97 @@ pub fn explore(
   walks
 }
 
+// A train from `start` could run over these steps, and would then stop as the walk says.
+pub spec fn is_walk(
+  layout: Layout,
+  start: Entrance,
+  walk: Walk,
+  is_far_enough: fn([Step], Entrance) -> Bool,
+) -> Bool {
+  is_way(layout, start, walk.steps, is_far_enough)
+    and stops(layout, start, walk.steps, walk.stop, is_far_enough)
+}
+
+spec fn is_way(
+  layout: Layout,
+  start: Entrance,
+  steps: [Step],
+  is_far_enough: fn([Step], Entrance) -> Bool,
+) -> Bool {
+  every at in 0..steps.size {
+    goes_on(layout, start, steps[..at], steps[at], is_far_enough)
+  }
+}
+
+spec fn goes_on(
+  layout: Layout,
+  start: Entrance,
+  before: [Step],
+  step: Step,
+  is_far_enough: fn([Step], Entrance) -> Bool,
+) -> Bool {
+  ahead_of(layout, start, before) is some(:track(next))
+    and not is_far_enough(before, next)
+    and not runs_over(before, next.piece)
+    and is_step_from(layout, next, step)
+}
+
+spec fn stops(
+  layout: Layout,
+  start: Entrance,
+  steps: [Step],
+  stop: Stop,
+  is_far_enough: fn([Step], Entrance) -> Bool,
+) -> Bool {
+  ahead = ahead_of(layout, start, steps)
+  match stop {
+    :arrived(next) => ahead == :track(next) and is_far_enough(steps, next)
+    :ended(joint, end) =>
+      ahead == :end(end) and steps.last() is some(last) and last.move.to == joint
+    :looped(section) => ahead is some(:track(next))
+      and not is_far_enough(steps, next)
+      and runs_over(steps, next.piece)
+      and layout.piece(next.piece)?.section == section
+  }
+}
+
+spec fn ahead_of(layout: Layout, start: Entrance, steps: [Step]) -> Beyond? {
+  last = steps.last() else return :track(start)
+  layout.across(last.piece, last.move.to)
+}
+
+pub spec fn runs_over(steps: [Step], piece: PieceId) -> Bool {
+  any step in steps { step.piece == piece }
+}
+
+spec fn is_step_from(layout: Layout, entrance: Entrance, step: Step) -> Bool {
+  step.piece == entrance.piece
+    and layout.has_move(entrance, step.move)
+    and layout.piece(entrance.piece) is some(piece)
+    and step.section == piece.section
+    and step.is_facing == (piece.moves.count(move => move.from == entrance.joint) > 1)
+}
+
+// Adds a trail for each of the steps, so that the first is the next to be followed. Only the others
+// copy this trail, which keeps a long stretch of plain track cheap.
+fn Trail.branch(take self, layout: Layout, steps: [Step], edit trails: List<Trail>) {
+  claim trails.size == (old trails).size + steps.size
+  claim every at in 0..(old trails).size { identical(trails[at], (old trails)[at]) }
+  claim every step in steps {
+    any trail in trails { trail.steps == (old self).steps + [step] }
+  }
+
+  claim every at in (old trails).size..trails.size {
+    any step in steps { extends(trails[at], old self, layout, step) }
+  }
+
+  for step in reverse steps[1..] { trails.push(@extended(layout, step)) }
+  trails.push(@extended(layout, steps[0]))
+}
+
 fn Trail.extended(take self, layout: Layout, step: Step) -> Trail {
+  claim extends(result, old self, layout, step)
+
   @steps.push(step)
   @seen.add(step.piece)
   @joint = step.move.to
@@ -58,6 +193,8 @@ fn Trail.extended(take self, layout: Layout, step: Step) -> Trail {
 }
 
 pub fn steps_from(layout: Layout, entrance: Entrance) -> List<Step> {
+  claim every step: Step { result.has(step) == is_step_from(layout, entrance, step) }
+
   moves = layout.moves(entrance)
   section = layout.pieces[entrance.piece].section
   moves.map(move => Step { piece: entrance.piece, section, move, is_facing: moves.size > 1 })
