@@ -21,6 +21,13 @@ type Search {
 // The route is searched first, so a guard is only put down to the overlap if the route alone
 // wouldn't need it.
 pub fn protections(layout: Layout, route: [Step], overlap: [Step]) -> List<Protection> {
+  // Each is put down to a section of the part that it names.
+  claim every each in result {
+    any step in (if each.place.part is :route { route } else { overlap }) {
+      step.section == each.place.section
+    }
+  }
+
   var search = Search { on_path: walks.pieces(route).union(walks.pieces(overlap)) }
   for step in route { search.protect(layout, step, :route) }
   for step in overlap { search.protect(layout, step, :overlap) }
@@ -31,8 +38,14 @@ pub fn protections(layout: Layout, route: [Step], overlap: [Step]) -> List<Prote
 }
 
 fn Search.protect(edit self, layout: Layout, step: Step, part: Part) {
+  claim adds_only(@found, old @found, Place { section: step.section, part })
+
   place = Place { section: step.section, part }
   for side in side_entrances(layout, step) { @trace_back(layout, side, place) }
+}
+
+spec fn adds_only(after: [Protection], before: [Protection], place: Place) -> Bool {
+  every each in after { before.has(each) or each.place == place }
 }
 
 // The unused leg of points, or the two ends of a crossing's other line.
@@ -45,6 +58,8 @@ fn side_entrances(layout: Layout, step: Step) -> List<Entrance> {
 // Goes back along every way that a vehicle could take to `side`, as far as something that stops it.
 // Ways only merge at points, which are passed at most once, so no track is traced twice.
 fn Search.trace_back(edit self, layout: Layout, side: Entrance, place: Place) {
+  claim adds_only(@found, old @found, place)
+
   var threats: List<Entrance> = [side]
   while threats.pop() is some(threat) {
     if layout.signals.get(threat) is some(signal) {

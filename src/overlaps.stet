@@ -1,5 +1,5 @@
 // Finds the track that's kept clear beyond a route's exit signal, in case a train overruns.
-import ./layout { Entrance, Layout, Meters, Signal }
+import ./layout { Layout, Meters, Piece, Signal }
 import ./walks { Step, Walk }
 
 // Why the layout can't provide an overlap.
@@ -12,26 +12,81 @@ pub data Overlap { steps: List<Step>, shortfall: Shortfall? = none }
 
 // Returns an overlap for each way through the facing points that lie within its length.
 pub fn beyond(layout: Layout, route: [Step], exit: Signal) -> List<Overlap> {
+  claim are_overlaps(result, layout, route, exit)
+
   on_route = walks.pieces(route)
   ways = walks.explore(
     layout,
     exit.entrance,
-    (steps, next) => is_complete(layout, steps, next, exit.overlap) or on_route.has(next.piece),
+    (steps, next, piece) => is_complete(steps, piece, exit.overlap) or on_route.has(next.piece),
   )
 
-  ways.map(way => Overlap { steps: way.steps, shortfall: shortfall_of(layout, way, exit.overlap) })
+  prove every way: Walk { ways.has(way) == is_overrun(layout, route, exit, way) }
+  ways.map(way => overlap_along(layout, way, exit.overlap))
 }
 
+// There's an overlap for each way that a train can overrun the signal, and no others.
+pub spec fn are_overlaps(all: [Overlap], layout: Layout, route: [Step], exit: Signal) -> Bool {
+  opaque
+  every way: Walk {
+    if is_overrun(layout, route, exit, way) {
+      any overlap in all { covers(overlap, layout, way, exit.overlap) }
+    }
+  }
+    and every overlap in all {
+      any way: Walk {
+        is_overrun(layout, route, exit, way) and covers(overlap, layout, way, exit.overlap)
+      }
+    }
+}
+
+spec fn is_overrun(layout: Layout, route: [Step], exit: Signal, way: Walk) -> Bool {
+  opaque
+  walks.is_walk(
+    layout,
+    exit.entrance,
+    way,
+    (steps, next, piece) => is_long_enough(steps, piece, exit.overlap)
+      or walks.runs_over(route, next.piece),
+  )
+}
+
+// The overlap has the way's steps. Unless it's marked as falling short, it has its full length or
+// ends where no train can go on.
+spec fn covers(overlap: Overlap, layout: Layout, way: Walk, length: Meters) -> Bool {
+  opaque
+  overlap.steps == way.steps
+    and (overlap.shortfall is none) == match way.stop {
+      :arrived(next) =>
+        layout.piece(next.piece) is some(piece) and is_long_enough(way.steps, piece, length)
+      :ended(_, end) => end is :buffer | :trap or meters(way.steps) >= length
+      :looped(_) => false
+    }
+}
+
+spec fn is_long_enough(steps: [Step], next: Piece, length: Meters) -> Bool {
+  meters(steps) >= length
+    and if steps.last() is some(last) { next.section != last.section } else { true }
+}
+
+spec fn meters(steps: [Step]) -> Int { steps.sum(step => step.move.length) }
+
 // Only a whole section can be shown to be clear, so an overlap runs on to the end of its last one.
-fn is_complete(layout: Layout, steps: [Step], next: Entrance, length: Meters) -> Bool {
+fn is_complete(steps: [Step], next: Piece, length: Meters) -> Bool {
+  claim result == is_long_enough(steps, next, length)
+
   if meters_left(steps, length) > 0 { return false }
   last = steps.last() else return true
-  last.section != layout.pieces[next.piece].section
+  last.section != next.section
 }
 
 fn meters_left(steps: [Step], length: Meters) -> Meters {
+  claim result == max(length - meters(steps), 0)
+
   var left = length
-  for step in steps {
+  for at, step in steps {
+    invariant left == length - meters(steps[..at])
+
     if step.move.length >= left { return 0 }
     left -= step.move.length
   }
@@ -39,10 +94,16 @@ fn meters_left(steps: [Step], length: Meters) -> Meters {
   left
 }
 
+fn overlap_along(layout: Layout, way: Walk, length: Meters) -> Overlap {
+  claim covers(result, layout, way, length)
+
+  Overlap { steps: way.steps, shortfall: shortfall_of(layout, way, length) }
+}
+
 fn shortfall_of(layout: Layout, way: Walk, length: Meters) -> Shortfall? {
   missing = meters_left(way.steps, length)
   match way.stop {
-    :arrived(next) if is_complete(layout, way.steps, next, length) => none
+    :arrived(next) if is_complete(way.steps, layout.pieces[next.piece], length) => none
     :arrived(next) => :turns_back(layout.pieces[next.piece].section)
     :looped(section) => :turns_back(section)
     :ended(joint, :boundary | :exit) if missing > 0 => :leaves_layout(joint, missing)

@@ -34,7 +34,7 @@ pub fn survey(layout: Layout) -> Survey {
     ways = walks.explore(
       layout,
       signal.entrance,
-      (steps, next) => not steps.is_empty() and layout.signals.has(next),
+      (steps, next, _) => not steps.is_empty() and layout.signals.has(next),
     )
 
     found.add_routes(layout, signal, ways)
@@ -62,7 +62,7 @@ fn approach_from(layout: Layout, end: Str) -> Walk {
   ways = walks.explore(
     layout,
     layout.entrance_at(end),
-    (_, next) => layout.signals.has(next) or not layout.pieces[next.piece].is_plain(),
+    (_, next, piece) => layout.signals.has(next) or not piece.is_plain(),
   )
 
   ways[0]

@@ -1,7 +1,7 @@
 // Follows the track as a train would, taking both ways at facing points.
 part proofs/walks
 
-import ./layout { Beyond, End, Entrance, Layout, Lock, Move, PieceId }
+import ./layout { Beyond, End, Entrance, Layout, Lock, Move, Piece, PieceId }
 
 // One piece that a train runs over. It's facing if the train could have gone another way there.
 pub data Step { piece: PieceId, section: Text, move: Move, is_facing: Bool }
@@ -21,11 +21,11 @@ pub type Part = route | overlap
 type Trail { steps: List<Step>, seen: Set<PieceId>, joint: Text, ahead: Beyond }
 
 // Returns every way from `start`, with normal before reverse. Each goes on until the track ends or
-// `is_far_enough`, which is given the steps so far and the place where the next one would begin.
+// `is_far_enough`, which is given the steps so far, and where and on what the next would begin.
 pub fn explore(
   layout: Layout,
   start: Entrance,
-  is_far_enough: fn([Step], Entrance) -> Bool,
+  is_far_enough: fn([Step], Entrance, Piece) -> Bool,
 ) -> List<Walk> {
   claim every walk: Walk {
     result.has(walk) == is_walk(layout, start, walk, is_far_enough)
@@ -57,7 +57,7 @@ pub fn explore(
 
     stop: Stop = match trail.ahead {
       :end(end) => :ended(trail.joint, end)
-      :track(next) if is_far_enough(trail.steps, next) => :arrived(next)
+      :track(next) if is_far_enough(trail.steps, next, layout.pieces[next.piece]) => :arrived(next)
       :track(next) if trail.seen.has(next.piece) => :looped(layout.pieces[next.piece].section)
       :track(next) => {
         steps = steps_from(layout, next)
@@ -99,7 +99,7 @@ pub spec fn is_walk(
   layout: Layout,
   start: Entrance,
   walk: Walk,
-  is_far_enough: fn([Step], Entrance) -> Bool,
+  is_far_enough: fn([Step], Entrance, Piece) -> Bool,
 ) -> Bool {
   is_way(layout, start, walk.steps, is_far_enough)
     and stops(layout, start, walk.steps, walk.stop, is_far_enough)
@@ -109,7 +109,7 @@ spec fn is_way(
   layout: Layout,
   start: Entrance,
   steps: [Step],
-  is_far_enough: fn([Step], Entrance) -> Bool,
+  is_far_enough: fn([Step], Entrance, Piece) -> Bool,
 ) -> Bool {
   every at in 0..steps.size {
     goes_on(layout, start, steps[..at], steps[at], is_far_enough)
@@ -121,10 +121,11 @@ spec fn goes_on(
   start: Entrance,
   before: [Step],
   step: Step,
-  is_far_enough: fn([Step], Entrance) -> Bool,
+  is_far_enough: fn([Step], Entrance, Piece) -> Bool,
 ) -> Bool {
   ahead_of(layout, start, before) is some(:track(next))
-    and not is_far_enough(before, next)
+    and layout.piece(next.piece) is some(piece)
+    and not is_far_enough(before, next, piece)
     and not runs_over(before, next.piece)
     and is_step_from(layout, next, step)
 }
@@ -134,17 +135,20 @@ spec fn stops(
   start: Entrance,
   steps: [Step],
   stop: Stop,
-  is_far_enough: fn([Step], Entrance) -> Bool,
+  is_far_enough: fn([Step], Entrance, Piece) -> Bool,
 ) -> Bool {
   ahead = ahead_of(layout, start, steps)
   match stop {
-    :arrived(next) => ahead == :track(next) and is_far_enough(steps, next)
+    :arrived(next) => ahead == :track(next)
+      and layout.piece(next.piece) is some(piece)
+      and is_far_enough(steps, next, piece)
     :ended(joint, end) =>
       ahead == :end(end) and steps.last() is some(last) and last.move.to == joint
     :looped(section) => ahead is some(:track(next))
-      and not is_far_enough(steps, next)
+      and layout.piece(next.piece) is some(piece)
+      and not is_far_enough(steps, next, piece)
       and runs_over(steps, next.piece)
-      and layout.piece(next.piece)?.section == section
+      and piece.section == section
   }
 }
 

@@ -22,7 +22,7 @@ proof fn way_grows(
   start: Entrance,
   steps: [Step],
   step: Step,
-  is_far_enough: fn([Step], Entrance) -> Bool,
+  is_far_enough: fn([Step], Entrance, Piece) -> Bool,
 ) {
   require is_way(layout, start, steps, is_far_enough)
     and goes_on(layout, start, steps, step, is_far_enough)
@@ -34,7 +34,7 @@ proof fn walk_goes_on(
   start: Entrance,
   steps: [Step],
   walk: Walk,
-  is_far_enough: fn([Step], Entrance) -> Bool,
+  is_far_enough: fn([Step], Entrance, Piece) -> Bool,
 ) {
   require is_walk(layout, start, walk, is_far_enough) and begins_with(walk, steps)
   claim steps.size <= walk.steps.size
