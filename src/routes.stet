@@ -1,4 +1,6 @@
 // Derives every route of a layout, and notes where the layout says too little for that.
+part route_rules
+
 import ./flank { Protection }
 import ./layout { Layout, PieceId, Signal, lock_words }
 import ./overlaps { Overlap, Shortfall }
@@ -29,14 +31,12 @@ pub type Gap =
 pub data Survey { routes: List<Route> = [], gaps: Set<Gap> = Set() }
 
 pub fn survey(layout: Layout) -> Survey {
+  claim every _, signal in layout.signals { has_its_routes(result.routes, layout, signal) }
+  claim every route in result.routes { is_real(route, layout) }
+
   var found = Survey {}, reached = Set<PieceId>()
   for _, signal in layout.signals {
-    ways = walks.explore(
-      layout,
-      signal.entrance,
-      (steps, next, _) => not steps.is_empty() and layout.signals.has(next),
-    )
-
+    ways = ways_from(layout, signal)
     found.add_routes(layout, signal, ways)
     for way in ways { reached.add_all(walks.pieces(way.steps)) }
   }
@@ -55,6 +55,16 @@ pub fn survey(layout: Layout) -> Survey {
   }
 
   found
+}
+
+fn ways_from(layout: Layout, signal: Signal) -> List<Walk> {
+  claim every way: Walk { result.has(way) == leads_from(layout, signal, way) }
+
+  walks.explore(
+    layout,
+    signal.entrance,
+    (steps, next, _) => not steps.is_empty() and layout.signals.has(next),
+  )
 }
 
 // The plain track from an end up to the first signal, points or crossing.
@@ -79,6 +89,13 @@ fn unsignaled_section(layout: Layout, approach: Walk) -> Text? {
 }
 
 fn Survey.add_routes(edit self, layout: Layout, signal: Signal, ways: [Walk]) {
+  proved require every way: Walk { ways.has(way) == leads_from(layout, signal, way) }
+  claim has_its_routes(@routes, layout, signal)
+  claim every route in old @routes { @routes.has(route) }
+  claim every route in @routes {
+    (old @routes).has(route) or any way in ways { goes_along(route, layout, signal, way) }
+  }
+
   var exits = Map<Text, Int>()
   for way in ways {
     if exit_name(layout, way.stop) is some(exit) { exits.increment(exit) }
@@ -104,6 +121,8 @@ fn Survey.add_routes(edit self, layout: Layout, signal: Signal, ways: [Walk]) {
 }
 
 fn Survey.add_route(edit self, take route: Route) {
+  claim @routes == (old @routes) + [old route]
+
   for fork in route.forks {
     if fork.overlap.shortfall is some(shortfall) {
       @gaps.add(:short_overlap(route.title, shortfall))
@@ -120,6 +139,8 @@ fn Survey.add_route(edit self, take route: Route) {
 }
 
 fn forks_of(layout: Layout, way: Walk) -> List<Fork> {
+  claim are_forks_of(result, layout, way)
+
   found: List<Overlap> = match way.stop {
     :arrived(entrance) => overlaps.beyond(layout, way.steps, layout.signals[entrance])
     :ended(_, _) | :looped(_) => [Overlap { steps: [] }]
