@@ -86,6 +86,11 @@ pub fn Layout.beyond(self, piece: PieceId, joint: Str) -> Beyond {
 // The way in from one of the layout's ends.
 pub fn Layout.entrance_at(self, end: Str) -> Entrance {
   require @ends.has(end)
+  claim @way_in(end) == result
 
   Entrance { joint: end, piece: @joints[end][0] }
+}
+
+pub spec fn Layout.way_in(self, end: Text) -> Entrance? {
+  Entrance { joint: end, piece: try (try @joints.get(end)).first() }
 }

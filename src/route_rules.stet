@@ -50,3 +50,72 @@ spec fn are_forks_of(forks: [Fork], layout: Layout, way: Walk) -> Bool {
     forks is [only] and only.overlap.steps.is_empty()
   }
 }
+
+// Nothing that README.md calls incomplete is true of the layout.
+spec fn is_complete(layout: Layout, all: [Route]) -> Bool {
+  every _, signal in layout.signals { never_loops(layout, signal) and has_a_route(all, signal) }
+    and every route in all { is_provided_for(route) }
+    and every joint, end in layout.ends { end is :trap | :exit or is_signaled(layout, joint) }
+    and every piece: PieceId { layout.piece(piece) is none or is_reached(layout, piece) }
+}
+
+spec fn never_loops(layout: Layout, signal: Signal) -> Bool {
+  every way: Walk {
+    if leads_from(layout, signal, way) { way.stop is not :looped(_) }
+  }
+}
+
+spec fn has_a_route(all: [Route], signal: Signal) -> Bool {
+  any route in all { route.entry == signal.name }
+}
+
+spec fn is_provided_for(route: Route) -> Bool {
+  every fork in route.forks { is_whole(fork) }
+}
+
+// Its overlap doesn't fall short, and none of its flank was found to be open.
+spec fn is_whole(fork: Fork) -> Bool {
+  fork.overlap.shortfall is none and every each in fork.flank { each.guard is not :nothing(_) }
+}
+
+// A train from the end gets to a signal over nothing but plain track.
+spec fn is_signaled(layout: Layout, end: Text) -> Bool {
+  any way: Walk {
+    comes_in(layout, end, way)
+      and way.stop is :arrived(at)
+      and layout.signals.has(at)
+      and every step in way.steps {
+        layout.piece(step.piece) is some(piece) and is_plain_track(piece)
+      }
+  }
+}
+
+// A train from the end could go this way, up to the first signal, points or crossing.
+spec fn comes_in(layout: Layout, end: Text, way: Walk) -> Bool {
+  opaque
+  layout.way_in(end) is some(start)
+    and walks.is_walk(
+      layout,
+      start,
+      way,
+      (_, next, piece) => layout.signals.has(next) or not is_plain_track(piece),
+    )
+}
+
+// There's one way over it in each direction, where points and crossings have two.
+spec fn is_plain_track(piece: Piece) -> Bool { piece.moves.size == 2 }
+
+spec fn is_reached(layout: Layout, piece: PieceId) -> Bool {
+  opaque
+  any way: Walk {
+    walks.runs_over(way.steps, piece)
+      and (any _, signal in layout.signals { leads_from(layout, signal, way) }
+        or any joint, end in layout.ends {
+          end is :buffer | :boundary and comes_in(layout, joint, way)
+        })
+  }
+}
+
+spec fn are_reached(layout: Layout, pieces: Set<PieceId>) -> Bool {
+  every piece in pieces { is_reached(layout, piece) }
+}

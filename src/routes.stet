@@ -2,7 +2,7 @@
 part route_rules
 
 import ./flank { Protection }
-import ./layout { Layout, PieceId, Signal, lock_words }
+import ./layout { Layout, Piece, PieceId, Signal, lock_words }
 import ./overlaps { Overlap, Shortfall }
 import ./walks { Step, Stop, Walk }
 
@@ -33,28 +33,84 @@ pub data Survey { routes: List<Route> = [], gaps: Set<Gap> = Set() }
 pub fn survey(layout: Layout) -> Survey {
   claim every _, signal in layout.signals { has_its_routes(result.routes, layout, signal) }
   claim every route in result.routes { is_real(route, layout) }
+  claim if result.gaps.is_empty() { is_complete(layout, result.routes) }
 
-  var found = Survey {}, reached = Set<PieceId>()
-  for _, signal in layout.signals {
-    ways = ways_from(layout, signal)
-    found.add_routes(layout, signal, ways)
-    for way in ways { reached.add_all(walks.pieces(way.steps)) }
+  var reached = Set<PieceId>()
+  var found = follow_signals(layout, edit reached)
+  found.gaps.extend(follow_ends(layout, edit reached))
+  found.gaps.extend(unreached_track(layout, reached))
+  found
+}
+
+fn follow_signals(layout: Layout, edit reached: Set<PieceId>) -> Survey {
+  proved require are_reached(layout, reached)
+  claim are_reached(layout, reached)
+  claim every _, signal in layout.signals { has_its_routes(result.routes, layout, signal) }
+  claim every route in result.routes { is_real(route, layout) }
+  claim if result.gaps.is_empty() {
+    every _, signal in layout.signals {
+      never_loops(layout, signal) and has_a_route(result.routes, signal)
+    } and every route in result.routes { is_provided_for(route) }
   }
 
-  for joint, end in layout.ends {
-    if end is :trap | :exit { continue }
-    way = approach_from(layout, joint)
-    reached.add_all(walks.pieces(way.steps))
-    if unsignaled_section(layout, way) is some(section) {
-      found.gaps.add(:unsignaled(joint, section))
+  var found = Survey {}
+  for _, signal in layout.signals {
+    invariant are_reached(layout, reached)
+    invariant every at, each in layout.signals {
+      _rest.has(at)
+        or not found.gaps.is_empty()
+        or (never_loops(layout, each) and has_a_route(found.routes, each))
+    }
+
+    invariant every route in found.routes { not found.gaps.is_empty() or is_provided_for(route) }
+
+    ways = ways_from(layout, signal)
+    found.add_routes(layout, signal, ways)
+    for way in ways {
+      invariant are_reached(layout, reached)
+
+      reached.add_all(walks.pieces(way.steps))
     }
   }
 
-  for id: PieceId, piece in layout.pieces {
-    if not reached.has(id) { found.gaps.add(:unreached(piece.section)) }
+  found
+}
+
+// Returns a gap for each end from which a train could come in without meeting a signal.
+fn follow_ends(layout: Layout, edit reached: Set<PieceId>) -> List<Gap> {
+  proved require are_reached(layout, reached)
+  claim are_reached(layout, reached)
+  claim if result.is_empty() {
+    every joint, end in layout.ends { end is :trap | :exit or is_signaled(layout, joint) }
   }
 
-  found
+  var gaps = List<Gap>()
+  for joint, end in layout.ends {
+    invariant are_reached(layout, reached)
+    invariant every each, kind in layout.ends {
+      _rest.has(each) or not gaps.is_empty() or kind is :trap | :exit or is_signaled(layout, each)
+    }
+
+    if end is :trap | :exit { continue }
+    way = approach_from(layout, joint)
+    reached.add_all(walks.pieces(way.steps))
+    if unsignaled_section(layout, way) is some(section) { gaps.push(:unsignaled(joint, section)) }
+  }
+
+  gaps
+}
+
+fn unreached_track(layout: Layout, reached: Set<PieceId>) -> List<Gap> {
+  claim if result.is_empty() {
+    every piece: PieceId { layout.piece(piece) is none or reached.has(piece) }
+  }
+
+  var gaps = List<Gap>()
+  for id: PieceId, piece in layout.pieces {
+    if not reached.has(id) { gaps.push(:unreached(piece.section)) }
+  }
+
+  gaps
 }
 
 fn ways_from(layout: Layout, signal: Signal) -> List<Walk> {
@@ -69,6 +125,11 @@ fn ways_from(layout: Layout, signal: Signal) -> List<Walk> {
 
 // The plain track from an end up to the first signal, points or crossing.
 fn approach_from(layout: Layout, end: Str) -> Walk {
+  claim comes_in(layout, end, result)
+  claim every step in result.steps {
+    layout.piece(step.piece) is some(piece) and is_plain_track(piece)
+  }
+
   ways = walks.explore(
     layout,
     layout.entrance_at(end),
@@ -81,6 +142,8 @@ fn approach_from(layout: Layout, end: Str) -> Walk {
 // A train that comes in has to meet a signal first, or else its movement would be in no route.
 // Returns the section that it gets to without one.
 fn unsignaled_section(layout: Layout, approach: Walk) -> Text? {
+  claim (result is none) == (approach.stop is :arrived(at) and layout.signals.has(at))
+
   match approach.stop {
     :arrived(next) if layout.signals.has(next) => none
     :arrived(next) => layout.pieces[next.piece].section
@@ -91,20 +154,44 @@ fn unsignaled_section(layout: Layout, approach: Walk) -> Text? {
 fn Survey.add_routes(edit self, layout: Layout, signal: Signal, ways: [Walk]) {
   proved require every way: Walk { ways.has(way) == leads_from(layout, signal, way) }
   claim has_its_routes(@routes, layout, signal)
+  claim if @gaps.is_empty() {
+    (old @gaps).is_empty()
+      and never_loops(layout, signal)
+      and has_a_route(@routes, signal)
+      and every route in @routes { (old @routes).has(route) or is_provided_for(route) }
+  }
+
   claim every route in old @routes { @routes.has(route) }
   claim every route in @routes {
     (old @routes).has(route) or any way in ways { goes_along(route, layout, signal, way) }
   }
 
   var exits = Map<Text, Int>()
-  for way in ways {
+  for done, way in ways {
+    invariant if @gaps.is_empty() {
+      (old @gaps).is_empty() and every each in ways[..done] { each.stop is not :looped(_) }
+    }
+
+    invariant exits.is_empty()
+      or any each in ways { each.stop is not :looped(_) | :ended(_, :trap) }
+
     if exit_name(layout, way.stop) is some(exit) { exits.increment(exit) }
     if way.stop is :looped(section) { @gaps.add(:endless_route(signal.name, section)) }
   }
 
   if exits.is_empty() { @gaps.add(:no_route(signal.name)) }
 
-  for way in ways {
+  spec had_gaps = not @gaps.is_empty()
+  for done, way in ways {
+    invariant every each in ways[..done] {
+      each.stop is :looped(_) | :ended(_, :trap)
+        or any route in @routes { goes_along(route, layout, signal, each) }
+    }
+
+    invariant if @gaps.is_empty() {
+      not had_gaps and every route in @routes { (old @routes).has(route) or is_provided_for(route) }
+    }
+
     exit = exit_name(layout, way.stop) else continue
     var title = "{signal.name} to {exit}"
     if exits[exit] > 1 { title.add(" via {lock_words(walks.choices(way.steps))}") }
@@ -122,13 +209,23 @@ fn Survey.add_routes(edit self, layout: Layout, signal: Signal, ways: [Walk]) {
 
 fn Survey.add_route(edit self, take route: Route) {
   claim @routes == (old @routes) + [old route]
+  claim if @gaps.is_empty() { (old @gaps).is_empty() and is_provided_for(old route) }
 
-  for fork in route.forks {
+  for done, fork in route.forks {
+    invariant if @gaps.is_empty() {
+      (old @gaps).is_empty() and every each in route.forks[..done] { is_whole(each) }
+    }
+
     if fork.overlap.shortfall is some(shortfall) {
       @gaps.add(:short_overlap(route.title, shortfall))
     }
 
-    for protection in fork.flank {
+    spec had_gaps = not @gaps.is_empty()
+    for at, protection in fork.flank {
+      invariant if @gaps.is_empty() {
+        not had_gaps and every each in fork.flank[..at] { each.guard is not :nothing(_) }
+      }
+
       if protection.guard is :nothing(end) {
         @gaps.add(:open_flank(route.title, protection.place.section, end))
       }
