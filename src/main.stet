@@ -2,11 +2,12 @@
 import cli
 import io
 import ./audit { Verdict }
-import ./control_table
-import ./layout
+import ./control_table { Row }
+import ./layout { Layout }
 import ./listing
 import ./report
 import ./routes
+import ./safety
 import ./source { Rejected }
 
 // Derives the routes of a railway layout, and audits a control table against them.
@@ -40,6 +41,15 @@ fn load<T: Owned>(file: cli.File, parse: fn(Str) -> T fails Rejected) -> T fails
 fn check_table(layout_file: cli.File, table_file: cli.File) -> Outcome {
   track = load(layout_file, layout.parse)
   rows = load(table_file, control_table.parse)
+  check(track, rows)
+}
+
+fn check(track: Layout, rows: [Row]) -> Outcome {
+  // A script that only reads the exit code can rely on it.
+  claim if result.exit.code == 0 and routes.survey(track) returns found {
+    routes.is_complete(track, found.routes) and safety.keeps_trains_safe(rows, found.routes)
+  }
+
   survey = routes.survey(track)
   found = audit.run(track, survey, rows)
   Outcome { output: report.audit_text(found, survey.routes), exit: exit_for(found.verdict()) }

@@ -52,7 +52,7 @@ spec fn are_forks_of(forks: [Fork], layout: Layout, way: Walk) -> Bool {
 }
 
 // Nothing that README.md calls incomplete is true of the layout.
-spec fn is_complete(layout: Layout, all: [Route]) -> Bool {
+pub spec fn is_complete(layout: Layout, all: [Route]) -> Bool {
   every _, signal in layout.signals { never_loops(layout, signal) and has_a_route(all, signal) }
     and every route in all { is_provided_for(route) }
     and every joint, end in layout.ends { end is :trap | :exit or is_signaled(layout, joint) }
