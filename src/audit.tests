@@ -69,3 +69,17 @@ test "a table that fits an incomplete layout perfectly isn't clean" {
 test "an empty table isn't clean, and nor is one with a name that's unknown" {
   expect audit_of(station, each("", station_table + "clear TX")).verdict() == :table_at_fault
 }
+
+test "a row may demand more than is needed" {
+  row = "clear TF TH TJ\n  lock  P2=normal P3=normal\n"
+  expect station_table.contains(row)
+  extra = each("clear TA", "lock P1=reverse", "hold S1", "bar 4W")
+  expect audit_of(station, station_table.replace(row, "{row}{extra}\n")).verdict() == :clean
+}
+
+test "two rows for the same route have to bar each other" {
+  line = "overlap 0\nboundary w\nexit e\ntrack A from w to e 9\nsignal S at w into A"
+  rows = "route R from S to e\nclear A\nbar Q\nroute Q from S to e\nclear A\n"
+  expect mends(audit_of(line, rows)) == ["Q: bar R"]
+  expect audit_of(line, rows + "bar R").verdict() == :clean
+}

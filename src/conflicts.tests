@@ -60,3 +60,23 @@ test "only the next route is onward, however long the overlap" {
   expect between(short_blocks, "S1 to S2", "S2 to S3") == [""]
   expect between(short_blocks, "S1 to S2", "S3 to e") == ["C"]
 }
+
+test "an onward route can't share the overlap if the two need flank points set opposite ways" {
+  // F protects P1 when it's reversed, and P2 when it's normal.
+  text = """
+    overlap 50
+    boundary w
+    boundary n
+    exit e
+    points P1 in A toe a normal w 100 reverse x 100
+    track B from a to b 100
+    points P2 in C toe e normal b 100 reverse y 100
+    points F in D toe n normal x 100 reverse y 100
+    signal S1 at w into A
+    signal S2 at a into B
+    signal SN at n into D
+    """
+
+  expect between(text, "S1 to S2", "S2 to e") == ["B"]
+  expect between(text + "\nsignal SY at y into C", "S1 to S2", "S2 to e") == [""]
+}

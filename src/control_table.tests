@@ -47,3 +47,9 @@ test "a lock has to give one position" {
     == "3: points P are locked both ways"
   expect mistakes_in(heading + "lock P=normal P=normal") == ""
 }
+
+test "no name may have = in it, so a lock can't be put on the wrong line" {
+  expect mistakes_in("route P=normal from S to T") == "1: the name P=normal can't contain ="
+  expect mistakes_in("route A from S to T\n{each("clear", "hold", "bar")} P=normal")
+    == "2: the name P=normal can't contain ="
+}

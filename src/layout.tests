@@ -65,3 +65,23 @@ test "a signal has to stand at the edge of a section, and have an overlap length
   expect mistakes_in(siding.replace("overlap 100", ""))
     == "5: signal S has no overlap length, and there's no line `overlap METERS`"
 }
+
+test "no name may have = in it" {
+  line = each(
+    "track x=y from a to b 5",
+    "track B from x=y to b 5",
+    "track B from a to x=y 5",
+    "points x=y in B toe a normal b 5 reverse c 5",
+    "signal x=y at e into A",
+    "exit x=y",
+  )
+
+  expect mistakes_in(siding + line) == "6: the name x=y can't contain ="
+}
+
+test "a section in two parts is found after one that has several pieces" {
+  long_siding = siding.replace("buffer e", "track A from e to x 5") + "buffer x\n"
+  expect mistakes_in(long_siding) == ""
+  expect mistakes_in(long_siding + "track A from a to b 5\ntrap a\ntrap b")
+    == "7: this part of section A doesn't touch the rest of it"
+}

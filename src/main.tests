@@ -197,6 +197,87 @@ test "a missing bar names every section that both routes need" with scenarios {
   })
 }
 
+test "each mistake in a table is named, and names are case-sensitive" with scenarios {
+  with_tool(() => {
+    write_file(
+      "x",
+      station_table + "clear ta\nlock p1=normal\nbar 1m\nroute Z from S1 to s3\nhold s6",
+    )
+    expect run_command("check station x") == CommandResult {
+      exit_code: 1,
+      stdout: """
+        The table has mistakes
+          row 6W (line 52): the layout has no section named ta
+          row 6W (line 52): the layout has no points named p1
+          row 6W (line 52): it bars 1m, but no row has that name
+          row Z (line 60): no route goes from S1 to s3
+          row Z (line 60): the layout has no signal named s6
+
+        Audited 8 routes.
+        Routes that leave the layout (4) were audited only as far as its edge.
+        FAILED: 0 omissions and 5 mistakes in the table.
+
+        """,
+    }
+  })
+}
+
+test "the report follows the layout's signals, and mentions no edge if no route leaves"
+    with scenarios {
+  with_tool(() => {
+    write_file(
+      "shuttle",
+      "overlap 0\nbuffer w\nbuffer e\ntrack A from w to e 9\nsignal Z at e into A\nsignal B at w into A",
+    )
+
+    write_file("x", "route 1 from B to e\nbar 2\nroute 2 from Z to w\nbar 1")
+    expect run_command("check shuttle x") == CommandResult {
+      exit_code: 1,
+      stdout: """
+        Route 2, Z to w (line 3)
+          missing clear A  the route runs over A
+
+        Route 1, B to e (line 1)
+          missing clear A  the route runs over A
+
+        Audited 2 routes.
+        FAILED: 2 omissions and 0 mistakes in the table.
+
+        """,
+    }
+  })
+}
+
+test "routes shows a flank that's open" with scenarios {
+  with_tool(() => {
+    write_file(
+      "x",
+      "overlap 0\nboundary w\nbuffer n\nexit e\nexit s\ncrossing X from w to e 9 and n to s 9\nsignal S at w into X",
+    )
+    expect run_command("routes x") == CommandResult {
+      exit_code: 2,
+      stdout: """
+        The layout is incomplete
+          nothing can stop a vehicle from n running into the side of S to e at X
+          a train from n gets to X without meeting a signal
+
+        Route S to e: X
+            flank: (open to n)
+
+        1 route.
+
+        """,
+    }
+  })
+}
+
+test "a command line that can't be used exits with 2, and gets no verdict" with scenarios {
+  with_tool(() => {
+    result = run_command(each("check station", "audit station table"))
+    expect result.exit_code == 2 and result.stdout == ""
+  })
+}
+
 // Checks a made-up layout and a damaged table, with their lines and rows in any order, and returns
 // the exit code.
 fn check_against_model(model: railway.Railway, edit rng: random.Rng) -> Int {

@@ -60,3 +60,12 @@ test "every bad line is reported" {
     ],
   }
 }
+
+test "a control character is refused in any word, and the lines after it are still read" {
+  expect read_lines("ok x\u{1b}\na=b", line => { _ = name(line.words[0]) }) fails Rejected {
+    mistakes: [
+      Mistake { line: 1, message: "the line has a control character" },
+      Mistake { line: 2, message: "the name a=b can't contain =" },
+    ],
+  }
+}

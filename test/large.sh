@@ -3,6 +3,13 @@
 set -eu
 examples=$(dirname "$0")/../examples
 
+# Checks a layout and a table that's at fault, and saves the report in the file out.
+check_faulty() {
+  code=0
+  "$PROGRAM" check "$1" "$2" > out || code=$?
+  [ "$code" = 1 ] || { echo "$1: expected exit code 1, but got $code"; exit 1; }
+}
+
 expect_last_line() {
   [ "$(tail -n 1 out)" = "$1" ] || { echo "expected '$1', but got: $(tail -n 1 out)"; exit 1; }
 }
@@ -29,7 +36,7 @@ grep -qx 'Audited 16,000 routes.' out
 expect_last_line 'CLEAN: the table has no omissions.'
 
 sed 's/hold  S3.1234 S4.1234$/hold  S4.1234/' many.table > slip.table
-"$PROGRAM" check many.layout slip.table > out || [ $? = 1 ]
+check_faulty many.layout slip.table
 expect_last_line 'FAILED: 2 omissions and 0 mistakes in the table.'
 
 # One route over 100,000 sections, with an empty table.
@@ -38,7 +45,7 @@ awk 'BEGIN {
   for (i = 0; i < 100000; i++) print "track T" i " from j" i " to j" i + 1 " 10"
 }' > long.layout
 : > empty.table
-"$PROGRAM" check long.layout empty.table > out || [ $? = 1 ]
+check_faulty long.layout empty.table
 expect_last_line 'FAILED: 100,001 omissions and 0 mistakes in the table.'
 
 # Eight loops in a row make 256 routes, and each conflicts with all of the others. Each lacks its
@@ -51,7 +58,7 @@ awk 'BEGIN {
     print "points Q" i " in B" i " toe j" i + 1 " normal c" i " 30 reverse d" i " 30"
   }
 }' > dense.layout
-"$PROGRAM" check dense.layout empty.table > out || [ $? = 1 ]
+check_faulty dense.layout empty.table
 expect_last_line 'FAILED: 75,776 omissions and 0 mistakes in the table.'
 
 # However many sections two routes contest, the report names them all. Here a line of 1,000 has a
@@ -60,6 +67,6 @@ awk 'BEGIN {
   print "overlap 0\nboundary j0\nboundary j1000\nsignal S at j0 into T0\nsignal N at j1000 into T999"
   for (i = 0; i < 1000; i++) print "track T" i " from j" i " to j" i + 1 " 10"
 }' > both_ways.layout
-"$PROGRAM" check both_ways.layout empty.table > out || [ $? = 1 ]
+check_faulty both_ways.layout empty.table
 sections=$(awk 'BEGIN { for (i = 0; i < 1000; i++) printf " T" i }')
 grep -qxF "  missing bar N to j0  both need$sections" out || { echo "a section isn't named"; exit 1; }
