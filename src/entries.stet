@@ -82,11 +82,8 @@ fn rows_by_route(all_routes: [Route], index: RouteIndex, rows: [Row]) -> List<Li
   claim every at in 0..all_routes.size { identical(result[at], rows_for(rows, all_routes, at)) }
 
   var rows_of = List.filled(all_routes.size, List<Row>())
-  for done, row in rows {
+  for row in rows {
     invariant rows_of.size == all_routes.size
-    invariant every at in 0..all_routes.size {
-      identical(rows_of[at], rows_for(rows[..done], all_routes, at))
-    }
 
     if fitting(all_routes, index, row) is [at] { rows_of[at].push(row) }
   }

@@ -84,9 +84,7 @@ fn meters_left(steps: [Step], length: Meters) -> Meters {
   claim result == max(length - meters(steps), 0)
 
   var left = length
-  for at, step in steps {
-    invariant left == length - meters(steps[..at])
-
+  for step in steps {
     if step.move.length >= left { return 0 }
     left -= step.move.length
   }

@@ -56,21 +56,10 @@ fn follow_signals(layout: Layout, edit reached: Set<PieceId>) -> Survey {
   var found = Survey {}
   for _, signal in layout.signals {
     invariant are_reached(layout, reached)
-    invariant every at, each in layout.signals {
-      _rest.has(at)
-        or not found.gaps.is_empty()
-        or (never_loops(layout, each) and has_a_route(found.routes, each))
-    }
-
-    invariant every route in found.routes { not found.gaps.is_empty() or is_provided_for(route) }
 
     ways = ways_from(layout, signal)
     found.add_routes(layout, signal, ways)
-    for way in ways {
-      invariant are_reached(layout, reached)
-
-      reached.add_all(walks.pieces(way.steps))
-    }
+    for way in ways { reached.add_all(walks.pieces(way.steps)) }
   }
 
   found
@@ -86,11 +75,6 @@ fn follow_ends(layout: Layout, edit reached: Set<PieceId>) -> List<Gap> {
 
   var gaps = List<Gap>()
   for joint, end in layout.ends {
-    invariant are_reached(layout, reached)
-    invariant every each, kind in layout.ends {
-      _rest.has(each) or not gaps.is_empty() or kind is :trap | :exit or is_signaled(layout, each)
-    }
-
     if end is :trap | :exit { continue }
     way = approach_from(layout, joint)
     reached.add_all(walks.pieces(way.steps))
@@ -211,11 +195,7 @@ fn Survey.add_route(edit self, take route: Route) {
   claim @routes == (old @routes) + [old route]
   claim if @gaps.is_empty() { (old @gaps).is_empty() and is_provided_for(old route) }
 
-  for done, fork in route.forks {
-    invariant if @gaps.is_empty() {
-      (old @gaps).is_empty() and every each in route.forks[..done] { is_whole(each) }
-    }
-
+  for fork in route.forks {
     if fork.overlap.shortfall is some(shortfall) {
       @gaps.add(:short_overlap(route.title, shortfall))
     }
