@@ -27,10 +27,12 @@
 ## Other rules that a user would notice
 - An overlap may be shorter than its length if it ends at a buffer or in a trap. A length may be 0.
 - A route that ends at a buffer, a boundary or an exit has no overlap.
+- A route or an overlap that comes back to a crossing counts as a loop, even on its other line.
 - An overlap needs flank protection just as its route does, and so do both sides of a crossing.
 - Only the nearest flank protection is accepted. A signal or points further back don't stand in for it.
 - Points whose two legs both lead to the route, as in a scissors crossover, protect nothing. What
   lies beyond their toe is demanded instead.
+- A guard that protects several places is put down to the furthest along the route and its overlap.
 - A flank that leads only to a trap, to an exit or back to the route needs no protection.
 - Whether two routes' points agree takes in their flank locks too.
 - Each set of points is locked by its own name, even if two ends of a crossover work together.

@@ -82,22 +82,47 @@ row for each, as 1L and 1T do in examples/station.table. A row that doesn't choo
 is audited for every way that it leaves open.
 
 ## What's proved, and what's tested
-Proved, for any routes, overlaps and flank protection that were derived:
-- Every route is audited, for each fork of its overlap that the row doesn't lock out. Each of its
-  sections, points and flank protections is demanded.
+The proofs start from the layout and the table as they were read, and stop at the findings and the
+exit code that's chosen for them. They cover every run that finishes.
+
+Proved of the layout:
+- Every way from a signal to the next, or to a buffer, boundary or exit, is found as a route, and
+  every route is such a way.
+- A route to a signal has an overlap for each way that a train can overrun it. An overlap is marked
+  as falling short unless it has its full length, to the end of a section or of the layout, or ends
+  at a buffer or in a trap.
+- If no gap is reported, every signal has a route and no way that loops, no overlap falls short, no
+  flank was found to be open, all the track is reached, and a train from a buffer or a boundary gets
+  to a signal over nothing but plain track. If one is reported, the verdict is "incomplete".
+
+Proved of the table, given the flank protection that was found:
+- Every row that fits just one route is audited against it, including a route's second row. Any
+  other row is listed as a mistake. A route is only audited with a blank row if it has no other.
+- A row is audited for just those forks of the overlap that it doesn't lock out at facing points.
+- What's demanded is just the sections, points and flank protection of the route and those forks.
+  Each demand has the section that causes it.
 - Two routes conflict at just the sections that both need, apart from an overlap that's shared with
   an onward route whose points agree. A conflict always goes both ways.
 - The omissions found for a row are exactly the demands that it doesn't meet and the conflicts that
-  it doesn't bar.
-- The verdict is clean only if no gap was found in the layout, and every route has a row that lacks
-  nothing.
+  it doesn't bar. The verdict is clean just when there's no omission, missing row, mistake or gap.
+- `check` chooses exit code 0 only if the layout has none of the gaps above, and every route has a
+  row. Any train that a row can send then finds its sections clear, its points locked and its flank
+  guards set. It shares no section with the train of a row that isn't barred, except for an overlap
+  that's lent to an onward route whose points agree. This is stated in src/safety.stet.
 
 Only tested:
-- Deriving the routes, overlaps and flank protection, and that nothing more is demanded. These are
-  compared with a separate model, which drives vehicles over some 3,000 made-up layouts in every
-  setting of the points. It also shows that each protection is needed, and that they're enough.
-- Finding the gaps in a layout, reading the files, matching a row to its route, and turning the
-  findings into the report and the exit code.
+- Finding the flank protection, and so finding a flank that's open. All that's proved is that the
+  search puts each guard down to a section of the part, route or overlap, that it names.
+- That each gap that's reported is real and names the right track, that no route or row is audited
+  twice, and so that a complete table is reported clean.
+- Reading the files, and finding the names in a table that are unknown.
+- The text of the report, the other exit codes, and all of the `routes` command.
+
+Most of that is compared with a separate model, which drives vehicles over some 3,000 made-up layouts
+in every setting of the points. It works out the routes, gaps and flank guards by itself, and shows
+that each guard is needed and that together they're enough. The command is also run on each layout
+with a damaged table, and every omission in its report has to match the model's, down to the last
+section. Refused files, mistakes in a table and what `routes` prints are tested by examples.
 
 It's checked on every run that a row leaves at least one fork to audit.
 
