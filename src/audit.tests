@@ -66,6 +66,17 @@ test "a table that fits an incomplete layout perfectly isn't clean" {
   expect audit_of(line.replace("exit", "boundary"), row).verdict() == :layout_incomplete
 }
 
+test "a layout isn't clean if no train runs over a leg of points, or a line of a crossing" {
+  line = "overlap 0\nboundary w\nexit e\nexit n\nsignal S at w into A\n"
+  row = "route R from S to e\nclear A\n"
+  junction = line + "points P in A toe e normal w 9 reverse n 9"
+  diamond = line + "crossing A from w to e 9 and n to s 9\nexit s"
+
+  audit = each(audit_of(junction, row + "lock P=normal"), audit_of(diamond, row))
+  expect audit.verdict() == :layout_incomplete
+  expect audit.gaps.keys() == [:unreached("A")]
+}
+
 test "an empty table isn't clean, and nor is one with a name that's unknown" {
   expect audit_of(station, each("", station_table + "clear TX")).verdict() == :table_at_fault
 }
