@@ -135,7 +135,7 @@ pub data Traffic {
   runs: List<Run> = [],
   shortfalls: Map<Run, Text> = Map(),  // What's wrong with a run's overlap.
   strays: Set<Text> = Set(),           // A sentence about each train whose way is in no route.
-  visited: Set<Int> = Set(),           // The parts that any train ran over.
+  visited: Set<Port> = Set(),          // The ports that any train ran through.
 }
 
 pub fn Railway.traffic(self) -> Traffic {
@@ -164,7 +164,7 @@ fn Traffic.drive(edit self, railway: Railway, setting: [Int], signal: Port) {
 
     pass = railway.pass(setting, at)
     run.route.push(pass)
-    @visited.add(pass.part)
+    @visited.extend([at, pass.way_out()])
     if railway.ends.get(pass.way_out()) is some(end) {
       if end != "trap" {
         @runs.push_unique(Run { ..run, exit: railway.joint(pass.way_out()) })
@@ -210,8 +210,9 @@ fn Traffic.come_in(edit self, railway: Railway, end: Port) {
   var at = end
   while not railway.signals.has(at) {
     if railway.parts[at.part].ports == 2 {
-      @visited.add(at.part)
-      if railway.links.get(railway.pass([], at).way_out()) is some(next) {
+      way_out = railway.pass([], at).way_out()
+      @visited.extend([at, way_out])
+      if railway.links.get(way_out) is some(next) {
         at = next
         continue
       }
@@ -250,9 +251,10 @@ pub fn Traffic.gaps(self, railway: Railway) -> Set<Text> {
     if not @runs.any(run => run.entry == signal) { gaps.add("no route starts at {signal}") }
   }
 
-  for part in 0..railway.parts.size {
-    if not @visited.has(part) {
-      gaps.add("no route or approach runs over all of {railway.section(part)}")
+  for port in railway.links.keys() + railway.ends.keys() {
+    is_leg = railway.parts[port.part].ports == 3 and port.number > 0
+    if not @visited.has(port) and not (is_leg and railway.ends.get(port) == "trap") {
+      gaps.add("no route or approach runs over all of {railway.section(port.part)}")
     }
   }
 

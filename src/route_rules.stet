@@ -57,6 +57,9 @@ pub spec fn is_complete(layout: Layout, all: [Route]) -> Bool {
     and every route in all { is_provided_for(route) }
     and every joint, end in layout.ends { end is :trap | :exit or is_signaled(layout, joint) }
     and every piece: PieceId { layout.piece(piece) is none or is_reached(layout, piece) }
+    and every entrance: Entrance {
+      not needs_a_train(layout, entrance) or is_run_over(layout, entrance)
+    }
 }
 
 spec fn never_loops(layout: Layout, signal: Signal) -> Bool {
@@ -104,6 +107,26 @@ spec fn comes_in(layout: Layout, end: Text, way: Walk) -> Bool {
 
 // There's one way over it in each direction, where points and crossings have two.
 spec fn is_plain_track(piece: Piece) -> Bool { piece.moves.size == 2 }
+
+// Every end of every piece does, apart from a leg of points that stops in a trap.
+spec fn needs_a_train(layout: Layout, entrance: Entrance) -> Bool {
+  layout.piece(entrance.piece) is some(piece) and any move in piece.moves {
+    is_leg = move.lock is not none and piece.moves.count(each => each.from == move.from) == 1
+    move.from == entrance.joint and not (is_leg and layout.ends.get(move.from) == :trap)
+  }
+}
+
+// A train from a signal or an end runs over this end of the piece, in one direction or the other.
+spec fn is_run_over(layout: Layout, entrance: Entrance) -> Bool {
+  opaque
+  any way: Walk {
+    walks.passes(way.steps, entrance)
+      and (any _, signal in layout.signals { leads_from(layout, signal, way) }
+        or any joint, end in layout.ends {
+          end is :buffer | :boundary and comes_in(layout, joint, way)
+        })
+  }
+}
 
 spec fn is_reached(layout: Layout, piece: PieceId) -> Bool {
   opaque

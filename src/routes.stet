@@ -2,7 +2,7 @@
 part route_rules
 
 import ./flank { Protection }
-import ./layout { Layout, Piece, PieceId, Signal, lock_words }
+import ./layout { Entrance, Layout, Piece, PieceId, Signal, lock_words }
 import ./overlaps { Overlap, Shortfall }
 import ./walks { Step, Stop, Walk }
 

@@ -161,6 +161,13 @@ pub spec fn runs_over(steps: [Step], piece: PieceId) -> Bool {
   any step in steps { step.piece == piece }
 }
 
+// One of the steps enters or leaves the piece there.
+pub spec fn passes(steps: [Step], at: Entrance) -> Bool {
+  any step in steps {
+    step.piece == at.piece and (step.move.from == at.joint or step.move.to == at.joint)
+  }
+}
+
 spec fn is_step_from(layout: Layout, entrance: Entrance, step: Step) -> Bool {
   step.piece == entrance.piece
     and layout.has_move(entrance, step.move)
