@@ -54,7 +54,8 @@ has no signals or no overlap length. It's audited, but reported as incomplete, i
 - a train from a buffer or a boundary gets to points, a crossing or another end before a signal
 - nothing can protect a flank
 - a route loops without meeting a signal, or a signal has no route
-- there's track that no train can reach
+- there's track that no train from a signal, a buffer or a boundary runs over. Each leg of points
+  and each line of a crossing counts, apart from a leg that stops in a trap
 
 A layout that hangs together is believed. If a signal in the middle of it is left out of both files,
 they describe another railway, so compare the output of `routes` with the signaling plan.
@@ -92,8 +93,9 @@ Proved of the layout:
   as falling short unless it has its full length, to the end of a section or of the layout, or ends
   at a buffer or in a trap.
 - If no gap is reported, every signal has a route and no way that loops, no overlap falls short, no
-  flank was found to be open, all the track is reached, and a train from a buffer or a boundary gets
-  to a signal over nothing but plain track. If one is reported, the verdict is "incomplete".
+  flank was found to be open, and a train from a buffer or a boundary gets to a signal over nothing
+  but plain track. Such a train, or one from a signal, runs over all the track, apart from any leg
+  that stops in a trap. If a gap is reported, the verdict is "incomplete".
 
 Proved of the table, given the flank protection that was found:
 - Every row that fits just one route is audited against it, including a route's second row. Any

@@ -260,6 +260,7 @@ test "routes shows a flank that's open" with scenarios {
         The layout is incomplete
           nothing can stop a vehicle from n running into the side of S to e at X
           a train from n gets to X without meeting a signal
+          no route or approach runs over all of X
 
         Route S to e: X
             flank: (open to n)

@@ -56,9 +56,8 @@ pub spec fn is_complete(layout: Layout, all: [Route]) -> Bool {
   every _, signal in layout.signals { never_loops(layout, signal) and has_a_route(all, signal) }
     and every route in all { is_provided_for(route) }
     and every joint, end in layout.ends { end is :trap | :exit or is_signaled(layout, joint) }
-    and every piece: PieceId { layout.piece(piece) is none or is_reached(layout, piece) }
     and every entrance: Entrance {
-      not needs_a_train(layout, entrance) or is_run_over(layout, entrance)
+      not needs_a_train(layout, entrance) or is_reached(layout, entrance)
     }
 }
 
@@ -117,7 +116,7 @@ spec fn needs_a_train(layout: Layout, entrance: Entrance) -> Bool {
 }
 
 // A train from a signal or an end runs over this end of the piece, in one direction or the other.
-spec fn is_run_over(layout: Layout, entrance: Entrance) -> Bool {
+spec fn is_reached(layout: Layout, entrance: Entrance) -> Bool {
   opaque
   any way: Walk {
     walks.passes(way.steps, entrance)
@@ -128,17 +127,6 @@ spec fn is_run_over(layout: Layout, entrance: Entrance) -> Bool {
   }
 }
 
-spec fn is_reached(layout: Layout, piece: PieceId) -> Bool {
-  opaque
-  any way: Walk {
-    walks.runs_over(way.steps, piece)
-      and (any _, signal in layout.signals { leads_from(layout, signal, way) }
-        or any joint, end in layout.ends {
-          end is :buffer | :boundary and comes_in(layout, joint, way)
-        })
-  }
-}
-
-spec fn are_reached(layout: Layout, pieces: Set<PieceId>) -> Bool {
-  every piece in pieces { is_reached(layout, piece) }
+spec fn are_reached(layout: Layout, entrances: Set<Entrance>) -> Bool {
+  every entrance in entrances { is_reached(layout, entrance) }
 }

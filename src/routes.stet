@@ -2,7 +2,7 @@
 part route_rules
 
 import ./flank { Protection }
-import ./layout { Entrance, Layout, Piece, PieceId, Signal, lock_words }
+import ./layout { Entrance, Layout, Move, Piece, PieceId, Signal, lock_words }
 import ./overlaps { Overlap, Shortfall }
 import ./walks { Step, Stop, Walk }
 
@@ -35,14 +35,14 @@ pub fn survey(layout: Layout) -> Survey {
   claim every route in result.routes { is_real(route, layout) }
   claim if result.gaps.is_empty() { is_complete(layout, result.routes) }
 
-  var reached = Set<PieceId>()
+  var reached = Set<Entrance>()
   var found = follow_signals(layout, edit reached)
   found.gaps.extend(follow_ends(layout, edit reached))
   found.gaps.extend(unreached_track(layout, reached))
   found
 }
 
-fn follow_signals(layout: Layout, edit reached: Set<PieceId>) -> Survey {
+fn follow_signals(layout: Layout, edit reached: Set<Entrance>) -> Survey {
   proved require are_reached(layout, reached)
   claim are_reached(layout, reached)
   claim every _, signal in layout.signals { has_its_routes(result.routes, layout, signal) }
@@ -59,14 +59,14 @@ fn follow_signals(layout: Layout, edit reached: Set<PieceId>) -> Survey {
 
     ways = ways_from(layout, signal)
     found.add_routes(layout, signal, ways)
-    for way in ways { reached.add_all(walks.pieces(way.steps)) }
+    for way in ways { reached.add_all(walks.entrances(way.steps)) }
   }
 
   found
 }
 
 // Returns a gap for each end from which a train could come in without meeting a signal.
-fn follow_ends(layout: Layout, edit reached: Set<PieceId>) -> List<Gap> {
+fn follow_ends(layout: Layout, edit reached: Set<Entrance>) -> List<Gap> {
   proved require are_reached(layout, reached)
   claim are_reached(layout, reached)
   claim if result.is_empty() {
@@ -77,24 +77,35 @@ fn follow_ends(layout: Layout, edit reached: Set<PieceId>) -> List<Gap> {
   for joint, end in layout.ends {
     if end is :trap | :exit { continue }
     way = approach_from(layout, joint)
-    reached.add_all(walks.pieces(way.steps))
+    reached.add_all(walks.entrances(way.steps))
     if unsignaled_section(layout, way) is some(section) { gaps.push(:unsignaled(joint, section)) }
   }
 
   gaps
 }
 
-fn unreached_track(layout: Layout, reached: Set<PieceId>) -> List<Gap> {
+fn unreached_track(layout: Layout, reached: Set<Entrance>) -> List<Gap> {
   claim if result.is_empty() {
-    every piece: PieceId { layout.piece(piece) is none or reached.has(piece) }
+    every entrance: Entrance { not needs_a_train(layout, entrance) or reached.has(entrance) }
   }
 
   var gaps = List<Gap>()
   for id: PieceId, piece in layout.pieces {
-    if not reached.has(id) { gaps.push(:unreached(piece.section)) }
+    is_covered = piece.moves.all(move => {
+      reached.has(Entrance { joint: move.from, piece: id }) or leaves_run_off(layout, piece, move)
+    })
+
+    if not is_covered { gaps.push(:unreached(piece.section)) }
   }
 
   gaps
+}
+
+// Whether the move starts on a leg of points that stops in a trap. Catch points have such a leg,
+// which only a runaway ever takes.
+fn leaves_run_off(layout: Layout, piece: Piece, move: Move) -> Bool {
+  is_toe = piece.moves.count(each => each.from == move.from) > 1
+  move.lock is not none and not is_toe and layout.ends.get(move.from) == :trap
 }
 
 fn ways_from(layout: Layout, signal: Signal) -> List<Walk> {

@@ -56,7 +56,8 @@ test "a train that comes in has to meet a signal before a crossing, even if ther
 
     """
 
-  expect survey_of(text).gaps.keys() == [:open_flank("SW to e", "X", "n"), :unsignaled("n", "X")]
+  expect survey_of(text).gaps.keys()
+    == [:open_flank("SW to e", "X", "n"), :unsignaled("n", "X"), :unreached("X")]
   expect survey_of(text + "signal SN at a into X").gaps.is_empty()
 }
 
@@ -83,6 +84,23 @@ test "a line with signals for one direction has to end in an exit" {
 test "track that no train can reach is a gap" {
   ring = "track X from x to y 9\ntrack Y from y to x 9"
   expect survey_of(station + ring).gaps.keys() == [:unreached("X"), :unreached("Y")]
+}
+
+test "no train has to run over a leg that stops in a trap, but one has to run over the toe" {
+  catch_points = """
+    overlap 0
+    boundary w
+    exit e
+    trap t
+    points P in A toe e normal w 9 reverse t 9
+    signal S at w into A
+
+    """
+
+  expect survey_of(catch_points).gaps.keys() == []
+
+  apart = "trap x\ntrap y\ntrap z\npoints Q in B toe x normal y 9 reverse z 9"
+  expect survey_of(catch_points + apart).gaps.keys() == [:unreached("B")]
 }
 
 // The sections of each fork of a route's overlap.

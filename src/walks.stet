@@ -218,3 +218,16 @@ pub fn choices(steps: [Step]) -> List<Lock> {
 
 pub fn sections(steps: [Step]) -> Set<Text> { Set.of(steps.map(step => copy step.section)) }
 pub fn pieces(steps: [Step]) -> Set<PieceId> { Set.of(steps.map(step => step.piece)) }
+
+// Both ends of each step. Unlike `pieces`, this tells the legs of points apart.
+pub fn entrances(steps: [Step]) -> Set<Entrance> {
+  claim every at: Entrance { result.has(at) == passes(steps, at) }
+
+  var all = Set<Entrance>()
+  for step in steps {
+    all.add(Entrance { joint: step.move.from, piece: step.piece })
+    all.add(Entrance { joint: step.move.to, piece: step.piece })
+  }
+
+  all
+}
