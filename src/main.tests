@@ -179,6 +179,18 @@ test "a table that can't be read gets no verdict" with scenarios {
   })
 }
 
+test "a line that's hidden behind a comment and a lone CR isn't lost" with scenarios {
+  with_tool(() => {
+    write_file("x", "# A new signal.\rsignal S7 at j2 into TC\n" + station)
+    write_file("y", station_table.replace("\n", "\r"))
+    message = "the line has a line break that isn't LF or CR LF"
+    expect run_command("check x table")
+      == CommandResult { exit_code: 2, stderr: "interlock: x:1: {message}\n" }
+    expect run_command("check station y")
+      == CommandResult { exit_code: 2, stderr: "interlock: y:1: {message}\n" }
+  })
+}
+
 test "a missing bar names every section that both routes need" with scenarios {
   with_tool(() => {
     write_file("x", station_table.replace("1M 1L 1T 2L 3E 5E 6W", "1L 1T 2L 3E 5E 6W"))
