@@ -19,11 +19,17 @@ pub data BadLine { message: Text }
 pub fn read_lines(text: Str, handle: fn(Line) fails BadLine) fails Rejected {
   var mistakes = List<Mistake>()
   for index, line in text.trim_prefix("\u{feff}").lines() {
+    number = index + 1
+    if line.trim().char_list().any(is_odd_line_break) {
+      message = "the line has a line break that isn't LF or CR LF"
+      mistakes.push(Mistake { line: number, message })
+      continue
+    }
+
     (content, _) = line.cut('#')
     words = content.words().list()
     if words.is_empty() { continue }
 
-    number = index + 1
     if words.any(word => word.char_list().any(char => char.is_unsafe_to_print())) {
       mistakes.push(Mistake { line: number, message: "the line has a control character" })
       continue
@@ -35,6 +41,11 @@ pub fn read_lines(text: Str, handle: fn(Line) fails BadLine) fails Rejected {
   }
 
   if not mistakes.is_empty() { fail Rejected { mistakes } }
+}
+
+// Some editors start a new line at these, and others don't, so a comment could hide what follows.
+fn is_odd_line_break(char: Char) -> Bool {
+  char is '\r' | '\u{b}' | '\u{c}' | '\u{85}' | '\u{2028}' | '\u{2029}'
 }
 
 // A name can't have `=` in it, since that would read as a setting of points.
