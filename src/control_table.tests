@@ -53,3 +53,10 @@ test "no name may have = in it, so a lock can't be put on the wrong line" {
   expect mistakes_in("route A from S to T\n{each("clear", "hold", "bar")} P=normal")
     == "2: the name P=normal can't contain ="
 }
+
+test "the lines below a heading that can't be read aren't put down to another row" {
+  first = "route A from S to T\nlock P=normal\n"
+  second = "route B form S to T\nlock P=reverse\n"
+  expect mistakes_in(first + second) == "3: expected: {route_form}"
+  expect mistakes_in(second + first) == "1: expected: {route_form}"
+}
