@@ -1,4 +1,4 @@
-import ./samples { mistakes_of }
+import ./samples { mistakes_of, station_table }
 
 fn mistakes_in(text: Str) -> Text { mistakes_of(() => parse(text).size) }
 
@@ -59,4 +59,20 @@ test "the lines below a heading that can't be read aren't put down to another ro
   second = "route B form S to T\nlock P=reverse\n"
   expect mistakes_in(first + second) == "3: expected: {route_form}"
   expect mistakes_in(second + first) == "1: expected: {route_form}"
+}
+
+test "if junk is put anywhere in a good table, only its line is blamed" {
+  junk = each("=", "\u{1b}", "x\r=")
+  lines = station_table.lines()
+  for at, line in lines {
+    if line.starts_with("#") { continue }
+    words = line.words().list()
+    for place in 0..words.size {
+      damaged_line = (words[..place] + [junk] + words[place..]).join(" ")
+      var damaged = copy lines
+      damaged[at] = damaged_line
+      blamed = mistakes_in(damaged.join("\n")).lines().map(mistake => mistake.cut(':').0.to_int())
+      expect blamed == [at + 1]
+    }
+  }
 }
