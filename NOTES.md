@@ -43,6 +43,7 @@
   several, is a mistake that keeps the table from being clean.
 - A table is refused if it locks points both ways in one row, or gives two rows the same name.
 - A file that's refused has its mistakes printed on standard error, with their lines, and no verdict.
+  Lines that can't be read come first, and a clash between lines may only show once they're mended.
 - Lines end in LF or CR LF. Any other line break within a line is refused, even in a comment.
 - Names are case-sensitive. A signal can't have the name of an end, and has to stand where two
   sections meet, or at an end.

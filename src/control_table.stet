@@ -46,6 +46,9 @@ const route_form = "route NAME from SIGNAL to SIGNAL-OR-END [via POINTS=POSITION
 
 // This checks the form of the file. Whether its names are in the layout is part of the audit.
 pub fn parse(text: Str) -> List<Row> fails Rejected {
+  // Until every line can be read, there's no telling which row a line belongs to.
+  source.read_lines(text, check_form)
+
   var rows = List<Row>(), names = Set<Text>()
   source.read_lines(text, line => {
     if line.words[0] == "route" {
@@ -55,9 +58,7 @@ pub fn parse(text: Str) -> List<Row> fails Rejected {
         fail BadLine { message: "there's already a row named {name}" }
       }
     } else {
-      column = Column.from_name(line.words[0])
-        else fail BadLine { message: "{line.words[0]} isn't one of: route, clear, lock, hold, bar" }
-
+      column = parse_column(line.words[0])
       if rows.is_empty() {
         fail BadLine { message: "a route line has to come before this" }
       }
@@ -67,6 +68,24 @@ pub fn parse(text: Str) -> List<Row> fails Rejected {
   })
 
   rows
+}
+
+// Fails if the line is wrong in itself, whatever the others say.
+fn check_form(line: Line) fails BadLine {
+  if line.words[0] == "route" {
+    _ = parse_heading(line)
+    return
+  }
+
+  column = parse_column(line.words[0])
+  for word in line.words[1..] {
+    if column is :lock { _ = parse_lock(word) } else { _ = source.name(word) }
+  }
+}
+
+fn parse_column(word: Str) -> Column fails BadLine {
+  Column.from_name(word)
+    else fail BadLine { message: "{word} isn't one of: route, clear, lock, hold, bar" }
 }
 
 fn parse_heading(line: Line) -> Row fails BadLine {
@@ -84,9 +103,9 @@ fn parse_heading(line: Line) -> Row fails BadLine {
 
 fn Row.add(edit self, column: Column, word: Str) fails BadLine {
   match column {
-    :clear => @clear.add(source.name(word))
-    :hold => @holds.add(source.name(word))
-    :bar => @bars.add(source.name(word))
+    :clear => @clear.add(word)
+    :hold => @holds.add(word)
+    :bar => @bars.add(word)
     :lock => {
       lock = parse_lock(word)
       if @has(:lock(lock.opposite())) {
