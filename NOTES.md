@@ -32,7 +32,8 @@
 - Only the nearest flank protection is accepted. A signal or points further back don't stand in for it.
 - Points whose two legs both lead to the route, as in a scissors crossover, protect nothing. What
   lies beyond their toe is demanded instead.
-- A guard that protects several places is put down to the furthest along the route and its overlap.
+- A guard is put down to the place where a vehicle from it would first hit the route or its overlap.
+  If points in between could lead it to several, that's the furthest along.
 - A flank that leads only to a trap, to an exit or back to the route needs no protection.
 - Whether two routes' points agree takes in their flank locks too.
 - Each set of points is locked by its own name, even if two ends of a crossover work together.

@@ -18,8 +18,8 @@ type Search {
   met_twice: Set<Text> = Set(),  // Points whose two legs both do, so that they protect nothing.
 }
 
-// The route is searched first, so a guard is only put down to the overlap if the route alone
-// wouldn't need it.
+// A guard is put down to the place where a vehicle from it would first hit the path. If points in
+// between could lead it to several, that's the furthest along.
 pub fn protections(layout: Layout, route: [Step], overlap: [Step]) -> List<Protection> {
   // Each is put down to a section of the part that it names.
   claim every each in result {

@@ -74,3 +74,38 @@ test "the flank of a crossing in an overlap is put down to the overlap" {
   expect route_of(text, "S2 to e").forks[0].flank
     == [Protection { guard: :signal("SN"), place: Place { section: "X", part: :route } }]
 }
+
+test "beyond a fork, the guards on the normal leg are listed first" {
+  text = """
+    overlap 0
+    boundary w
+    boundary n
+    boundary r
+    exit e
+    points P in A toe e normal w 50 reverse x 50
+    points F in B toe x normal n 50 reverse r 50
+    signal SW at w into A
+    signal SR at r into B
+    signal SN at n into B
+    """
+
+  expect guards(text, "SW to e") == ["SN@A SR@A"]
+}
+
+test "a guard is put down to the track that a vehicle from it would hit first" {
+  // A vehicle from n crosses the overlap at X, and goes on to the route's points.
+  text = """
+    boundary w
+    boundary n
+    exit e
+    points P in A toe a normal w 50 reverse x 50
+    crossing X from a to e 20 and n to x 20
+    signal S1 at w into A
+    signal S2 at a into X
+    signal SN at n into X
+
+    """
+
+  expect guards(text + "overlap 0", "S1 to S2") == ["SN@A"]
+  expect guards(text + "overlap 10", "S1 to S2") == ["SN@X"]
+}
