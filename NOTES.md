@@ -12,6 +12,15 @@
 - **Is a layout incomplete if a route runs off its edge?** Every through line has a last signal, so
   not if the edge is declared as a boundary or an exit. That route is audited as far as the edge,
   and the report says so. An overlap that doesn't fit inside the edge does make it incomplete.
+- **Does the first signal inside a boundary need an overlap?** The route that ends there starts
+  outside the layout, so it isn't derived, and no row has to bar it. A clean report says nothing
+  about a train that overruns that signal. To audit that, extend the layout to the signal before.
+- **May a route or an overlap run over both lines of one crossing?** It counts as a loop, so that
+  route isn't derived and the layout is incomplete until there's a signal between the two lines.
+  Allowing it would need a new rule: nothing can protect that crossing's flank from the route's own
+  train, or from one that's ahead on the onward route, and the layout has no train lengths.
+- **Is a layout incomplete if it has a crossover or a branch that no route uses?** It's taken to be,
+  since that's just how a missing signal looks. So one that's only worked by hand can't be clean.
 
 ## Rules that must always hold
 1. Every route that a signal can send a train along is found, with every way that its overlap can run.
@@ -27,7 +36,6 @@
 ## Other rules that a user would notice
 - An overlap may be shorter than its length if it ends at a buffer or in a trap. A length may be 0.
 - A route that ends at a buffer, a boundary or an exit has no overlap.
-- A route or an overlap that comes back to a crossing counts as a loop, even on its other line.
 - An overlap needs flank protection just as its route does, and so do both sides of a crossing.
 - Only the nearest flank protection is accepted. A signal or points further back don't stand in for it.
 - Points whose two legs both lead to the route, as in a scissors crossover, protect nothing. What

@@ -30,6 +30,25 @@ test "a loop with no signal in it is a gap" {
   expect survey_of(balloon).gaps.keys() == [:endless_route("S1", "B"), :no_route("S1")]
 }
 
+test "a way over both lines of one crossing is a gap, unless there's a signal between them" {
+  figure_of_eight = """
+    overlap 50
+    boundary w
+    exit e
+    crossing X from w to a 9 and b to e 9
+    track L from a to m 450
+    track M from m to b 450
+    signal S at w into X
+
+    """
+
+  expect survey_of(figure_of_eight).gaps.keys()
+    == [:endless_route("S", "X"), :no_route("S"), :unreached("X")]
+
+  signaled = figure_of_eight + "signal U at m into M"
+  expect titles(signaled) == ["S to U", "U to e"] and survey_of(signaled).gaps.is_empty()
+}
+
 test "a train that comes in has to meet a signal before any points" {
   expect survey_of(station.replace("signal S1 at j1 into TB", "")).gaps
     .has(:unsignaled("west", "TC"))
