@@ -1,39 +1,37 @@
 # Notes
 
 ## Open questions about the spec
-- **Is the route after the onward route also "onward"?** An overlap can be longer than the next
-  route, and so reach the one after it. Only a route that starts at the exit signal counts as
-  onward, so that third route has to be barred. This is the reading that reports more.
-- **Do routes conflict if they share no track, but need points set opposite ways for flank
-  protection?** The spec ties conflicts to track, so no bar is demanded. The locks, which are
-  demanded, already keep such routes apart.
-- **Must the track between a route and its flank protection be clear?** Some railways ask for that.
-  The spec doesn't, so it isn't demanded.
-- **Is a layout incomplete if a route runs off its edge?** Every through line has a last signal, so
-  not if the edge is declared as a boundary or an exit. That route is audited as far as the edge,
-  and the report says so. An overlap that doesn't fit inside the edge does make it incomplete.
-- **Does the first signal inside a boundary need an overlap?** The route that ends there starts
-  outside the layout, so it isn't derived, and no row has to bar it. A clean report says nothing
-  about a train that overruns that signal. To audit that, extend the layout to the signal before.
-- **May a route or an overlap run over both lines of one crossing?** It counts as a loop, so that
-  route isn't derived and the layout is incomplete until there's a signal between the two lines.
-  Allowing it would need a new rule: nothing can protect that crossing's flank from the route's own
-  train, or from one that's ahead on the onward route, and the layout has no train lengths.
-- **Is a layout incomplete if it has a crossover or a branch that no route uses?** It's taken to be,
-  since that's just how a missing signal looks. So one that's only worked by hand can't be clean.
+- **If no way remains for an overlap, may a row choose among the ways that are cut short?** It's
+  taken to, where two of them part. Otherwise it would be asked to lock those points both ways. The
+  layout is incomplete either way.
+- **Is a way that comes back to the same end of a group a loop, or just a way that can't be set?**
+  It's taken to be a loop, as it is at points in no group, so the layout is incomplete. This is the
+  reading that reports more.
 
 ## Rules that must always hold
-1. Every route that a signal can send a train along is found, with every way that its overlap can run.
+1. Every route that can be set is found, with every way that its overlap can run, and none that can't.
 2. If a row lacks a section, a lock or a flank protection that its route or overlap needs, I'm told,
    with the route and the track that causes it.
 3. Two routes that need the same track must each bar the other. The only exception is an onward
    route that shares the overlap, with points that agree.
-4. With the flank protection that the checker asks for, nothing can run into the side of a route or
-   its overlap.
+4. With the flank protection that the checker asks for, and each group's ends moving together,
+   nothing can run into the side of a route or its overlap.
 5. An incomplete layout never earns a clean report.
 6. Every omission that's reported is real, so a complete table is reported clean.
+7. No route, with any one fork of its overlap and their flank protection, ever needs a group both
+   ways. So every complete layout has a table that's reported clean.
 
 ## Other rules that a user would notice
+- Only a route that starts at the exit signal is onward. If an overlap reaches the route after that
+  one, it has to be barred.
+- Routes that share no track need no bar, even if they need points or a group set opposite ways.
+- The track between a route and its flank protection needn't be clear.
+- A route may run off the layout at a boundary or an exit. It's audited as far as the edge, and the
+  report says so. An overlap that doesn't fit inside the edge makes the layout incomplete.
+- The first signal inside a boundary has no overlap audited, since the route to it isn't derived.
+- A route or an overlap over both lines of one crossing counts as a loop, so the layout is incomplete
+  until there's a signal between the two lines.
+- A crossover or a branch that no route uses makes a layout incomplete, even if it's worked by hand.
 - An overlap may be shorter than its length if it ends at a buffer or in a trap. A length may be 0.
 - A route that ends at a buffer, a boundary or an exit has no overlap.
 - An overlap needs flank protection just as its route does, and so do both sides of a crossing.
@@ -44,7 +42,6 @@
   If points in between could lead it to several, that's the furthest along.
 - A flank that leads only to a trap, to an exit or back to the route needs no protection.
 - Whether two routes' points agree takes in their flank locks too.
-- Each set of points is locked by its own name, even if two ends of a crossover work together.
 - Two rows for the same route have to bar each other.
 - A route with no row is reported with all that it would need, for every fork of its overlap, and so
   is each row that would have to bar it.
@@ -57,3 +54,21 @@
 - Names are case-sensitive. A signal can't have the name of an end, and has to stand where two
   sections meet, or at an end.
 - The report follows the order of the layout's signals, and not that of the table's rows.
+
+### Groups of points
+- A `coupled` line is refused if it has fewer than two ends, an end that's unknown, repeated or in
+  another group, or a name that points or another group have. Each fault is given, with its name.
+- `lock`, `via` and all output use a group's name in place of an end's. An end's name in `lock` locks
+  nothing, and is a mistake. In `via`, it fits no route.
+- Each printed list of locks or guards gives a group once, where it first comes. A missing lock gets
+  a line for each cause, and two ends with the same cause in the same section share one.
+- A way that needs a group both ways is no route, and doesn't count as running over any track.
+- A way for an overlap is dropped if it and its route together run over a group both ways. An overlap
+  forks only where two remaining ways part. Other facing points are just run over.
+- If no way remains, the layout is incomplete. Each way is listed and audited up to the points that
+  stop it, even if those are facing points. Ways that are the same up to there are listed once.
+- An end protects no flank if the route or its overlap sets its group the other way. What lies beyond
+  its toe is demanded instead, and is put down to where the end then leads.
+- If flank protection alone would need groups both ways, none of their ends protects that route with
+  that fork, and what lies beyond them is demanded. This repeats until none is needed both ways.
+- An onward route shares an overlap only if the two agree about every group, whichever ends they use.
