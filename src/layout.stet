@@ -5,6 +5,8 @@ import ./source { BadLine, Line, Mistake, Rejected }
 
 pub type Meters = Int where it >= 0
 pub type Position = normal | reverse
+
+// `points` is the name that they're worked by, which for an end of a group is the group's.
 pub data Lock { points: Text, position: Position }
 
 pub fn Lock.opposite(self) -> Lock {
@@ -48,6 +50,7 @@ pub type Layout {
   pub readonly pieces: List<Piece>,
   pub readonly ends: Map<Text, End>,
   pub readonly signals: Map<Entrance, Signal>,
+  pub readonly groups: Map<Text, Text>,  // For each set of points that's coupled, its group.
   joints: Map<Text, List<PieceId>>,
 }
 

@@ -1,4 +1,4 @@
-import ./samples { mistakes_of, station }
+import ./samples { crossover, mistakes_of, scissors, station }
 
 // A valid layout of five lines, which the cases below add to.
 const siding = "overlap 100\nboundary w\nbuffer e\ntrack A from w to e 50\nsignal S at w into A\n"
@@ -74,6 +74,8 @@ test "no name may have = in it" {
     "points x=y in B toe a normal b 5 reverse c 5",
     "signal x=y at e into A",
     "exit x=y",
+    "coupled x=y P Q",
+    "coupled 1 P x=y",
   )
 
   expect mistakes_in(siding + line) == "6: the name x=y can't contain ="
@@ -84,4 +86,36 @@ test "a section in two parts is found after one that has several pieces" {
   expect mistakes_in(long_siding) == ""
   expect mistakes_in(long_siding + "track A from a to b 5\ntrap a\ntrap b")
     == "7: this part of section A doesn't touch the rest of it"
+}
+
+test "the ends of a group are locked by its name, wherever its line comes" {
+  layout = parse(each("coupled 101 P2 P3\n" + station, station + "coupled 101 P3 P2"))
+  names = layout.pieces.flat_map(piece => piece.moves.filter_map(move => copy move.lock?.points))
+  expect names.join(" ") == "P1 P1 P1 P1 101 101 101 101 101 101 101 101"
+  expect layout.groups == Map.of_pairs([("P2", "101"), ("P3", "101")])
+}
+
+// The mistakes in some lines that come before a layout with the points A1, A2, B1 and B2.
+fn group_mistakes(lines: Str) -> Text { mistakes_in("{lines}\n{scissors}") }
+
+test "a group needs two or more ends, which are points that are in no other group" {
+  expect group_mistakes(each("coupled 1 A1 B2\ncoupled 2 B1 A2", "coupled 1 A1 A2 B1 B2")) == ""
+  expect group_mistakes("coupled") == "1: expected: coupled NAME POINTS POINTS ..."
+  expect group_mistakes(each("coupled 1", "coupled 1 A1")) == "1: group 1 needs at least two ends"
+  expect group_mistakes("coupled 1 A1 A1") == "1: the line names A1 twice"
+  expect group_mistakes("coupled 1 A1 B2\ncoupled 2 B1 A1") == "2: A1 is already an end of 1"
+  expect group_mistakes("coupled 1 A1 B2\ncoupled 2 B1 1") == "2: the layout has no points named 1"
+  expect mistakes_in(crossover.replace("101 P1 P2", "101 P1 P9"))
+    == "14: the layout has no points named P9"
+}
+
+test "a group can't have the name of points or of another group" {
+  name = each("A1", "B1")
+  expect group_mistakes("coupled {name} A1 B2") == "1: {name} names both points and a group"
+  expect group_mistakes("coupled 1 A1 B2\ncoupled 1 B1 A2") == "2: group 1 is given twice"
+}
+
+test "every name that's at fault in a group is given" {
+  expect group_mistakes("coupled 1 P8 A1 P9")
+    == "1: the layout has no points named P8\n1: the layout has no points named P9"
 }

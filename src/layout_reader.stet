@@ -12,16 +12,20 @@ table Keyword | form: Str {
   trap        | "trap JOINT"
   boundary    | "boundary JOINT"
   exit        | "exit JOINT"
+  coupled     | "coupled NAME POINTS POINTS ..."
 }
 
 data SignalLine { line: Int, joint: Text, section: Text, overlap: Meters? }
+data GroupLine { line: Int, name: Text, ends: List<Text> }
 
-// The file as far as it has been read. Lines may come in any order, so signals are placed last.
+// The file as far as it has been read. Lines may come in any order, so signals are placed and
+// points are coupled last.
 type Draft {
-  layout: Layout = Layout { pieces: [], ends: Map(), signals: Map(), joints: Map() },
+  layout: Layout = Layout { pieces: [], ends: Map(), signals: Map(), groups: Map(), joints: Map() },
   overlap: Meters? = none,
   points: Set<Text> = Set(),
   signals: Map<Text, SignalLine> = Map(),
+  groups: List<GroupLine> = [],
   piece_lines: List<Int> = [],
   joint_lines: Map<Text, Int> = Map(),  // The last line that names each joint.
 }
@@ -31,6 +35,7 @@ pub fn parse(text: Str) -> Layout fails Rejected {
   source.read_lines(text, line => draft.add_line(line))
 
   var mistakes = draft.joint_mistakes() + draft.section_mistakes()
+  mistakes.append(draft.form_groups())
   for name, signal in copy draft.signals {
     draft.place_signal(name, signal) catch bad {
       mistakes.push(Mistake { line: signal.line, message: bad.message })
@@ -44,6 +49,7 @@ pub fn parse(text: Str) -> Layout fails Rejected {
   mistakes.sort_by(mistake => mistake.line else 0)
   if not mistakes.is_empty() { fail Rejected { mistakes } }
 
+  draft.layout.lock_by_group()
   draft.layout
 }
 
@@ -71,6 +77,10 @@ fn Draft.add_line(edit self, line: Line) fails BadLine {
     ["signal", name, "at", joint, "into", section, "overlap", length] => {
       overlap = meters(length, least: 0)
       @add_signal(name, SignalLine { line: line.number, joint, section, overlap })
+    }
+    ["coupled", name, ..] => {
+      ends = line.words[2..].map(source.name)
+      @groups.push(GroupLine { line: line.number, name: source.name(name), ends })
     }
     [word, joint] if End.from_name(word) is some(end) => {
       if @layout.ends.has(joint) { fail BadLine { message: "the end {joint} is given twice" } }
@@ -150,6 +160,44 @@ fn Draft.section_mistakes(self) -> List<Mistake> {
   }
 
   mistakes
+}
+
+// Notes the group of each end, and returns all that's wrong with the `coupled` lines.
+fn Draft.form_groups(edit self) -> List<Mistake> {
+  var mistakes = List<Mistake>(), names = Set<Text>()
+  for GroupLine { line, name, ends } in @groups {
+    var faults = Set<Text>(), seen = Set<Text>()
+    if @points.has(name) { faults.add("{name} names both points and a group") }
+    if not names.add(name) { faults.add("group {name} is given twice") }
+    if ends.size < 2 { faults.add("group {name} needs at least two ends") }
+
+    for end in ends {
+      if not seen.add(end) {
+        faults.add("the line names {end} twice")
+      } else if not @points.has(end) {
+        faults.add("the layout has no points named {end}")
+      } else if @layout.groups.get(end) is some(other) {
+        faults.add("{end} is already an end of {other}")
+      } else {
+        @layout.groups[end] = name
+      }
+    }
+
+    mistakes.append(faults.map(message => Mistake { line, message }))
+  }
+
+  mistakes
+}
+
+// After this, two ends of a group have the same locks, and only their pieces tell them apart.
+fn Layout.lock_by_group(edit self) {
+  for edit piece in @pieces {
+    for edit move in piece.moves {
+      if edit move.lock is some(lock) and @groups.get(lock.points) is some(group) {
+        lock.points = group
+      }
+    }
+  }
 }
 
 fn Draft.place_signal(edit self, name: Str, signal: SignalLine) fails BadLine {

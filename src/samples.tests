@@ -78,3 +78,22 @@ pub const scissors = """
   signal SD at be into TB2
 
   """
+
+// Two lines that run east, with a crossover from the first to the second.
+pub const crossover = """
+  overlap 100
+  boundary w1
+  boundary w2
+  exit e1
+  exit e2
+  track A1 from w1 to a1 300
+  track A2 from w2 to a2 300
+  points P1 in X1 toe a1 normal b1 40 reverse m 45
+  points P2 in X2 toe b2 normal a2 40 reverse m 45
+  track B1 from b1 to e1 300
+  track B2 from b2 to e2 300
+  signal S1 at a1 into X1
+  signal S2 at a2 into X2
+  coupled 101 P1 P2
+
+  """
