@@ -15,6 +15,7 @@ pub type Fault =
   | no_such_route(entry: Text, exit: Text, via: List<Lock>)
   | ambiguous(titles: List<Text>)
   | unknown(Kind, name: Text)
+  | locks_an_end(end: Text, group: Text)
 
 pub type Kind = section | points | signal | row
 
@@ -28,7 +29,7 @@ pub fn pair(layout: Layout, all_routes: [Route], rows: [Row]) -> Pairing {
   index = index_by_ends(all_routes)
   Pairing {
     entries: all_entries(all_routes, index, rows),
-    misfits: rows.flat_map(row => misfits_of(row, all_routes, index, names)),
+    misfits: rows.flat_map(row => misfits_of(layout, row, all_routes, index, names)),
   }
 }
 
@@ -38,14 +39,20 @@ pub spec fn is_accounted_for(row: Row, all_routes: [Route], misfits: [Misfit]) -
     or any misfit in misfits { misfit.row == row.name }
 }
 
-fn misfits_of(row: Row, all_routes: [Route], index: RouteIndex, names: Names) -> List<Misfit> {
+fn misfits_of(
+  layout: Layout,
+  row: Row,
+  all_routes: [Route],
+  index: RouteIndex,
+  names: Names,
+) -> List<Misfit> {
   proved require is_index_of(index, all_routes, all_routes.size)
   claim is_accounted_for(row, all_routes, result)
 
   line = row.line else panic("only written rows are paired")
-  var faults = names.unknown_in(row)
+  var faults = names.unknown_in(layout, row)
   match fitting(all_routes, index, row) {
-    [] => faults.insert(0, :no_such_route(row.entry, row.exit, row.via))
+    [] => faults.insert(0, :no_such_route(row.entry, row.exit, names.groups_once(row.via)))
     [_] => {}
     several => faults.insert(0, :ambiguous(several.map(at => copy all_routes[at].title)))
   }
@@ -252,22 +259,44 @@ fn closes(row: Row, fork: Fork) -> Bool {
 }
 
 // Everything that a row may name.
-type Names { sections: Set<Text>, points: Set<Text>, signals: Set<Text>, rows: Set<Text> }
+type Names {
+  sections: Set<Text>,
+  points: Set<Text>,  // Groups, and points that are in none.
+  groups: Set<Text>,
+  signals: Set<Text>,
+  rows: Set<Text>,
+}
 
 fn Names.of(layout: Layout, rows: [Row]) -> Names {
   Names {
     sections: Set.of(layout.pieces.map(piece => copy piece.section)),
     points: Set.of(layout.pieces.filter_map(piece => copy piece.moves[0].lock?.points)),
+    groups: Set.of(layout.groups.values()),
     signals: Set.of(layout.signals.map((_, signal) => copy signal.name)),
     rows: Set.of(rows.map(row => copy row.name)),
   }
 }
 
-fn Names.unknown_in(self, row: Row) -> List<Fault> {
+fn Names.unknown_in(self, layout: Layout, row: Row) -> List<Fault> {
   unknown(:section, row.clear, @sections)
-    + unknown(:points, Set.of(row.locks.keys()), @points)
+    + Set.of(row.locks.keys()).difference(@points).map(name => lock_fault(layout, name))
     + unknown(:signal, row.holds, @signals)
     + unknown(:row, row.bars, @rows)
+}
+
+fn lock_fault(layout: Layout, name: Text) -> Fault {
+  group = layout.groups.get(name) else return :unknown(:points, name)
+  :locks_an_end(name, group)
+}
+
+// A row's `via` as it was written, apart from any repeats of a group's lock.
+fn Names.groups_once(self, via: [Lock]) -> List<Lock> {
+  var locks = List<Lock>()
+  for lock in via {
+    if @groups.has(lock.points) { locks.push_unique(lock) } else { locks.push(lock) }
+  }
+
+  locks
 }
 
 fn unknown(kind: Kind, used: Set<Text>, known: Set<Text>) -> List<Fault> {

@@ -36,6 +36,20 @@ test "a name has to be of the kind that its line asks for" {
   ]
 }
 
+test "via takes a group's name, and not an end's" {
+  coupled = two_ways + "coupled 101 P1 P2"
+  expect row_names(pairing_of(coupled, "route B from S1 to S2 via 101=reverse"))
+    == ["S1 to S2 via 101=normal", "B", "S2 to e"]
+  expect faults(pairing_of(coupled, "route B from S1 to S2 via P1=reverse"))
+    == [:no_such_route("S1", "S2", [Lock { points: "P1", position: :reverse }])]
+}
+
+test "a via that fits no route is given back with each group's lock once" {
+  row = "route A from S1 to S3 via 101=reverse P1=normal 101=reverse P1=normal"
+  expect faults(pairing_of(station + "coupled 101 P2 P3", row)) is [:no_such_route(_, _, via)]
+    and layout.lock_words(via) == "101=reverse P1=normal P1=normal"
+}
+
 // The sections of each fork that's audited.
 fn open_forks(locks: Str) -> List<Text> {
   entry = pairing_of(station, "route A from S1 to S5\nlock {locks}").entries[1]

@@ -11,11 +11,14 @@ pub type Guard =
 // A guard, and the place whose side it protects.
 pub data Protection { guard: Guard, place: Place }
 
+// A guard and the piece where it stands, which tells two ends of a group apart.
+data Post { guard: Guard, piece: PieceId }
+
 type Search {
   on_path: Set<PieceId>,
-  found: List<Protection> = [],
-  met_once: Set<Text> = Set(),   // Points with a leg that leads to the path.
-  met_twice: Set<Text> = Set(),  // Points whose two legs both do, so that they protect nothing.
+  found: Map<Post, Place> = Map(),
+  met_once: Set<PieceId> = Set(),   // Points with a leg that leads to the path.
+  met_twice: Set<PieceId> = Set(),  // Points whose two legs both do, so that they protect nothing.
 }
 
 // A guard is put down to the place where a vehicle from it would first hit the path. If points in
@@ -32,9 +35,10 @@ pub fn protections(layout: Layout, route: [Step], overlap: [Step]) -> List<Prote
   for step in route { search.protect(layout, step, :route) }
   for step in overlap { search.protect(layout, step, :overlap) }
 
-  search.found.filter(
-    each => not (each.guard is :points(lock) and search.met_twice.has(lock.points))
-  )
+  search.found.filter_map((post, place) => {
+    if post.guard is :points(_) and search.met_twice.has(post.piece) { return none }
+    Protection { guard: post.guard, place }
+  })
 }
 
 fn Search.protect(edit self, layout: Layout, step: Step, part: Part) {
@@ -44,8 +48,8 @@ fn Search.protect(edit self, layout: Layout, step: Step, part: Part) {
   for side in side_entrances(layout, step) { @trace_back(layout, side, place) }
 }
 
-spec fn adds_only(after: [Protection], before: [Protection], place: Place) -> Bool {
-  every each in after { before.has(each) or each.place == place }
+spec fn adds_only(after: Map<Post, Place>, before: Map<Post, Place>, place: Place) -> Bool {
+  every post, each in after { before.get(post) == each or each == place }
 }
 
 // The unused leg of points, or the two ends of a crossing's other line.
@@ -63,17 +67,19 @@ fn Search.trace_back(edit self, layout: Layout, side: Entrance, place: Place) {
   var threats: List<Entrance> = [side]
   while threats.pop() is some(threat) {
     if layout.signals.get(threat) is some(signal) {
-      @found.push(Protection { guard: :signal(signal.name), place })
+      @add(:signal(signal.name), threat.piece, place)
       continue
     }
 
     match layout.beyond(threat.piece, threat.joint) {
       :end(:trap | :exit) => {}
-      :end(:buffer | :boundary) => @found.push(Protection { guard: :nothing(threat.joint), place })
+      :end(:buffer | :boundary) => @add(:nothing(threat.joint), threat.piece, place)
       :track(back) if @on_path.has(back.piece) => {}  // That piece has its own protection.
       :track(back) => {
         moves = layout.moves(back)
-        if moves is [only] and only.lock is some(toward) and @try_to_divert(toward, place) {
+        if moves is [only]
+            and only.lock is some(toward)
+            and @try_to_divert(back.piece, toward, place) {
           continue
         }
 
@@ -85,12 +91,16 @@ fn Search.trace_back(edit self, layout: Layout, side: Entrance, place: Place) {
 
 // Sets points away from the leg that leads to the path. Returns false if the other leg leads there
 // too, as in a scissors crossover. The protection then has to come from beyond their toe.
-fn Search.try_to_divert(edit self, toward: Lock, place: Place) -> Bool {
-  if not @met_once.add(toward.points) {
-    @met_twice.add(toward.points)
+fn Search.try_to_divert(edit self, piece: PieceId, toward: Lock, place: Place) -> Bool {
+  if not @met_once.add(piece) {
+    @met_twice.add(piece)
     return false
   }
 
-  @found.push(Protection { guard: :points(toward.opposite()), place })
+  @add(:points(toward.opposite()), piece, place)
   true
+}
+
+fn Search.add(edit self, take guard: Guard, piece: PieceId, place: Place) {
+  @found[Post { guard, piece }] = place
 }

@@ -19,7 +19,9 @@ fn route_words(route: Route) -> Text {
     }
 
     if not fork.flank.is_empty() {
-      text.add("    flank: {fork.flank.map(each => guard_words(each.guard)).join(" ")}\n")
+      // Several ends of one group may guard the flank, and the group is only given once.
+      guards = Set.of(fork.flank.map(each => guard_words(each.guard)))
+      text.add("    flank: {guards.keys().join(" ")}\n")
     }
   }
 
@@ -36,6 +38,6 @@ fn guard_words(guard: Guard) -> Text {
 
 fn path_words(steps: [Step]) -> Text {
   sections = walks.sections(steps).keys().join(" ")
-  locks = steps.filter_map(step => copy step.move.lock)
+  locks = walks.locks(steps).keys()
   if locks.is_empty() { sections } else { "{sections} with {lock_words(locks)}" }
 }

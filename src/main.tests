@@ -3,7 +3,7 @@ import random
 import server/scenarios { CommandResult, run_command, start_command, write_file }
 import ./model_table
 import ./railway
-import ./samples { balloon, station, station_table, two_ways }
+import ./samples { balloon, crossover, scissors, station, station_table, two_ways }
 
 const faulty_table: Str = embed "../examples/faulty.table"
 
@@ -288,6 +288,126 @@ test "a command line that can't be used exits with 2, and gets no verdict" with 
   with_tool(() => {
     result = run_command(each("check station", "audit station table"))
     expect result.exit_code == 2 and result.stdout == ""
+  })
+}
+
+fn routes_of(layout_text: Str) -> CommandResult {
+  write_file("a.layout", layout_text)
+  run_command("routes a.layout")
+}
+
+fn check_of(layout_text: Str, table_text: Str) -> CommandResult {
+  write_file("a.layout", layout_text)
+  write_file("a.table", table_text)
+  run_command("check a.layout a.table")
+}
+
+test "a group with an unknown end is refused" with scenarios {
+  with_tool(() => {
+    expect routes_of(crossover.replace("101 P1 P2", "101 P1 P9")) == CommandResult {
+      exit_code: 2,
+      stderr: "interlock: a.layout:14: the layout has no points named P9\n",
+    }
+  })
+}
+
+test "routes names a group in place of its ends" with scenarios {
+  with_tool(() => {
+    expect routes_of("coupled 101 P2 P3\n" + station) == CommandResult {
+      stdout: """
+        Route S1 to S3: TB TC TD with P1=normal
+          overlap: TF TH with 101=normal
+            flank: S6 101=normal
+
+        Route S1 to S5: TB TC TE with P1=reverse
+          overlap: TG with 101=normal
+            flank: S4 101=normal
+          overlap: TG TF TH with 101=reverse
+            flank: S4 S3
+
+        Route S2 to S4: TH TF TD with 101=normal
+          overlap: TC TB with P1=normal
+            flank: 101=normal S6
+
+        Route S2 to S6: TH TF TG TE with 101=reverse
+          overlap: TC TB with P1=reverse
+            flank: S3 S4
+
+        Route S3 to east: TF TH TJ with 101=normal
+            flank: 101=normal
+
+        Route S4 to west: TC TB TA with P1=normal
+            flank: S6
+
+        Route S5 to east: TG TF TH TJ with 101=reverse
+            flank: S3
+
+        Route S6 to west: TC TB TA with P1=reverse
+            flank: S4
+
+        8 routes.
+
+        """,
+    }
+  })
+}
+
+test "a group that guards a flank twice is listed once, and missed for each cause" with scenarios {
+  with_tool(() => {
+    text = scissors + "coupled 101 B1 B2"
+    expect routes_of(text).stdout.starts_with("""
+      Route SA to ae: TA1 AM TA2 with A1=normal A2=normal
+          flank: 101=normal
+
+      """)
+
+    row = "route R from SA to ae\nclear TA1 AM TA2\nlock A1=normal A2=normal"
+    expect check_of(text, row).stdout.lines()[1..3].map(line => line.words().list().join(" ")) == [
+      "missing lock 101=normal protects the flank of the route at TA1",
+      "missing lock 101=normal protects the flank of the route at TA2",
+    ]
+  })
+}
+
+test "an end's name in a lock is a mistake, and locks nothing" with scenarios {
+  rows = """
+    route 1A from S1 to e1
+      clear X1 B1
+      lock 101=normal
+      bar 1B
+    route 1B from S1 to e2
+      clear X1 X2 B2
+      lock P2=reverse
+      hold S2
+      bar 1A 2A
+    route 2A from S2 to e2 via 101=normal
+      clear X2 B2
+      lock 101=reverse
+      bar 1B
+
+    """
+
+  with_tool(() => {
+    expect check_of(crossover, rows) == CommandResult {
+      exit_code: 1,
+      stdout: """
+        The table has mistakes
+          row 1B (line 5): P2 is an end of 101, so name that instead
+
+        Route 1B, S1 to e2 (line 5)
+          missing lock 101=reverse  the route runs over these points in X1
+          missing lock 101=reverse  the route runs over these points in X2
+
+        Route 2A, S2 to e2 (line 10)
+          missing lock 101=normal  the route runs over these points in X2 (the row has 101=reverse)
+          missing lock 101=normal  protects the flank of the route at X2 (the row has 101=reverse)
+
+        Audited 3 routes.
+        Routes that leave the layout (3) were audited only as far as its edge.
+        FAILED: 4 omissions and 1 mistake in the table.
+
+        """,
+    }
   })
 }
 

@@ -88,6 +88,7 @@ fn fault_words(fault: Fault) -> Text {
     :ambiguous(titles) => "it needs a via that picks one of {titles.join("; ")}"
     :unknown(:row, name) => "it bars {name}, but no row has that name"
     :unknown(kind, name) => "the layout has no {kind.name} named {name}"
+    :locks_an_end(end, group) => "{end} is an end of {group}, so name that instead"
   }
 }
 

@@ -213,8 +213,10 @@ pub fn steps_from(layout: Layout, entrance: Entrance) -> List<Step> {
 
 // The positions of facing points, which tell a walk from the others with the same start.
 pub fn choices(steps: [Step]) -> List<Lock> {
-  steps.filter_map(step => if step.is_facing { step.move.lock } else { none })
+  Set.of(steps.filter_map(step => if step.is_facing { step.move.lock } else { none })).keys()
 }
+
+pub fn locks(steps: [Step]) -> Set<Lock> { Set.of(steps.filter_map(step => copy step.move.lock)) }
 
 pub fn sections(steps: [Step]) -> Set<Text> { Set.of(steps.map(step => copy step.section)) }
 pub fn pieces(steps: [Step]) -> Set<PieceId> { Set.of(steps.map(step => step.piece)) }
