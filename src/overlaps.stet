@@ -5,7 +5,8 @@ import ./walks { Step, Walk }
 // Why the layout can't provide an overlap.
 pub type Shortfall =
   | leaves_layout(end: Text, missing: Meters)  // The rest is on track that the layout doesn't show.
-  | turns_back(section: Text)                  // It runs onto its own route, or onto itself.
+  | turns_back(section: Text)  // It runs onto its own route, or onto itself.
+  | both_ways(group: Text)  // It comes to an end of a group that's set against it.
 
 // One way that an overlap can run. If it falls short, it has the steps as far as they're known.
 pub data Overlap { steps: List<Step>, shortfall: Shortfall? = none }
@@ -60,7 +61,7 @@ spec fn covers(overlap: Overlap, layout: Layout, way: Walk, length: Meters) -> B
       :arrived(next) =>
         layout.piece(next.piece) is some(piece) and is_long_enough(way.steps, piece, length)
       :ended(_, end) => end is :buffer | :trap or meters(way.steps) >= length
-      :looped(_) => false
+      :looped(_) | :blocked(_) => false
     }
 }
 
@@ -104,6 +105,7 @@ fn shortfall_of(layout: Layout, way: Walk, length: Meters) -> Shortfall? {
     :arrived(next) if is_complete(way.steps, layout.pieces[next.piece], length) => none
     :arrived(next) => :turns_back(layout.pieces[next.piece].section)
     :looped(section) => :turns_back(section)
+    :blocked(group) => :both_ways(group)
     :ended(joint, :boundary | :exit) if missing > 0 => :leaves_layout(joint, missing)
     :ended(_, :boundary | :exit) => none
     :ended(_, :buffer | :trap) => none  // No train can overrun further than this.

@@ -107,6 +107,7 @@ fn gap_words(gap: Gap) -> Text {
       "the overlap of {route} needs {missing} m of track beyond {end}"
     :short_overlap(route, :turns_back(section)) =>
       "the overlap of {route} comes back to {section}, which the train has already run over"
+    :short_overlap(route, :both_ways(group)) => "the overlap of {route} needs {group} both ways"
     :open_flank(route, section, end) =>
       "nothing can stop a vehicle from {end} running into the side of {route} at {section}"
   }

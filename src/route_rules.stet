@@ -12,17 +12,19 @@ spec fn leads_from(layout: Layout, signal: Signal, way: Walk) -> Bool {
   )
 }
 
-// Each way from the signal has a route, unless it loops or leads into a trap.
+// Each way from the signal that can be set has a route, unless it loops or leads into a trap.
 spec fn has_its_routes(all: [Route], layout: Layout, signal: Signal) -> Bool {
   every way: Walk {
-    if leads_from(layout, signal, way) and way.stop is not :looped(_) | :ended(_, :trap) {
+    if leads_from(layout, signal, way)
+        and walks.can_be_set(way.steps)
+        and way.stop is not :looped(_) | :ended(_, :trap) {
       any route in all { goes_along(route, layout, signal, way) }
     }
   }
 }
 
 spec fn is_real(route: Route, layout: Layout) -> Bool {
-  any _, signal in layout.signals {
+  walks.can_be_set(route.steps) and any _, signal in layout.signals {
     any way: Walk {
       leads_from(layout, signal, way) and goes_along(route, layout, signal, way)
     }
@@ -37,7 +39,7 @@ spec fn goes_along(route: Route, layout: Layout, signal: Signal, way: Walk) -> B
     and match way.stop {
       :arrived(at) => layout.signals.get(at)?.name == route.exit
       :ended(joint, end) => route.exit == joint and end is not :trap
-      :looped(_) => false
+      :looped(_) | :blocked(_) => false
     }
 }
 
@@ -120,6 +122,7 @@ spec fn is_reached(layout: Layout, entrance: Entrance) -> Bool {
   opaque
   any way: Walk {
     walks.passes(way.steps, entrance)
+      and walks.can_be_set(way.steps)
       and (any _, signal in layout.signals { leads_from(layout, signal, way) }
         or any joint, end in layout.ends {
           end is :buffer | :boundary and comes_in(layout, joint, way)

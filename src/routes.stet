@@ -59,7 +59,9 @@ fn follow_signals(layout: Layout, edit reached: Set<Entrance>) -> Survey {
 
     ways = ways_from(layout, signal)
     found.add_routes(layout, signal, ways)
-    for way in ways { reached.add_all(walks.entrances(way.steps)) }
+    for way in ways {
+      if way.stop is not :blocked(_) { reached.add_all(walks.entrances(way.steps)) }
+    }
   }
 
   found
@@ -142,7 +144,7 @@ fn unsignaled_section(layout: Layout, approach: Walk) -> Text? {
   match approach.stop {
     :arrived(next) if layout.signals.has(next) => none
     :arrived(next) => layout.pieces[next.piece].section
-    :ended(_, _) | :looped(_) => approach.steps[approach.steps.size - 1].section
+    :ended(_, _) | :looped(_) | :blocked(_) => approach.steps[approach.steps.size - 1].section
   }
 }
 
@@ -168,7 +170,7 @@ fn Survey.add_routes(edit self, layout: Layout, signal: Signal, ways: [Walk]) {
     }
 
     invariant exits.is_empty()
-      or any each in ways { each.stop is not :looped(_) | :ended(_, :trap) }
+      or any each in ways { each.stop is not :looped(_) | :blocked(_) | :ended(_, :trap) }
 
     if exit_name(layout, way.stop) is some(exit) { exits.increment(exit) }
     if way.stop is :looped(section) { @gaps.add(:endless_route(signal.name, section)) }
@@ -179,7 +181,7 @@ fn Survey.add_routes(edit self, layout: Layout, signal: Signal, ways: [Walk]) {
   spec had_gaps = not @gaps.is_empty()
   for done, way in ways {
     invariant every each in ways[..done] {
-      each.stop is :looped(_) | :ended(_, :trap)
+      each.stop is :looped(_) | :blocked(_) | :ended(_, :trap)
         or any route in @routes { goes_along(route, layout, signal, each) }
     }
 
@@ -231,7 +233,7 @@ fn forks_of(layout: Layout, way: Walk) -> List<Fork> {
 
   found: List<Overlap> = match way.stop {
     :arrived(entrance) => overlaps.beyond(layout, way.steps, layout.signals[entrance])
-    :ended(_, _) | :looped(_) => [Overlap { steps: [] }]
+    :ended(_, _) | :looped(_) | :blocked(_) => [Overlap { steps: [] }]
   }
 
   found.map(overlap => Fork { overlap, flank: flank.protections(layout, way.steps, overlap.steps) })
@@ -242,6 +244,6 @@ fn exit_name(layout: Layout, stop: Stop) -> Text? {
   match stop {
     :arrived(entrance) => layout.signals[entrance].name
     :ended(joint, :buffer | :boundary | :exit) => joint
-    :ended(_, :trap) | :looped(_) => none
+    :ended(_, :trap) | :looped(_) | :blocked(_) => none
   }
 }

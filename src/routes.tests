@@ -1,5 +1,5 @@
 import ./layout
-import ./samples { balloon, route_of, station, two_ways }
+import ./samples { balloon, crossover, route_of, station, two_ways }
 
 fn survey_of(text: Str) -> Survey { survey(layout.parse(text)) }
 fn titles(text: Str) -> List<Text> { survey_of(text).routes.map(route => copy route.title) }
@@ -120,6 +120,74 @@ test "no train has to run over a leg that stops in a trap, but one has to run ov
 
   apart = "trap x\ntrap y\ntrap z\npoints Q in B toe x normal y 9 reverse z 9"
   expect survey_of(catch_points + apart).gaps.keys() == [:unreached("B")]
+}
+
+test "a way that needs a group both ways is no route, and runs over no track" {
+  expect titles(crossover) == ["S1 to e1", "S1 to e2", "S2 to e2"]
+  expect survey_of(crossover).gaps.is_empty()
+
+  // From S1, the way to e2 now takes one end reverse and the other normal.
+  crossed = crossover.replace("normal a2 40 reverse m 45", "normal m 45 reverse a2 40")
+  expect titles(crossed) == ["S1 to e1", "S2 to e2"]
+  expect survey_of(crossed).gaps.keys() == [:unreached("X1"), :unreached("X2")]
+}
+
+test "a signal whose ways all need a group both ways has no route" {
+  crossed = two_ways.replace("normal c 40 reverse d 40", "normal d 40 reverse c 40")
+  expect survey_of(crossed + "coupled 1 P1 P2").gaps.keys()
+    == [:no_route("S1"), :unreached("A"), :unreached("B"), :unreached("C"), :unreached("D")]
+}
+
+test "a way that comes back to an end is a loop, unless it couldn't be set as far as that" {
+  text = """
+    overlap 0
+    boundary w
+    exit e
+    trap t
+    points Q in A toe w normal e 9 reverse a 9
+    points R in B toe b normal a 9 reverse t 9
+    points P in C toe b normal c 9 reverse d 9
+    track D from c to d 300
+    signal S1 at w into A
+
+    """
+
+  expect survey_of(text + each("", "coupled 1 P Q")).gaps.has(:endless_route("S1", "C"))
+  expect not survey_of(text + "coupled 1 Q R").gaps.has(:endless_route("S1", "C"))
+}
+
+test "a title gives a group once, and has no via if the other ways can't be set" {
+  // The track forks at P1 and joins at P2, and then does so again at P3 and P4.
+  twice = two_ways
+    .replace(
+      "track E from f to e 100",
+      """
+        points P3 in E toe f normal g 40 reverse h 40
+        points P4 in F toe e normal g 40 reverse h 40
+        """,
+    )
+    .replace("signal S2 at f into E", "")
+
+  expect titles(twice + "coupled 1 P1 P2 P3 P4")
+    == ["S1 to e via 1=normal", "S1 to e via 1=reverse"]
+
+  crossed = twice.replace("toe e normal g 40 reverse h 40", "toe e normal h 40 reverse g 40")
+  expect titles(crossed + "coupled 1 P1 P4")
+    == ["S1 to e via 1=normal P3=reverse", "S1 to e via 1=reverse P3=normal"]
+
+  one_way = """
+    overlap 0
+    boundary w
+    exit e
+    trap t
+    points P in A toe w normal a 9 reverse b 9
+    points Q in B toe c normal a 9 reverse b 9
+    points R in C toe e normal c 9 reverse t 9
+    signal S at w into A
+    coupled 1 P R
+    """
+
+  expect titles(one_way) == ["S to e"]
 }
 
 // The sections of each fork of a route's overlap.

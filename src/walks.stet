@@ -10,6 +10,7 @@ pub type Stop =
   | arrived(Entrance)  // It went as far as it was asked to, and would go on here.
   | ended(joint: Text, end: End)
   | looped(section: Text)  // It came back to a piece that it had already run over.
+  | blocked(group: Text)   // Its last step needs a group the other way from an earlier one.
 
 pub data Walk { steps: List<Step>, stop: Stop }
 
@@ -18,10 +19,18 @@ pub data Place { section: Text, part: Part }
 pub type Part = route | overlap
 
 // A walk that's still under way.
-type Trail { steps: List<Step>, seen: Set<PieceId>, joint: Text, ahead: Beyond }
+type Trail {
+  steps: List<Step> = [],
+  seen: Set<PieceId> = Set(),
+  locks: Set<Lock>,
+  blocked_by: Text? = none,
+  joint: Text,
+  ahead: Beyond,
+}
 
-// Returns every way from `start`, with normal before reverse. Each goes on until the track ends or
-// `is_far_enough`, which is given the steps so far, and where and on what the next would begin.
+// Returns every way from `start`, with normal before reverse. Each goes on until the track ends, it
+// needs a group both ways or `is_far_enough`, which is given the steps so far, and where and on
+// what the next would begin.
 pub fn explore(
   layout: Layout,
   start: Entrance,
@@ -32,9 +41,7 @@ pub fn explore(
   }
 
   var walks = List<Walk>()
-  var trails: List<Trail> = [
-    Trail { steps: [], seen: Set(), joint: start.joint, ahead: :track(start) },
-  ]
+  var trails: List<Trail> = [Trail { locks: Set(), joint: start.joint, ahead: :track(start) }]
 
   while trails.pop() is some(trail) {
     invariant every walk in walks { is_walk(layout, start, walk, is_far_enough) }
@@ -56,6 +63,7 @@ pub fn explore(
     }
 
     stop: Stop = match trail.ahead {
+      _ if trail.blocked_by is some(group) => :blocked(group)
       :end(end) => :ended(trail.joint, end)
       :track(next) if is_far_enough(trail.steps, next, layout.pieces[next.piece]) => :arrived(next)
       :track(next) if trail.seen.has(next.piece) => :looped(layout.pieces[next.piece].section)
@@ -123,7 +131,8 @@ spec fn goes_on(
   step: Step,
   is_far_enough: fn([Step], Entrance, Piece) -> Bool,
 ) -> Bool {
-  ahead_of(layout, start, before) is some(:track(next))
+  can_be_set(before)
+    and ahead_of(layout, start, before) is some(:track(next))
     and layout.piece(next.piece) is some(piece)
     and not is_far_enough(before, next, piece)
     and not runs_over(before, next.piece)
@@ -138,7 +147,8 @@ spec fn stops(
   is_far_enough: fn([Step], Entrance, Piece) -> Bool,
 ) -> Bool {
   ahead = ahead_of(layout, start, steps)
-  match stop {
+  (stop is not :blocked(_)) == can_be_set(steps) and match stop {
+    :blocked(group) => steps.last() is some(last) and last.move.lock?.points == group
     :arrived(next) => ahead == :track(next)
       and layout.piece(next.piece) is some(piece)
       and is_far_enough(steps, next, piece)
@@ -155,6 +165,21 @@ spec fn stops(
 spec fn ahead_of(layout: Layout, start: Entrance, steps: [Step]) -> Beyond? {
   last = steps.last() else return :track(start)
   layout.across(last.piece, last.move.to)
+}
+
+// No two of the steps need the same points or group set opposite ways.
+pub spec fn can_be_set(steps: [Step]) -> Bool {
+  every step in steps {
+    not (step.move.lock is some(lock) and runs_against(steps, lock))
+  }
+}
+
+pub spec fn runs_against(steps: [Step], lock: Lock) -> Bool {
+  any step in steps {
+    step.move.lock is some(other)
+      and other.points == lock.points
+      and other.position != lock.position
+  }
 }
 
 pub spec fn runs_over(steps: [Step], piece: PieceId) -> Bool {
@@ -195,6 +220,11 @@ fn Trail.branch(take self, layout: Layout, steps: [Step], edit trails: List<Trai
 
 fn Trail.extended(take self, layout: Layout, step: Step) -> Trail {
   claim extends(result, old self, layout, step)
+
+  if step.move.lock is some(lock) {
+    if @locks.has(lock.opposite()) { @blocked_by = lock.points }
+    @locks.add(lock)
+  }
 
   @steps.push(step)
   @seen.add(step.piece)
