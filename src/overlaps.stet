@@ -1,6 +1,6 @@
 // Finds the track that's kept clear beyond a route's exit signal, in case a train overruns.
 import ./layout { Layout, Meters, Piece, Signal }
-import ./walks { Step, Walk }
+import ./walks { Start, Step, Walk }
 
 // Why the layout can't provide an overlap.
 pub type Shortfall =
@@ -11,52 +11,68 @@ pub type Shortfall =
 // One way that an overlap can run. If it falls short, it has the steps as far as they're known.
 pub data Overlap { steps: List<Step>, shortfall: Shortfall? = none }
 
-// Returns an overlap for each way through the facing points that lie within its length.
+// Returns an overlap for each way through the facing points that lie within its length, apart from
+// those that can't be set along with the route. If none can be, each is cut short.
 pub fn beyond(layout: Layout, route: [Step], exit: Signal) -> List<Overlap> {
   claim are_overlaps(result, layout, route, exit)
 
   on_route = walks.pieces(route)
-  ways = walks.explore(
+  var ways = walks.explore(
     layout,
-    exit.entrance,
+    Start { entrance: exit.entrance, behind: route },
     (steps, next, piece) => is_complete(steps, piece, exit.overlap) or on_route.has(next.piece),
   )
 
   prove every way: Walk { ways.has(way) == is_overrun(layout, route, exit, way) }
+  if ways.any(way => way.stop is not :blocked(_)) {
+    ways.retain(way => way.stop is not :blocked(_))
+  }
+
+  prove every way: Walk { ways.has(way) == is_kept(layout, route, exit, way) }
   ways.map(way => overlap_along(layout, way, exit.overlap))
 }
 
-// There's an overlap for each way that a train can overrun the signal, and no others.
+// There's an overlap for each way that's kept, and no others.
 pub spec fn are_overlaps(all: [Overlap], layout: Layout, route: [Step], exit: Signal) -> Bool {
   opaque
   every way: Walk {
-    if is_overrun(layout, route, exit, way) {
+    if is_kept(layout, route, exit, way) {
       any overlap in all { covers(overlap, layout, way, exit.overlap) }
     }
   }
     and every overlap in all {
       any way: Walk {
-        is_overrun(layout, route, exit, way) and covers(overlap, layout, way, exit.overlap)
+        is_kept(layout, route, exit, way) and covers(overlap, layout, way, exit.overlap)
       }
     }
+}
+
+// A train could overrun the signal this way, and either it can be set or no other way can.
+spec fn is_kept(layout: Layout, route: [Step], exit: Signal, way: Walk) -> Bool {
+  opaque
+  is_overrun(layout, route, exit, way)
+    and (walks.can_be_set(way.steps, route) or every other: Walk {
+      not (is_overrun(layout, route, exit, other) and walks.can_be_set(other.steps, route))
+    })
 }
 
 spec fn is_overrun(layout: Layout, route: [Step], exit: Signal, way: Walk) -> Bool {
   opaque
   walks.is_walk(
     layout,
-    exit.entrance,
+    Start { entrance: exit.entrance, behind: route },
     way,
     (steps, next, piece) => is_long_enough(steps, piece, exit.overlap)
       or walks.runs_over(route, next.piece),
   )
 }
 
-// The overlap has the way's steps. Unless it's marked as falling short, it has its full length or
-// ends where no train can go on.
+// The overlap has the way's steps, up to any points that stop it. Unless it's marked as falling
+// short, it has its full length or ends where no train can go on.
 spec fn covers(overlap: Overlap, layout: Layout, way: Walk, length: Meters) -> Bool {
   opaque
-  overlap.steps == way.steps
+  overlap.steps
+      == (if way.stop is :blocked(_) { way.steps[..max(way.steps.size - 1, 0)] } else { way.steps })
     and (overlap.shortfall is none) == match way.stop {
       :arrived(next) =>
         layout.piece(next.piece) is some(piece) and is_long_enough(way.steps, piece, length)
@@ -96,7 +112,9 @@ fn meters_left(steps: [Step], length: Meters) -> Meters {
 fn overlap_along(layout: Layout, way: Walk, length: Meters) -> Overlap {
   claim covers(result, layout, way, length)
 
-  Overlap { steps: way.steps, shortfall: shortfall_of(layout, way, length) }
+  var steps = copy way.steps
+  if way.stop is :blocked(_) { _ = steps.pop() }
+  Overlap { steps, shortfall: shortfall_of(layout, way, length) }
 }
 
 fn shortfall_of(layout: Layout, way: Walk, length: Meters) -> Shortfall? {

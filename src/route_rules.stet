@@ -6,7 +6,7 @@ spec fn leads_from(layout: Layout, signal: Signal, way: Walk) -> Bool {
   opaque
   walks.is_walk(
     layout,
-    signal.entrance,
+    Start { entrance: signal.entrance },
     way,
     (steps, next, _) => steps.size > 0 and layout.signals.has(next),
   )
@@ -16,7 +16,7 @@ spec fn leads_from(layout: Layout, signal: Signal, way: Walk) -> Bool {
 spec fn has_its_routes(all: [Route], layout: Layout, signal: Signal) -> Bool {
   every way: Walk {
     if leads_from(layout, signal, way)
-        and walks.can_be_set(way.steps)
+        and walks.can_be_set(way.steps, [])
         and way.stop is not :looped(_) | :ended(_, :trap) {
       any route in all { goes_along(route, layout, signal, way) }
     }
@@ -24,7 +24,7 @@ spec fn has_its_routes(all: [Route], layout: Layout, signal: Signal) -> Bool {
 }
 
 spec fn is_real(route: Route, layout: Layout) -> Bool {
-  walks.can_be_set(route.steps) and any _, signal in layout.signals {
+  walks.can_be_set(route.steps, []) and any _, signal in layout.signals {
     any way: Walk {
       leads_from(layout, signal, way) and goes_along(route, layout, signal, way)
     }
@@ -97,10 +97,10 @@ spec fn is_signaled(layout: Layout, end: Text) -> Bool {
 // A train from the end could go this way, up to the first signal, points or crossing.
 spec fn comes_in(layout: Layout, end: Text, way: Walk) -> Bool {
   opaque
-  layout.way_in(end) is some(start)
+  layout.way_in(end) is some(entrance)
     and walks.is_walk(
       layout,
-      start,
+      Start { entrance },
       way,
       (_, next, piece) => layout.signals.has(next) or not is_plain_track(piece),
     )
@@ -122,7 +122,7 @@ spec fn is_reached(layout: Layout, entrance: Entrance) -> Bool {
   opaque
   any way: Walk {
     walks.passes(way.steps, entrance)
-      and walks.can_be_set(way.steps)
+      and walks.can_be_set(way.steps, [])
       and (any _, signal in layout.signals { leads_from(layout, signal, way) }
         or any joint, end in layout.ends {
           end is :buffer | :boundary and comes_in(layout, joint, way)

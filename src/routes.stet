@@ -4,7 +4,7 @@ part route_rules
 import ./flank { Protection }
 import ./layout { Entrance, Layout, Move, Piece, PieceId, Signal, lock_words }
 import ./overlaps { Overlap, Shortfall }
-import ./walks { Step, Stop, Walk }
+import ./walks { Start, Step, Stop, Walk }
 
 // A route goes to the next signal that faces the same way, or else to where the track stops.
 pub data Route {
@@ -115,7 +115,7 @@ fn ways_from(layout: Layout, signal: Signal) -> List<Walk> {
 
   walks.explore(
     layout,
-    signal.entrance,
+    Start { entrance: signal.entrance },
     (steps, next, _) => not steps.is_empty() and layout.signals.has(next),
   )
 }
@@ -129,7 +129,7 @@ fn approach_from(layout: Layout, end: Str) -> Walk {
 
   ways = walks.explore(
     layout,
-    layout.entrance_at(end),
+    Start { entrance: layout.entrance_at(end) },
     (_, next, piece) => layout.signals.has(next) or not piece.is_plain(),
   )
 

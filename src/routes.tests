@@ -1,5 +1,5 @@
 import ./layout
-import ./samples { balloon, crossover, route_of, station, two_ways }
+import ./samples { balloon, crossover, junction, route_of, station, two_ways }
 
 fn survey_of(text: Str) -> Survey { survey(layout.parse(text)) }
 fn titles(text: Str) -> List<Text> { survey_of(text).routes.map(route => copy route.title) }
@@ -234,4 +234,26 @@ test "an overlap that needs its own route's points the other way is a gap" {
   signaled = balloon + "signal S2 at d into D\nsignal S3 at d into C overlap "
   expect survey_of(signaled + "300").gaps.is_empty()
   expect survey_of(signaled + "301").gaps.keys() == [:short_overlap("S1 to S3", :turns_back("B"))]
+}
+
+test "a way for an overlap is dropped if it needs a group against its route, or against itself" {
+  expect overlap_sections(junction.replace("coupled 101 P1 P3", ""), "S1 to S3")
+    == ["C X2 X3 D", "C X2 E"]
+
+  text = junction.replace("101 P1 P3", each("101 P1 P3", "101 P2 P3"))
+  expect overlap_sections(text, "S1 to S3") == ["C X2 E"]
+}
+
+test "a way that's dropped can't fall short" {
+  short = junction.replace("to e1 300", "to e1 1")
+  expect survey_of(short).gaps.is_empty()
+  expect survey_of(short.replace("coupled 101 P1 P3", "")).gaps.keys()
+    == [:short_overlap("S1 to S3", :leaves_layout("e1", 4))]
+}
+
+test "if no way remains for an overlap, each is cut short before the points that stop it" {
+  text = junction.replace("101 P1 P3", "101 P1 P2 P3")
+  expect overlap_sections(text, "S1 to S3") == ["C X2", "C"]
+  expect survey_of(text).gaps.keys().filter(gap => gap is :short_overlap(_, _))
+    == [:short_overlap("S1 to S3", :both_ways("101"))]
 }

@@ -97,3 +97,33 @@ pub const crossover = """
   coupled 101 P1 P2
 
   """
+
+// S1's route takes P1 normal. Beyond S3, one way takes P3 reverse, which is in the same group.
+//
+//                  _ e3                 ____E____ e2
+//                 /                    /
+//   w1 -- S1> -- P1 --B-- S3> --C-- P2 __
+//                                        \
+//   w2 ---------------------------- S2> -- P3 --D-- e1
+pub const junction = """
+  overlap 100
+  boundary w1
+  boundary w2
+  exit e1
+  exit e2
+  track A1 from w1 to a1 300
+  track A2 from w2 to a2 300
+  exit e3
+  points P1 in X1 toe a1 normal b 40 reverse e3 45
+  track B from b to c 300
+  track C from c to d 10
+  points P2 in X2 toe d normal g 40 reverse h 45
+  points P3 in X3 toe f normal a2 40 reverse g 45
+  track D from f to e1 300
+  track E from h to e2 300
+  signal S1 at a1 into X1
+  signal S2 at a2 into X3
+  signal S3 at c into C
+  coupled 101 P1 P3
+
+  """

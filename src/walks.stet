@@ -6,6 +6,9 @@ import ./layout { Beyond, End, Entrance, Layout, Lock, Move, Piece, PieceId }
 // One piece that a train runs over. It's facing if the train could have gone another way there.
 pub data Step { piece: PieceId, section: Text, move: Move, is_facing: Bool }
 
+// Where a walk begins, and the steps that brought the train there, whose points stay as they are.
+pub data Start { entrance: Entrance, behind: [Step] = [] }
+
 pub type Stop =
   | arrived(Entrance)  // It went as far as it was asked to, and would go on here.
   | ended(joint: Text, end: End)
@@ -33,7 +36,7 @@ type Trail {
 // what the next would begin.
 pub fn explore(
   layout: Layout,
-  start: Entrance,
+  start: Start,
   is_far_enough: fn([Step], Entrance, Piece) -> Bool,
 ) -> List<Walk> {
   claim every walk: Walk {
@@ -41,7 +44,13 @@ pub fn explore(
   }
 
   var walks = List<Walk>()
-  var trails: List<Trail> = [Trail { locks: Set(), joint: start.joint, ahead: :track(start) }]
+  var trails: List<Trail> = [
+    Trail {
+      locks: locks(start.behind),
+      joint: start.entrance.joint,
+      ahead: :track(start.entrance),
+    },
+  ]
 
   while trails.pop() is some(trail) {
     invariant every walk in walks { is_walk(layout, start, walk, is_far_enough) }
@@ -105,7 +114,7 @@ pub fn explore(
 // A train from `start` could run over these steps, and would then stop as the walk says.
 pub spec fn is_walk(
   layout: Layout,
-  start: Entrance,
+  start: Start,
   walk: Walk,
   is_far_enough: fn([Step], Entrance, Piece) -> Bool,
 ) -> Bool {
@@ -115,7 +124,7 @@ pub spec fn is_walk(
 
 spec fn is_way(
   layout: Layout,
-  start: Entrance,
+  start: Start,
   steps: [Step],
   is_far_enough: fn([Step], Entrance, Piece) -> Bool,
 ) -> Bool {
@@ -126,12 +135,12 @@ spec fn is_way(
 
 spec fn goes_on(
   layout: Layout,
-  start: Entrance,
+  start: Start,
   before: [Step],
   step: Step,
   is_far_enough: fn([Step], Entrance, Piece) -> Bool,
 ) -> Bool {
-  can_be_set(before)
+  can_be_set(before, start.behind)
     and ahead_of(layout, start, before) is some(:track(next))
     and layout.piece(next.piece) is some(piece)
     and not is_far_enough(before, next, piece)
@@ -141,13 +150,13 @@ spec fn goes_on(
 
 spec fn stops(
   layout: Layout,
-  start: Entrance,
+  start: Start,
   steps: [Step],
   stop: Stop,
   is_far_enough: fn([Step], Entrance, Piece) -> Bool,
 ) -> Bool {
   ahead = ahead_of(layout, start, steps)
-  (stop is not :blocked(_)) == can_be_set(steps) and match stop {
+  (stop is not :blocked(_)) == can_be_set(steps, start.behind) and match stop {
     :blocked(group) => steps.last() is some(last) and last.move.lock?.points == group
     :arrived(next) => ahead == :track(next)
       and layout.piece(next.piece) is some(piece)
@@ -162,15 +171,15 @@ spec fn stops(
   }
 }
 
-spec fn ahead_of(layout: Layout, start: Entrance, steps: [Step]) -> Beyond? {
-  last = steps.last() else return :track(start)
+spec fn ahead_of(layout: Layout, start: Start, steps: [Step]) -> Beyond? {
+  last = steps.last() else return :track(start.entrance)
   layout.across(last.piece, last.move.to)
 }
 
-// No two of the steps need the same points or group set opposite ways.
-pub spec fn can_be_set(steps: [Step]) -> Bool {
+// No step needs points or a group set the other way from another step, or from one that's behind.
+pub spec fn can_be_set(steps: [Step], behind: [Step]) -> Bool {
   every step in steps {
-    not (step.move.lock is some(lock) and runs_against(steps, lock))
+    not (step.move.lock is some(lock) and (runs_against(steps, lock) or runs_against(behind, lock)))
   }
 }
 

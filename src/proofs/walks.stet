@@ -2,7 +2,7 @@
 part of walks
 
 // What the trail keeps beside its steps agrees with them.
-spec fn is_tracked(layout: Layout, start: Entrance, trail: Trail) -> Bool {
+spec fn is_tracked(layout: Layout, start: Start, trail: Trail) -> Bool {
   ahead_of(layout, start, trail.steps) == trail.ahead
     and every piece: PieceId { trail.seen.has(piece) == runs_over(trail.steps, piece) }
     and if trail.steps.last() is some(last) { last.move.to == trail.joint } else { true }
@@ -19,7 +19,7 @@ spec fn is_under_way(walk: Walk, trails: [Trail]) -> Bool {
 
 proof fn way_grows(
   layout: Layout,
-  start: Entrance,
+  start: Start,
   steps: [Step],
   step: Step,
   is_far_enough: fn([Step], Entrance, Piece) -> Bool,
@@ -31,7 +31,7 @@ proof fn way_grows(
 
 proof fn walk_goes_on(
   layout: Layout,
-  start: Entrance,
+  start: Start,
   steps: [Step],
   walk: Walk,
   is_far_enough: fn([Step], Entrance, Piece) -> Bool,
