@@ -5,7 +5,7 @@ import ./plans { Plan }
 import ./routes { Fork, Route }
 
 // A row with the plans that it has to be safe for: one for each fork that its locks leave open.
-// A row can't lock facing points both ways, so there's always one, and no audit is vacuous.
+// A row can't lock the points at a fork both ways, so there's always one, and no audit is vacuous.
 pub data Entry { title: Text, row: Row, plans: List<Plan> } where not plans.is_empty()
 
 // Something in a row that doesn't fit the layout or the rest of the table.
@@ -239,22 +239,27 @@ pub spec fn stands_for(entry: Entry, route: Route) -> Bool {
     }
 }
 
-// An overrunning train could go this way: wherever it has a choice, the row either doesn't lock the
-// points, or locks them for this way. Trailing points don't steer it, however they're locked.
+// An overrunning train could go this way: wherever the overlap forks, the row either doesn't lock
+// the points, or locks them for this way. It chooses nothing by other points, however they're
+// locked.
 pub spec fn leaves_open(row: Row, fork: Fork) -> Bool {
   every step in fork.overlap.steps {
-    if step.is_facing and step.move.lock is some(lock) and row.locks.get(lock.points) is some(set) {
+    if fork.overlap.forks_at.has(step.piece)
+        and step.move.lock is some(lock)
+        and row.locks.get(lock.points) is some(set) {
       set == lock.position
     }
   }
 }
 
-// The row locks facing points so that a train can't overrun this way.
+// The row locks points where the overlap forks, so that a train can't overrun this way.
 fn closes(row: Row, fork: Fork) -> Bool {
   claim result == not leaves_open(row, fork)
 
   fork.overlap.steps.any(step => {
-    step.is_facing and step.move.lock is some(lock) and row.has(:lock(lock.opposite()))
+    fork.overlap.forks_at.has(step.piece)
+      and step.move.lock is some(lock)
+      and row.has(:lock(lock.opposite()))
   })
 }
 

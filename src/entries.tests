@@ -1,4 +1,4 @@
-import ./samples { station, two_ways }
+import ./samples { junction, station, two_ways }
 
 fn pairing_of(layout_text: Str, table_text: Str) -> Pairing {
   track = layout.parse(layout_text)
@@ -60,4 +60,10 @@ test "only a lock on its facing points closes a fork of the overlap" {
   expect open_forks("P3=normal") == ["TG"]
   expect open_forks("P3=reverse") == ["TG TF TH"]
   expect open_forks(each("", "P2=normal", "P1=normal")) == ["TG", "TG TF TH"]
+}
+
+test "a row chooses nothing by facing points whose other way was dropped" {
+  row = "route A from S1 to S3\nlock P2=" + each("normal", "reverse")
+  expect pairing_of(junction, row).entries[0].plans.map(plan => plan.track.keys().join(" "))
+    == ["X1 B C X2 E"]
 }

@@ -1,5 +1,6 @@
 // Finds the track that's kept clear beyond a route's exit signal, in case a train overruns.
-import ./layout { Layout, Meters, Piece, Signal }
+import ./layout { Layout, Meters, Piece, PieceId, Signal }
+import ./partings
 import ./walks { Start, Step, Walk }
 
 // Why the layout can't provide an overlap.
@@ -9,12 +10,17 @@ pub type Shortfall =
   | both_ways(group: Text)  // It comes to an end of a group that's set against it.
 
 // One way that an overlap can run. If it falls short, it has the steps as far as they're known.
-pub data Overlap { steps: List<Step>, shortfall: Shortfall? = none }
+pub data Overlap {
+  steps: List<Step>,
+  shortfall: Shortfall? = none,
+  forks_at: Set<PieceId> = Set(),  // The points where another way parts from this one.
+}
 
 // Returns an overlap for each way through the facing points that lie within its length, apart from
 // those that can't be set along with the route. If none can be, each is cut short.
 pub fn beyond(layout: Layout, route: [Step], exit: Signal) -> List<Overlap> {
   claim are_overlaps(result, layout, route, exit)
+  claim are_forks_marked(result)
 
   on_route = walks.pieces(route)
   var ways = walks.explore(
@@ -29,7 +35,30 @@ pub fn beyond(layout: Layout, route: [Step], exit: Signal) -> List<Overlap> {
   }
 
   prove every way: Walk { ways.has(way) == is_kept(layout, route, exit, way) }
-  ways.map(way => overlap_along(layout, way, exit.overlap))
+  var all = ways.map(way => overlap_along(layout, way, exit.overlap))
+  mark_forks(edit all)
+  all
+}
+
+// Facing points are no fork if all the ways over their other leg were dropped.
+fn mark_forks(edit all: List<Overlap>) {
+  for parting in partings.find(all.map(overlap => overlap.steps[..])) {
+    edit overlap = all[parting.way]
+    overlap.forks_at.add(overlap.steps[parting.at].piece)
+  }
+}
+
+// An overlap forks just where it parts from another.
+pub spec fn are_forks_marked(all: [Overlap]) -> Bool {
+  opaque
+  every overlap in all {
+    every piece: PieceId {
+      overlap.forks_at.has(piece) == any at in 0..overlap.steps.size {
+        overlap.steps[at].piece == piece
+          and any other in all { partings.part(overlap.steps, other.steps, at) }
+      }
+    }
+  }
 }
 
 // There's an overlap for each way that's kept, and no others.

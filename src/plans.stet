@@ -1,6 +1,7 @@
 // Turns a route into the list of things that its row has to demand.
 import ./control_table { Control }
 import ./flank { Protection }
+import ./layout { PieceId }
 import ./routes { Fork, Route }
 import ./walks { Part, Place, Step }
 
@@ -35,8 +36,8 @@ pub fn plan(route: Route, fork: Fork) -> Plan {
     exit: route.exit,
     route: walks.sections(route.steps),
     track: walks.sections(route.steps).union(walks.sections(overlap)),
-    needs: path_needs(route.steps, :route)
-      + path_needs(overlap, :overlap)
+    needs: path_needs(route.steps, :route, forks_at: Set())
+      + path_needs(overlap, :overlap, fork.overlap.forks_at)
       + flank_needs(fork.flank),
   }
 }
@@ -61,13 +62,14 @@ pub spec fn takes_up(route: Route, fork: Fork, section: Text) -> Bool {
 
 // Something in the route or this fork calls for the need, which names the track that causes it.
 pub spec fn is_needed(route: Route, fork: Fork, need: Need) -> Bool {
-  any step in route.steps { is_need_of_step(need, step, :route) }
-    or any step in fork.overlap.steps { is_need_of_step(need, step, :overlap) }
+  any step in route.steps { is_need_of_step(need, step, :route, false) }
+    or any step in fork.overlap.steps {
+      is_need_of_step(need, step, :overlap, fork.overlap.forks_at.has(step.piece))
+    }
     or any protection in fork.flank { is_need_of_flank(need, protection) }
 }
 
-spec fn is_need_of_step(need: Need, step: Step, part: Part) -> Bool {
-  is_choice = part is :overlap and step.is_facing
+spec fn is_need_of_step(need: Need, step: Step, part: Part, is_choice: Bool) -> Bool {
   need.place.section == step.section and need.place.part == part and match need.control {
     :clear(section) => section == step.section and need.reason is :runs_over
     :lock(lock) => step.move.lock == lock
@@ -111,10 +113,11 @@ spec fn secures(needs: [Need], step: Step) -> Bool {
     and if step.move.lock is some(lock) { demands(needs, :lock(lock)) } else { true }
 }
 
-fn path_needs(steps: [Step], part: Part) -> List<Need> {
+fn path_needs(steps: [Step], part: Part, forks_at: Set<PieceId>) -> List<Need> {
   claim every step in steps { secures(result, step) }
   claim every need: Need {
-    result.has(need) == any step in steps { is_need_of_step(need, step, part) }
+    result.has(need)
+      == any step in steps { is_need_of_step(need, step, part, forks_at.has(step.piece)) }
   }
 
   var needs = List<Need>()
@@ -122,7 +125,7 @@ fn path_needs(steps: [Step], part: Part) -> List<Need> {
     place = Place { section: step.section, part }
     needs.push(Need { control: :clear(step.section), place, reason: :runs_over })
     if step.move.lock is some(lock) {
-      reason: Reason = if step.is_facing and part is :overlap { :forks } else { :runs_over }
+      reason: Reason = if forks_at.has(step.piece) { :forks } else { :runs_over }
       needs.push(Need { control: :lock(lock), place, reason })
     }
   }

@@ -48,6 +48,7 @@ spec fn are_forks_of(forks: [Fork], layout: Layout, way: Walk) -> Bool {
   if way.stop is :arrived(at) {
     layout.signals.get(at) is some(exit)
       and overlaps.are_overlaps(forks.map(fork => fork.overlap), layout, way.steps, exit)
+      and overlaps.are_forks_marked(forks.map(fork => fork.overlap))
   } else {
     forks is [only] and only.overlap.steps.is_empty()
   }
