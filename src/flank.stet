@@ -1,6 +1,6 @@
 // Finds the nearest signals and points that stop anything from running into the side of a path,
 // which is a route together with its overlap.
-import ./layout { Entrance, Layout, Lock, PieceId }
+import ./layout { Entrance, Layout, Lock, PieceId, Position }
 import ./walks { Part, Place, Step }
 
 pub type Guard =
@@ -16,27 +16,88 @@ data Post { guard: Guard, piece: PieceId }
 
 type Search {
   on_path: Set<PieceId>,
+  path_locks: Set<Lock>,
+  given_up: Set<Text>,  // Groups that flank protection would need both ways.
   found: Map<Post, Place> = Map(),
-  met_once: Set<PieceId> = Set(),   // Points with a leg that leads to the path.
-  met_twice: Set<PieceId> = Set(),  // Points whose two legs both do, so that they protect nothing.
+  legs_met: Set<(PieceId, Position)> = Set(),  // The legs of points that lead to the path.
+  useless: Set<PieceId> = Set(),               // Points that protect nothing.
 }
 
 // A guard is put down to the place where a vehicle from it would first hit the path. If points in
 // between could lead it to several, that's the furthest along.
 pub fn protections(layout: Layout, route: [Step], overlap: [Step]) -> List<Protection> {
-  // Each is put down to a section of the part that it names.
-  claim every each in result {
+  claim are_on_path(result, route, overlap)
+  claim can_be_set(result, route, overlap)
+
+  // What lies beyond the ends of one group may need another both ways, so this can take many
+  // rounds.
+  var given_up = Set<Text>()
+  loop {
+    found = nearest_guards(layout, route, overlap, given_up)
+    opposed = needed_both_ways(found)
+    if opposed.is_empty() { return found }
+    given_up.extend(opposed)
+  }
+}
+
+// Each is put down to a section of the part that it names.
+spec fn are_on_path(all: [Protection], route: [Step], overlap: [Step]) -> Bool {
+  every each in all {
     any step in (if each.place.part is :route { route } else { overlap }) {
       step.section == each.place.section
     }
   }
+}
 
-  var search = Search { on_path: walks.pieces(route).union(walks.pieces(overlap)) }
+// No guard needs points or a group set the other way from the path, or from another guard.
+pub spec fn can_be_set(all: [Protection], route: [Step], overlap: [Step]) -> Bool {
+  agree_with_path(all, route, overlap) and agree(all)
+}
+
+spec fn agree_with_path(all: [Protection], route: [Step], overlap: [Step]) -> Bool {
+  every each in all {
+    not (each.guard is :points(lock)
+      and (walks.runs_against(route, lock) or walks.runs_against(overlap, lock)))
+  }
+}
+
+spec fn agree(all: [Protection]) -> Bool {
+  every one in all {
+    every other in all {
+      if one.guard is :points(x) and other.guard is :points(y) and x.points == y.points {
+        x.position == y.position
+      }
+    }
+  }
+}
+
+fn needed_both_ways(all: [Protection]) -> List<Text> {
+  claim result.is_empty() == agree(all)
+
+  locks = Set.of(all.filter_map(each => if each.guard is :points(lock) { copy lock } else { none }))
+  locks.filter_map(lock => if locks.has(lock.opposite()) { copy lock.points } else { none })
+}
+
+fn nearest_guards(
+  layout: Layout,
+  route: [Step],
+  overlap: [Step],
+  given_up: Set<Text>,
+) -> List<Protection> {
+  claim are_on_path(result, route, overlap)
+  claim agree_with_path(result, route, overlap)
+
+  var search = Search {
+    on_path: walks.pieces(route).union(walks.pieces(overlap)),
+    path_locks: walks.locks(route).union(walks.locks(overlap)),
+    given_up,
+  }
+
   for step in route { search.protect(layout, step, :route) }
   for step in overlap { search.protect(layout, step, :overlap) }
 
   search.found.filter_map((post, place) => {
-    if post.guard is :points(_) and search.met_twice.has(post.piece) { return none }
+    if post.guard is :points(_) and search.useless.has(post.piece) { return none }
     Protection { guard: post.guard, place }
   })
 }
@@ -60,11 +121,12 @@ fn side_entrances(layout: Layout, step: Step) -> List<Entrance> {
 }
 
 // Goes back along every way that a vehicle could take to `side`, as far as something that stops it.
-// Ways only merge at points, which are passed at most once, so no track is traced twice.
+// Ways only merge at points, which one call passes at most once, so it can't go round in circles.
+// A later call may pass an end of a group again, which moves what's beyond it to the later place.
 fn Search.trace_back(edit self, layout: Layout, side: Entrance, place: Place) {
   claim adds_only(@found, old @found, place)
 
-  var threats: List<Entrance> = [side]
+  var threats: List<Entrance> = [side], passed = Set<PieceId>()
   while threats.pop() is some(threat) {
     if layout.signals.get(threat) is some(signal) {
       @add(:signal(signal.name), threat.piece, place)
@@ -77,10 +139,8 @@ fn Search.trace_back(edit self, layout: Layout, side: Entrance, place: Place) {
       :track(back) if @on_path.has(back.piece) => {}  // That piece has its own protection.
       :track(back) => {
         moves = layout.moves(back)
-        if moves is [only]
-            and only.lock is some(toward)
-            and @try_to_divert(back.piece, toward, place) {
-          continue
+        if moves is [only] and only.lock is some(toward) {
+          if @try_to_divert(back.piece, toward, place) or not passed.add(back.piece) { continue }
         }
 
         for move in reverse moves { threats.push(Entrance { joint: move.to, piece: back.piece }) }
@@ -89,16 +149,26 @@ fn Search.trace_back(edit self, layout: Layout, side: Entrance, place: Place) {
   }
 }
 
-// Sets points away from the leg that leads to the path. Returns false if the other leg leads there
-// too, as in a scissors crossover. The protection then has to come from beyond their toe.
+// Sets points away from the leg that leads to the path, or returns false if they protect nothing.
+// The protection then has to come from beyond their toe.
 fn Search.try_to_divert(edit self, piece: PieceId, toward: Lock, place: Place) -> Bool {
-  if not @met_once.add(piece) {
-    @met_twice.add(piece)
+  @legs_met.add((piece, toward.position))
+  if not @can_divert(piece, toward) {
+    @useless.add(piece)
     return false
   }
 
   @add(:points(toward.opposite()), piece, place)
   true
+}
+
+fn Search.can_divert(self, piece: PieceId, toward: Lock) -> Bool {
+  if @path_locks.has(toward) or @given_up.has(toward.points) { return false }
+
+  // It's no use if the other leg leads to the path too, as in a scissors crossover. But if the path
+  // sets the group for that leg, no vehicle takes this one, so the search only goes on from there.
+  away = toward.opposite()
+  @path_locks.has(away) or not @legs_met.has((piece, away.position))
 }
 
 fn Search.add(edit self, take guard: Guard, piece: PieceId, place: Place) {

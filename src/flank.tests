@@ -1,4 +1,4 @@
-import ./samples { route_of, scissors, station, two_ways }
+import ./samples { double_slip, route_of, scissors, station, two_sidings, two_ways }
 
 // For each fork of a route, its guards and the sections that they protect.
 fn guards(text: Str, title: Str) -> List<Text> {
@@ -108,4 +108,94 @@ test "a guard is put down to the track that a vehicle from it would hit first" {
 
   expect guards(text + "overlap 0", "S1 to S2") == ["SN@A"]
   expect guards(text + "overlap 10", "S1 to S2") == ["SN@X"]
+}
+
+test "an end protects nothing if the route sets its group the other way" {
+  expect guards(double_slip, each("S1 to e1", "S1 to e2")) == ["S2@X"]
+  expect guards(double_slip, each("S2 to e1", "S2 to e2")) == ["S1@X"]
+}
+
+test "nor does it if the overlap sets the group the other way, though another fork may not" {
+  text = two_sidings
+    .replace("coupled 101 P1 P2", "coupled 101 P1 F")
+    .replace(
+      "track B from c to e 300",
+      """
+        points F in B toe c normal e 300 reverse t 9
+        trap t
+        signal S4 at c into B
+        """,
+    )
+
+  expect guards(text, "S1 to S4") == ["101=normal@X1 P2=reverse@X2", "S2@X1 P2=reverse@X2"]
+}
+
+test "what's beyond an end is put down to where the route's own setting leads it" {
+  expect guards(scissors + "coupled 1 A1 A2 B1 B2", "SA to be") == ["SB@X SC@X"]
+}
+
+// A line from the signal S, with trailing points whose reverse legs come from these joints.
+fn line_with_junctions(joints: [Str]) -> Text {
+  var text = "overlap 0\nboundary j0\nexit j{joints.size}\nsignal S at j0 into X0\n"
+  for at, joint in joints {
+    text.add("points Q{at} in X{at} toe j{at + 1} normal j{at} 9 reverse {joint} 9\n")
+  }
+
+  text
+}
+
+test "groups that flank protection needs both ways are given up, until there are no more" {
+  text = line_with_junctions(["a", "b", "c"]) + """
+    points A in TA toe d normal a 9 reverse t1 9
+    points B in TB toe y2 normal t2 9 reverse b 9
+    points C in TC toe y3 normal t3 9 reverse c 9
+    points D in TD toe y1 normal d 9 reverse t4 9
+    trap t1
+    trap t2
+    trap t3
+    trap t4
+    buffer y1
+    buffer y2
+    buffer y3
+    signal S1 at y1 into TD
+    signal S2 at y2 into TB
+    signal S3 at y3 into TC
+
+    """
+
+  expect guards(text + "coupled 2 C D", "S to j3") == ["A=reverse@X0 B=normal@X1 2=normal@X2"]
+  expect guards(text + "coupled 1 A B", "S to j3") == ["D=reverse@X0 S2@X1 C=normal@X2"]
+  expect guards(text + "coupled 1 A B\ncoupled 2 C D", "S to j3") == ["S1@X0 S2@X1 S3@X2"]
+}
+
+test "an end with both legs toward the route doesn't count as needing its group" {
+  text = line_with_junctions(["a", "b", "c", "d"]) + """
+    points A in TA toe y1 normal a 9 reverse b 9
+    points C in TC toe y2 normal t1 9 reverse c 9
+    points D in TD toe y3 normal d 9 reverse t2 9
+    trap t1
+    trap t2
+    buffer y1
+    buffer y2
+    buffer y3
+    signal S1 at y1 into TA
+    signal S2 at y2 into TC
+    signal S3 at y3 into TD
+
+    """
+
+  expect guards(text + "coupled 1 A C", "S to j4") == ["S1@X1 1=normal@X2 D=reverse@X3"]
+
+  // With its group given up, what's beyond it is still given once, for the furthest place.
+  expect guards(text + "coupled 1 A C D", "S to j4") == ["S1@X1 S2@X2 S3@X3"]
+}
+
+test "the search ends on a ring that leads back to an end that protects nothing" {
+  text = line_with_junctions(["a"]) + """
+    points A in TA toe r1 normal a 9 reverse r2 9
+    track R from r1 to r2 99
+    coupled 1 Q0 A
+    """
+
+  expect guards(text, "S to j1") == [""]
 }

@@ -3,7 +3,10 @@ import random
 import server/scenarios { CommandResult, run_command, start_command, write_file }
 import ./model_table
 import ./railway
-import ./samples { balloon, crossover, scissors, station, station_table, two_ways }
+import ./samples {
+  balloon, crossover, double_slip, junction, scissors, station, station_table, two_sidings,
+  two_ways,
+}
 
 const faulty_table: Str = embed "../examples/faulty.table"
 
@@ -405,6 +408,175 @@ test "an end's name in a lock is a mistake, and locks nothing" with scenarios {
         Audited 3 routes.
         Routes that leave the layout (3) were audited only as far as its edge.
         FAILED: 4 omissions and 1 mistake in the table.
+
+        """,
+    }
+  })
+}
+
+test "an overlap with no way that can be set makes the layout incomplete" with scenarios {
+  text = """
+    overlap 100
+    boundary w1
+    boundary w2
+    exit e1
+    exit e2
+    track A1 from w1 to a1 300
+    track A2 from w2 to a2 300
+    exit e3
+    points P1 in X1 toe a1 normal b 40 reverse m 45
+    points P2 in X2 toe m normal e2 40 reverse e3 45
+    track B from b to c 300
+    track C from c to d 50
+    points P3 in X3 toe f normal a2 40 reverse d 45
+    track D from f to e1 300
+    signal S1 at a1 into X1
+    signal S2 at a2 into X3
+    signal S3 at c into C
+    coupled 101 P1 P2 P3
+
+    """
+
+  with_tool(() => {
+    expect routes_of(text) == CommandResult {
+      exit_code: 2,
+      stdout: """
+        The layout is incomplete
+          the overlap of S1 to S3 needs 101 both ways
+          no route or approach runs over all of X2
+
+        Route S1 to S3: X1 B with 101=normal
+          overlap: C
+
+        Route S1 to e3: X1 X2 with 101=reverse
+
+        Route S2 to e1: X3 D with 101=normal
+            flank: S3
+
+        Route S3 to e1: C X3 D with 101=reverse
+            flank: S2
+
+        4 routes.
+
+        """,
+    }
+  })
+}
+
+// The rows for the junction that come after the one from S1 to S3.
+const junction_rows = """
+  route 1B from S1 to e3
+    clear X1
+    lock 101=reverse
+    bar 1A
+  route 2A from S2 to e1
+    clear X3 D
+    lock 101=normal P2=reverse
+    bar 3A
+  route 3A from S3 to e1
+    clear C X2 X3 D
+    lock P2=normal 101=reverse
+    hold S2
+    bar 1A 2A 3B
+  route 3B from S3 to e2
+    clear C X2 E
+    lock P2=reverse 101=normal
+    bar 3A
+
+  """
+
+test "an onward route can't share an overlap if it takes another end the other way" with scenarios {
+  row = "route 1A from S1 to S3\n  clear X1 B C\n  lock 101=normal\n  bar 1B\n"
+  with_tool(() => {
+    expect check_of(junction.replace("c to d 10", "c to d 100"), row + junction_rows)
+      == CommandResult {
+        exit_code: 1,
+        stdout: """
+          Route 1A, S1 to S3 (line 1)
+            missing bar 3A  both need C (in this route's overlap)
+
+          Audited 5 routes.
+          Routes that leave the layout (4) were audited only as far as its edge.
+          FAILED: 1 omission and 0 mistakes in the table.
+
+          """,
+      }
+  })
+}
+
+test "facing points where the overlap doesn't fork are just run over" with scenarios {
+  row = "route 1A from S1 to S3\n  clear X1 B C X2 X3 D\n  lock 101=normal P2=normal\n  bar 1B 3A\n"
+  with_tool(() => {
+    expect check_of(junction, row + junction_rows) == CommandResult {
+      exit_code: 1,
+      stdout: """
+        Route 1A, S1 to S3 (line 1)
+          missing lock P2=reverse  the overlap runs over these points in X2 (the row has P2=normal)
+          missing clear E          the overlap runs over E
+
+        Audited 5 routes.
+        Routes that leave the layout (4) were audited only as far as its edge.
+        FAILED: 2 omissions and 0 mistakes in the table.
+
+        """,
+    }
+  })
+}
+
+test "at a double slip, the signal on the other line is demanded" with scenarios {
+  rows = """
+    route 1A from S1 to e1
+      clear X B1
+      lock 11=normal 12=normal
+      bar 1B 2A 2B
+    route 1B from S1 to e2
+      clear X B2
+      lock 11=reverse 12=normal
+      hold S2
+      bar 1A 2A 2B
+    route 2A from S2 to e1
+      clear X B1
+      lock 11=normal 12=reverse
+      hold S1
+      bar 1A 1B 2B
+    route 2B from S2 to e2
+      clear X B2
+      lock 11=reverse 12=reverse
+      hold S1
+      bar 1A 1B 2A
+
+    """
+
+  with_tool(() => {
+    expect check_of(double_slip, rows) == CommandResult {
+      exit_code: 1,
+      stdout: """
+        Route 1A, S1 to e1 (line 1)
+          missing hold S2  protects the flank of the route at X
+
+        Audited 4 routes.
+        Routes that leave the layout (4) were audited only as far as its edge.
+        FAILED: 1 omission and 0 mistakes in the table.
+
+        """,
+    }
+  })
+}
+
+test "a group that flank protection would need both ways gives way to signals" with scenarios {
+  with_tool(() => {
+    expect routes_of(two_sidings) == CommandResult {
+      stdout: """
+        Route S1 to e: X1 X2 B with Q1=normal Q2=normal
+            flank: S2 S3
+
+        Route S2 to e: Z1 X1 X2 B with 101=reverse Q1=reverse Q2=normal
+            flank: S1 101=reverse
+
+        Route S3 to e: Z2 X2 B with 101=normal Q2=reverse
+            flank: S1 101=normal
+
+        3 routes.
 
         """,
     }

@@ -127,3 +127,51 @@ pub const junction = """
   coupled 101 P1 P3
 
   """
+
+// Two lines that run east and cross at a double slip, each half of which is a group.
+pub const double_slip = """
+  overlap 100
+  boundary w1
+  boundary w2
+  exit e1
+  exit e2
+  track A1 from w1 to a1 300
+  track A2 from w2 to a2 300
+  points W1 in X toe a1 normal s1 20 reverse x1 10
+  points W2 in X toe a2 normal x2 10 reverse s2 20
+  crossing X from x1 to x4 20 and x2 to x3 20
+  points E1 in X toe b1 normal s1 20 reverse x3 10
+  points E2 in X toe b2 normal x4 10 reverse s2 20
+  track B1 from b1 to e1 300
+  track B2 from b2 to e2 300
+  signal S1 at a1 into X
+  signal S2 at a2 into X
+  coupled 11 W1 W2
+  coupled 12 E1 E2
+
+  """
+
+// Two sidings join a line. Their trap points are one group, so that one is open when the other is
+// shut.
+pub const two_sidings = """
+  overlap 100
+  boundary w
+  buffer y1
+  buffer y2
+  trap z1
+  trap z2
+  exit e
+  track A from w to a 300
+  points Q1 in X1 toe b normal a 40 reverse m1 45
+  points Q2 in X2 toe c normal b 40 reverse m2 45
+  track B from c to e 300
+  track Y1 from y1 to k1 200
+  track Y2 from y2 to k2 200
+  points P1 in Z1 toe k1 normal z1 20 reverse m1 20
+  points P2 in Z2 toe k2 normal m2 20 reverse z2 20
+  signal S1 at a into X1
+  signal S2 at k1 into Z1
+  signal S3 at k2 into Z2
+  coupled 101 P1 P2
+
+  """
