@@ -613,7 +613,7 @@ fn check_against_model(model: railway.Railway, edit rng: random.Rng) -> Int {
 }
 
 test "the report on a damaged table says just what the model says" with scenarios {
-  batch = each(0..12)
+  batch = each(0..railway.all_batches)
   with_tool(() => {
     var rng = random.new(batch), exit_codes = Set<Int>()
     for seed in 250 * batch..250 * (batch + 1) {

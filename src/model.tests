@@ -4,7 +4,7 @@ import ./control_table
 import ./flank { Guard, Protection }
 import ./layout
 import ./model_table { Row }
-import ./railway { Flank, Pass, Port, Railway, Run, Spot }
+import ./railway { Flank, Pass, Port, Railway, Run, Spot, all_batches, plain_batches }
 import ./report
 import ./routes { Fork, Route, Survey }
 import ./walks { Step }
@@ -52,7 +52,7 @@ fn for_each_railway(batch: Int, check: fn(Railway, Survey)) {
 }
 
 test "the routes and overlaps are just those that trains take, however the points are set" {
-  for_each_railway(each(0..12), (model, survey) => {
+  for_each_railway(each(0..all_batches), (model, survey) => {
     traffic = model.traffic()
     runs = derive(model, survey).map(each => copy each.run)
     expect Set.of(runs) == Set.of(traffic.runs)
@@ -61,7 +61,7 @@ test "the routes and overlaps are just those that trains take, however the point
 }
 
 test "the gaps that are reported are just those that trains run into" {
-  for_each_railway(each(0..12), (model, survey) => {
+  for_each_railway(each(0..all_batches), (model, survey) => {
     reported = report.gap_list(survey.gaps).lines().filter_map(line => line.strip_prefix("  "))
     expect reported.map(line => "{line}").sorted() == model.traffic().gaps(model).keys().sorted()
   })
@@ -75,17 +75,21 @@ fn can_hit(model: Railway, run: Run, starts: [Port], guards: [Guard]) -> Bool {
 }
 
 test "with its flank protection, nothing runs into a route's side, or else the layout has a gap" {
-  for_each_railway(each(0..12), (model, survey) => {
+  for_each_railway(each(0..all_batches), (model, survey) => {
     for each in derive(model, survey) {
       is_open = each.guards().any(guard => guard is :nothing(_))
-      expect can_hit(model, each.run, sources(model), each.guards()) == is_open
+      is_hit = can_hit(model, each.run, sources(model), each.guards())
+
+      // A group that's given up counts for nothing, even if its ends happen to stop a vehicle.
+      expect is_hit == is_open or (is_open and not model.given_up(each.run).is_empty())
       if is_open { expect survey.gaps.any(gap => gap is :open_flank(_, _, _)) }
     }
   })
 }
 
+// This isn't so of an end of a group, since the route or another end may need the same lock.
 test "without any one of its guards, a vehicle from there runs into a route's side" {
-  for_each_railway(each(0..12), (model, survey) => {
+  for_each_railway(each(0..plain_batches), (model, survey) => {
     for each in derive(model, survey) {
       for guard in each.guards() {
         start = match guard {
@@ -102,20 +106,20 @@ test "without any one of its guards, a vehicle from there runs into a route's si
 }
 
 test "the guards are just the nearest ones, and each is put down to the track that it protects" {
-  for_each_railway(each(0..12), (model, survey) => {
+  for_each_railway(each(0..all_batches), (model, survey) => {
     for each in derive(model, survey) {
       var found = Flank {}
       for protection in each.flank {
         spot = Spot { part: protection.place.part.name, section: protection.place.section }
         match protection.guard {
           :signal(name) => found.holds[name] = spot
-          :points(lock) => found.locks[layout.lock_words([lock])] = spot
+          :points(lock) => found.locks.increment((layout.lock_words([lock]), spot))
           :nothing(end) => found.open_ends[end] = spot
         }
       }
 
       expect found == model.flank(each.run)
-      expect each.flank.size == found.holds.size + found.locks.size + found.open_ends.size
+      expect each.flank.size == found.holds.size + found.locks.values().sum() + found.open_ends.size
     }
   })
 }
@@ -127,11 +131,14 @@ fn audit_of(model: Railway, survey: Survey, take rows: List<Row>) -> Audit {
 
 test "the model's table is clean, and without its bars, just those are reported" {
   var clean_count = 0
-  for_each_railway(each(0..12), (model, survey) => {
+  for_each_railway(each(0..all_batches), (model, survey) => {
     rows = model_table.complete_table(model, model_table.duties(model))
     verdict = audit_of(model, survey, rows).verdict()
     expect verdict == if survey.gaps.is_empty() { :clean } else { :layout_incomplete }
     if verdict is :clean { clean_count += 1 }
+
+    // If ways are cut short, one may be the start of another, and no row can choose between those.
+    if survey.gaps.any(gap => gap is :short_overlap(_, :both_ways(_))) { return }
 
     without_bars = rows.map(row => Row {
       ..row,

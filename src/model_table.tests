@@ -6,25 +6,26 @@ import ./railway { Pass, Railway, Run, Spot }
 // The words that a row has to have, such as "hold S1", and the reason that a report gives.
 data Demand { words: Text, cause: Text }
 
-// A run, with all that its row has to demand.
-pub data Duty { run: Run, title: Text, demands: List<Demand> }
+// A run, with the passes where its overlap forks, and all that its row has to demand.
+pub data Duty { run: Run, title: Text, forks: List<Pass>, demands: List<Demand> }
 
 pub fn duties(model: Railway) -> List<Duty> {
   traffic = model.traffic()
   traffic.runs.map(run => Duty {
     run,
     title: traffic.title(model, run),
-    demands: demands(model, run),
+    forks: traffic.forks(run),
+    demands: demands(model, run, traffic.forks(run)),
   })
 }
 
-fn demands(model: Railway, run: Run) -> List<Demand> {
+fn demands(model: Railway, run: Run, forks: [Pass]) -> List<Demand> {
   var all = List<Demand>()
   for at, pass in run.passes() {
     Spot { part, section } = model.spot(run, at)
     all.push(Demand { words: "clear {section}", cause: "the {part} runs over {section}" })
     lock = model.lock(pass) else continue
-    cause = if part == "overlap" and pass.from == 0 {
+    cause = if forks.has(pass) {
       "the overlap forks in {section}, and the row has to choose one way"
     } else {
       "the {part} runs over these points in {section}"
@@ -35,7 +36,7 @@ fn demands(model: Railway, run: Run) -> List<Demand> {
 
   flank = model.flank(run)
   for signal, spot in flank.holds { all.push(protecting(spot, "hold {signal}")) }
-  for lock, spot in flank.locks { all.push(protecting(spot, "lock {lock}")) }
+  for (lock, spot), _ in flank.locks { all.push(protecting(spot, "lock {lock}")) }
   all
 }
 
@@ -163,9 +164,8 @@ pub fn findings(model: Railway, written: [Row]) -> Findings {
 
 // Whether a train that's sent by this row could make the duty's run, if it overran.
 fn Row.allows(self, model: Railway, duty: Duty) -> Bool {
-  turned_away = duty.run.overlap.any(pass => {
-    pass.from == 0
-      and model.lock(pass) is some(lock)
+  turned_away = duty.forks.any(pass => {
+    model.lock(pass) is some(lock)
       and flipped("lock {lock}") is some(other_way)
       and @words.has(other_way)
   })

@@ -13,25 +13,38 @@ pub data Railway {
   links: Map<Port, Port> = Map(),
   ends: Map<Port, Text> = Map(),
   signals: Map<Port, Int> = Map(),  // At the port that a signal lets trains into, its overlap.
+  groups: Map<Int, Text> = Map(),   // For each part that's an end of a group, the group's name.
 }
 
 // A vehicle's way over one part.
 pub data Pass { part: Int, from: Int, to: Int }
 
+// Tests take 250 seeds to a batch. The layouts of the later batches have groups, and more points.
+pub const plain_batches = 12
+pub const all_batches = 24
+
 pub fn made_up(seed: Int) -> Railway {
-  var rng = random.new(seed), railway = Railway {}, free = List<Port>()
-  for part in 0..2 + rng.below(9) {
-    ports = [2, 2, 2, 3, 3, 3, 4][rng.below(7)]
-    lengths = [10 + 10 * rng.below(3), 10 + 10 * rng.below(3)]
-    railway.parts.push(Part { ports, section: part, lengths })
+  var rng = random.new(seed)
+  if seed < 250 * plain_batches { return tangle(edit rng, [2, 2, 2, 3, 3, 3, 4]) }
+
+  var railway = if seed % 2 == 0 { yard(edit rng) } else { tangle(edit rng, [2, 3, 3, 3, 3, 3, 4]) }
+  railway.add_groups(edit rng)
+  railway
+}
+
+// Joins up parts at random. Each has one of the given numbers of ports.
+fn tangle(edit rng: random.Rng, kinds: [Int]) -> Railway {
+  var railway = Railway {}, free = List<Port>()
+  for _ in 0..2 + rng.below(9) {
+    ports = kinds[rng.below(kinds.size)]
+    part = railway.add_part(ports, edit rng)
     for number in 0..ports { free.push(Port { part, number }) }
   }
 
   rng.shuffle(edit free)
   while free.pop() is some(port) {
     if free.last() is some(other) and other.part != port.part and rng.chance(0.75) {
-      railway.links[port] = other
-      railway.links[other] = port
+      railway.link(port, other)
       _ = free.pop()
     } else {
       railway.ends[port] = ["buffer", "boundary", "trap", "exit"][rng.below(4)]
@@ -42,6 +55,66 @@ pub fn made_up(seed: Int) -> Railway {
   railway.add_signals(edit rng)
   railway
 }
+
+// Lays points from west to east, with a signal at each end and few between. It has no loops, so
+// it's more often complete than a tangle, and its flanks reach further.
+fn yard(edit rng: random.Rng) -> Railway {
+  var railway = Railway {}, open = List<Port>(), ends = List<Port>()
+  for _ in 0..2 + rng.below(7) {
+    part = railway.add_part(3, edit rng)
+    is_facing = rng.chance(0.5)
+    rng.shuffle(edit open)
+    var east = List<Port>()
+    for number in 0..3 {
+      port = Port { part, number }
+      if (number == 0) != is_facing {
+        east.push(port)
+      } else if rng.chance(0.8) and open.pop() is some(other) {
+        railway.link(port, other)
+        if rng.chance(0.1) { railway.signals[port] = 10 * rng.below(4) }
+      } else {
+        ends.push(port)
+      }
+    }
+
+    open.append(east)
+  }
+
+  for port in ends + open {
+    railway.ends[port] = "buffer"
+    railway.signals[port] = 0
+  }
+
+  railway
+}
+
+fn Railway.add_part(edit self, ports: Int, edit rng: random.Rng) -> Int {
+  part = @parts.size
+  lengths = [10 + 10 * rng.below(3), 10 + 10 * rng.below(3)]
+  @parts.push(Part { ports, section: part, lengths })
+  part
+}
+
+fn Railway.link(edit self, one: Port, other: Port) {
+  @links[one] = other
+  @links[other] = one
+}
+
+fn Railway.add_groups(edit self, edit rng: random.Rng) {
+  var points = @points()
+  rng.shuffle(edit points)
+  for number, ends in points.chunks(2 + rng.below(3)).list() {
+    if ends.size < 2 or (number > 0 and rng.chance(0.2)) { continue }
+    for part in ends { @groups[part] = "G{number}" }
+  }
+}
+
+fn Railway.points(self) -> List<Int> {
+  List.filled_by(@parts.size, part => part).filter(part => @parts[part].ports == 3)
+}
+
+// The name that a set of points is worked by.
+fn Railway.lever(self, part: Int) -> Text { @groups.get(part) else "P{part}" }
 
 fn Railway.merge_some_sections(edit self, edit rng: random.Rng) {
   for part in 0..@parts.size {
@@ -88,17 +161,35 @@ pub fn Railway.text(self) -> Text {
     text.add(" overlap {overlap}\n")
   }
 
+  for name, ends in @groups.keys().group_by(part => @lever(part)) {
+    text.add("coupled {name} {ends.map(part => "P{part}").join(" ")}\n")
+  }
+
   text
 }
 
-// Every way to set all of the points. A setting is the parts whose points are reversed.
-pub fn Railway.settings(self) -> List<List<Int>> {
+// Every way to set these points, each by itself. A setting is the parts whose points are reversed.
+fn settings_of(parts: [Int]) -> List<List<Int>> {
   var all: List<List<Int>> = [[]]
-  for id, part in @parts {
-    if part.ports == 3 { all.append(all.map(setting => copy setting + [id])) }
+  for part in parts { all.append(all.map(setting => copy setting + [part])) }
+  all
+}
+
+// Every way to set all of the points, with each group's ends moving together.
+fn Railway.settings(self) -> List<List<Int>> {
+  var all: List<List<Int>> = [[]]
+  for _, ends in @points().group_by(part => @lever(part)) {
+    all.append(all.map(setting => copy setting + ends))
   }
 
   all
+}
+
+// Whether there's a setting in which all of these passes have their points lying for them.
+fn Railway.can_set(self, passes: [Pass]) -> Bool {
+  @groups.is_empty() or @settings().any(setting => passes.all(pass => {
+    @parts[pass.part].ports != 3 or setting.has(pass.part) == pass.is_second_way()
+  }))
 }
 
 // A vehicle runs through trailing points, whichever way they're set.
@@ -122,7 +213,11 @@ pub fn Railway.length(self, pass: Pass) -> Int {
 // The word in a control table that locks the points for this pass.
 pub fn Railway.lock(self, pass: Pass) -> Text? {
   if @parts[pass.part].ports != 3 { return none }
-  "P{pass.part}={if pass.is_second_way() { "reverse" } else { "normal" }}"
+  @lock_words(pass.part, pass.is_second_way())
+}
+
+fn Railway.lock_words(self, part: Int, is_reversed: Bool) -> Text {
+  "{@lever(part)}={if is_reversed { "reverse" } else { "normal" }}"
 }
 
 // A train's run from a signal to the end of its overlap.
@@ -134,15 +229,23 @@ pub fn Run.passes(self) -> List<Pass> { @route + @overlap }
 pub data Traffic {
   runs: List<Run> = [],
   shortfalls: Map<Run, Text> = Map(),  // What's wrong with a run's overlap.
-  strays: Set<Text> = Set(),           // A sentence about each train whose way is in no route.
-  visited: Set<Port> = Set(),          // The ports that any train ran through.
+  strays: Set<Text> = Set(),  // A sentence about each train whose way is in no route.
+  visited: Set<Port> = Set(),  // The ports that any train ran through.
+  cut_short: Set<Run> = Set(),  // Runs whose overlap comes to points that can't be set for it.
 }
 
 pub fn Railway.traffic(self) -> Traffic {
   var traffic = Traffic {}
-  for setting in @settings() {
+
+  // Each end is tried both ways by itself, so that ways that can't be set are met too.
+  for setting in settings_of(@points()) {
     for signal, _ in @signals { traffic.drive(self, setting, signal) }
   }
+
+  whole = traffic.runs.filter(run => not traffic.cut_short.has(run))
+  dropped = traffic.cut_short.filter(run => whole.any(other => other.route == run.route))
+  traffic.runs.retain(run => not dropped.has(run))
+  traffic.shortfalls.retain((run, _) => not dropped.has(run))
 
   for end in @ways_in() { traffic.come_in(self, end) }
   traffic
@@ -159,13 +262,15 @@ fn Traffic.drive(edit self, railway: Railway, setting: [Int], signal: Port) {
     if run.route.any(pass => pass.part == at.part) {
       section = railway.section(at.part)
       @strays.add("a train from {run.entry} comes back to {section} without meeting a signal")
+      @visit(run.route)
       return
     }
 
     pass = railway.pass(setting, at)
     run.route.push(pass)
-    @visited.extend([at, pass.way_out()])
+    if not railway.can_set(run.route) { return }
     if railway.ends.get(pass.way_out()) is some(end) {
+      @visit(run.route)
       if end != "trap" {
         @runs.push_unique(Run { ..run, exit: railway.joint(pass.way_out()) })
       }
@@ -176,9 +281,20 @@ fn Traffic.drive(edit self, railway: Railway, setting: [Int], signal: Port) {
     at = railway.links[pass.way_out()]
   }
 
+  @visit(run.route)
   run.exit = signal_name(at)
-  if run.overrun(railway, setting, at) is some(shortfall) { @shortfalls[run] = shortfall }
+  if run.overrun(railway, setting, at) is some(shortfall) {
+    @shortfalls[run] = shortfall
+    if shortfall.ends_with("both ways") { @cut_short.add(run) }
+  }
+
   @runs.push_unique(run)
+}
+
+fn Traffic.visit(edit self, passes: [Pass]) {
+  for pass in passes {
+    @visited.extend([Port { part: pass.part, number: pass.from }, pass.way_out()])
+  }
 }
 
 // Returns what's wrong, if the layout can't provide the overlap.
@@ -192,6 +308,7 @@ fn Run.overrun(edit self, railway: Railway, setting: [Int], signal: Port) -> Tex
     }
 
     pass = railway.pass(setting, at)
+    if not railway.can_set(@passes() + [pass]) { return "needs {railway.lever(at.part)} both ways" }
     @overlap.push(pass)
     left -= railway.length(pass)
     if railway.ends.get(pass.way_out()) is some(end) {
@@ -224,12 +341,25 @@ fn Traffic.come_in(edit self, railway: Railway, end: Port) {
   }
 }
 
+// The passes of a run's overlap at which another run over the same route goes the other way.
+pub fn Traffic.forks(self, run: Run) -> List<Pass> {
+  others = @runs.filter(other => other.route == run.route)
+  others.filter_map(other => {
+    for at in 0..min(run.overlap.size, other.overlap.size) {
+      if run.overlap[at] != other.overlap[at] { return run.overlap[at] }
+    }
+
+    none
+  })
+}
+
 // How a report names a run's route.
 pub fn Traffic.title(self, railway: Railway, run: Run) -> Text {
   has_twin = @runs.any(
     other => other.entry == run.entry and other.exit == run.exit and other.route != run.route
   )
-  via = run.route.filter(pass => pass.from == 0).filter_map(pass => railway.lock(pass))
+  via = Set.of(run.route.filter(pass => pass.from == 0).filter_map(pass => railway.lock(pass)))
+    .keys()
   "{run.entry} to {run.exit}" + if has_twin { " via {via.join(" ")}" } else { "" }
 }
 
@@ -262,16 +392,20 @@ pub fn Traffic.gaps(self, railway: Railway) -> Set<Text> {
 }
 
 // Whether a vehicle that starts at one of `starts` can run into the side of a run, when the points
-// obey `locks`, and it stops at nothing but the signals in `held`.
+// obey the run and `locks`, and it stops at nothing but the signals in `held`.
 pub fn Railway.can_hit_side(self, run: Run, starts: [Port], locks: [Text], held: [Text]) -> Bool {
-  @settings().any(setting => {
-    obeys_locks = every part in 0..@parts.size {
-      not locks.has("P{part}={if setting.has(part) { "normal" } else { "reverse" }}")
-    }
-
-    obeys_locks and starts.any(start => @side_hit(run.passes(), setting, start, held) is not none)
+  all_locks = @locks_of(run) + locks
+  possible = @settings().filter(setting => {
+    @points().all(part => not all_locks.has(@lock_words(part, not setting.has(part))))
   })
+
+  expect not possible.is_empty()  // No group is needed both ways.
+  possible.any(
+    setting => starts.any(start => @side_hit(run.passes(), setting, start, held) is not none)
+  )
 }
+
+fn Railway.locks_of(self, run: Run) -> List<Text> { run.passes().filter_map(pass => @lock(pass)) }
 
 // Returns the position in the path at which a vehicle runs into its side, if it does.
 fn Railway.side_hit(self, path: [Pass], setting: [Int], start: Port, held: [Text]) -> Int? {
@@ -296,46 +430,122 @@ pub fn Railway.spot(self, run: Run, at: Int) -> Spot {
   Spot { part, section: @section(run.passes()[at].part) }
 }
 
-// If no setting of the points saves a run's side from this vehicle, returns the furthest spot along
-// the run that it can hit.
-fn Railway.certain_hit(self, run: Run, start: Port, held: [Text]) -> Spot? {
-  path = run.passes()
-  var furthest = 0
-  for setting in @settings() {
-    furthest = max(furthest, try @side_hit(path, setting, start, held))
+// The points that are off a run, by who decides which way they lie.
+data Grip {
+  // The run sets their group reverse. Those that it sets normal aren't listed.
+  reversed: List<Int> = [],
+  free: List<Int> = [],      // Each can be set to save the run.
+  given_up: List<Int> = [],  // They may lie either way.
+}
+
+fn Railway.grip(self, run: Run, given_up: Set<Text>) -> Grip {
+  var grip = Grip {}
+  locks = @locks_of(run)
+  for part in @points() {
+    if locks.has(@lock_words(part, true)) {
+      grip.reversed.push(part)
+    } else if given_up.has(@lever(part)) {
+      grip.given_up.push(part)
+    } else if not locks.has(@lock_words(part, false)) {
+      grip.free.push(part)
+    }
   }
 
-  @spot(run, furthest)
+  grip
+}
+
+// Whether no setting of the free points saves a run's side from this vehicle.
+fn Railway.is_certain_hit(self, run: Run, grip: Grip, start: Port, held: [Text]) -> Bool {
+  path = run.passes()
+  settings_of(grip.free).all(ours => settings_of(grip.given_up).any(others => {
+    @side_hit(path, grip.reversed + ours + others, start, held) is not none
+  }))
+}
+
+// The furthest spot along a run that a vehicle can hit, with the points that guard it set.
+fn Railway.furthest_hit(
+  self,
+  run: Run,
+  grip: Grip,
+  guards: Map<Int, Bool>,
+  start: Port,
+  held: [Text],
+) -> Spot {
+  path = run.passes()
+  reversed = grip.reversed + guards.keys().filter(part => guards[part])
+  loose = grip.given_up + grip.free.filter(part => not guards.has(part))
+  hits = settings_of(loose).filter_map(setting => @side_hit(path, reversed + setting, start, held))
+  @spot(run, hits.max() else panic("the vehicle can hit the run"))
+}
+
+// The points with just one leg from which a hit is certain, and that can be set for the other. Each
+// has whether it's then reversed.
+fn Railway.guarding_points(self, run: Run, grip: Grip) -> Map<Int, Bool> {
+  var guards = Map<Int, Bool>()
+  signals = @signals.keys().map(signal_name)
+  for part in @points() {
+    if grip.given_up.has(part) or run.passes().any(pass => pass.part == part) { continue }
+    by_leg = [1, 2].map(number => {
+      @links.get(Port { part, number }) is some(start)
+        and @is_certain_hit(run, grip, start, signals)
+    })
+
+    can_be_set = grip.free.has(part) or grip.reversed.has(part) == by_leg[0]
+    if by_leg[0] != by_leg[1] and can_be_set { guards[part] = by_leg[0] }
+  }
+
+  guards
+}
+
+// The groups that flank protection alone would need both ways, each with the round that finds it.
+pub fn Railway.given_up(self, run: Run) -> Map<Text, Int> {
+  var rounds = Map<Text, Int>(), round = 1
+  while not @groups.is_empty() {
+    guards = @guarding_points(run, @grip(run, Set.of(rounds.keys())))
+    opposed = guards.keys().filter(one => guards.any((other, is_reversed) => {
+      @lever(other) == @lever(one) and is_reversed != guards[one]
+    }))
+
+    if opposed.is_empty() { break }
+    for part in opposed { rounds[@lever(part)] = round }
+    round += 1
+  }
+
+  rounds
 }
 
 // The last chances to stop a vehicle from hitting a run's side, each with the spot that it would
 // hit.
 pub data Flank {
   holds: Map<Text, Spot> = Map(),
-  locks: Map<Text, Spot> = Map(),
-  open_ends: Map<Text, Spot> = Map(),  // From these, there's no chance at all.
+  locks: Map<(Text, Spot), Int> = Map(),  // With the number of ends that guard that spot.
+  open_ends: Map<Text, Spot> = Map(),     // From these, there's no chance at all.
 }
 
 // This drives vehicles toward the run, where the checker searches outward from it.
 pub fn Railway.flank(self, run: Run) -> Flank {
   var flank = Flank {}
+  grip = @grip(run, Set.of(@given_up(run).keys()))
+  guards = @guarding_points(run, grip)
   signals = @signals.keys().map(signal_name)
   for port, _ in @signals {
     name = signal_name(port)
-    if @certain_hit(run, port, signals.filter(other => other != name)) is some(spot) {
-      flank.holds[name] = spot
+    others = signals.filter(other => other != name)
+    if @is_certain_hit(run, grip, port, others) {
+      flank.holds[name] = @furthest_hit(run, grip, guards, port, others)
     }
   }
 
-  for part in 0..@parts.size {
-    if @parts[part].ports != 3 or run.passes().any(pass => pass.part == part) { continue }
-    by_leg = [1, 2].map(number => @certain_hit(run, try @links.get(Port { part, number }), signals))
-    if by_leg is [some(spot), none] { flank.locks["P{part}=reverse"] = spot }
-    if by_leg is [none, some(spot)] { flank.locks["P{part}=normal"] = spot }
+  for part, is_reversed in guards {
+    start = @links[Port { part, number: if is_reversed { 1 } else { 2 } }]
+    spot = @furthest_hit(run, grip, guards, start, signals)
+    flank.locks.increment((@lock_words(part, is_reversed), spot))
   }
 
   for end in @ways_in() {
-    if @certain_hit(run, end, signals) is some(spot) { flank.open_ends[@joint(end)] = spot }
+    if @is_certain_hit(run, grip, end, signals) {
+      flank.open_ends[@joint(end)] = @furthest_hit(run, grip, guards, end, signals)
+    }
   }
 
   flank
