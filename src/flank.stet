@@ -42,11 +42,11 @@ pub fn protections(layout: Layout, route: [Step], overlap: [Step]) -> List<Prote
 
 // Each is put down to a section of the part that it names.
 spec fn are_on_path(all: [Protection], route: [Step], overlap: [Step]) -> Bool {
-  every each in all {
-    any step in (if each.place.part is :route { route } else { overlap }) {
-      step.section == each.place.section
-    }
-  }
+  every each in all { is_on_path(each.place, route, overlap) }
+}
+
+spec fn is_on_path(place: Place, route: [Step], overlap: [Step]) -> Bool {
+  any step in (if place.part is :route { route } else { overlap }) { step.section == place.section }
 }
 
 // No guard needs points or a group set the other way from the path, or from another guard.
@@ -93,8 +93,25 @@ fn nearest_guards(
     given_up,
   }
 
-  for step in route { search.protect(layout, step, :route) }
-  for step in overlap { search.protect(layout, step, :overlap) }
+  spec path_locks = search.path_locks
+  prove every lock: Lock {
+    path_locks.has(lock.opposite())
+      == (walks.runs_against(route, lock) or walks.runs_against(overlap, lock))
+  }
+
+  for step in route {
+    invariant identical(search.path_locks, path_locks) and search.obeys_path()
+    invariant every _, place in search.found { is_on_path(place, route, overlap) }
+
+    search.protect(layout, step, :route)
+  }
+
+  for step in overlap {
+    invariant identical(search.path_locks, path_locks) and search.obeys_path()
+    invariant every _, place in search.found { is_on_path(place, route, overlap) }
+
+    search.protect(layout, step, :overlap)
+  }
 
   search.found.filter_map((post, place) => {
     if post.guard is :points(_) and search.useless.has(post.piece) { return none }
@@ -104,9 +121,17 @@ fn nearest_guards(
 
 fn Search.protect(edit self, layout: Layout, step: Step, part: Part) {
   claim adds_only(@found, old @found, Place { section: step.section, part })
+  claim if (old self).obeys_path() { @obeys_path() }
+  claim identical(@path_locks, old @path_locks)
 
   place = Place { section: step.section, part }
   for side in side_entrances(layout, step) { @trace_back(layout, side, place) }
+}
+
+spec fn Search.obeys_path(self) -> Bool {
+  every post, _ in @found {
+    not (post.guard is :points(lock) and @path_locks.has(lock.opposite()))
+  }
 }
 
 spec fn adds_only(after: Map<Post, Place>, before: Map<Post, Place>, place: Place) -> Bool {
@@ -125,6 +150,8 @@ fn side_entrances(layout: Layout, step: Step) -> List<Entrance> {
 // A later call may pass an end of a group again, which moves what's beyond it to the later place.
 fn Search.trace_back(edit self, layout: Layout, side: Entrance, place: Place) {
   claim adds_only(@found, old @found, place)
+  claim if (old self).obeys_path() { @obeys_path() }
+  claim identical(@path_locks, old @path_locks)
 
   var threats: List<Entrance> = [side], passed = Set<PieceId>()
   while threats.pop() is some(threat) {

@@ -1,6 +1,6 @@
 // Finds the track that's kept clear beyond a route's exit signal, in case a train overruns.
 import ./layout { Layout, Meters, Piece, PieceId, Signal }
-import ./partings
+import ./partings { Parting }
 import ./walks { Start, Step, Walk }
 
 // Why the layout can't provide an overlap.
@@ -21,6 +21,7 @@ pub data Overlap {
 pub fn beyond(layout: Layout, route: [Step], exit: Signal) -> List<Overlap> {
   claim are_overlaps(result, layout, route, exit)
   claim are_forks_marked(result)
+  claim every overlap in result { walks.can_be_set(overlap.steps, route) }
 
   on_route = walks.pieces(route)
   var ways = walks.explore(
@@ -36,15 +37,44 @@ pub fn beyond(layout: Layout, route: [Step], exit: Signal) -> List<Overlap> {
 
   prove every way: Walk { ways.has(way) == is_kept(layout, route, exit, way) }
   var all = ways.map(way => overlap_along(layout, way, exit.overlap))
+  spec unmarked = all
   mark_forks(edit all)
+  prove every at in 0..all.size { covers(unmarked[at], layout, ways[at], exit.overlap) }
+  prove every at in 0..all.size { covers(all[at], layout, ways[at], exit.overlap) }
   all
 }
 
 // Facing points are no fork if all the ways over their other leg were dropped.
 fn mark_forks(edit all: List<Overlap>) {
-  for parting in partings.find(all.map(overlap => overlap.steps[..])) {
+  proved require every overlap in all { overlap.forks_at.is_empty() }
+  claim are_forks_marked(all)
+  claim differ_only_in_forks(all, old all)
+
+  found = partings.find(all.map(overlap => overlap.steps[..])).keys()
+  prove every way: Int, at: Int {
+    found.has(Parting { way, at })
+      == (0 <= way < all.size
+        and any other in all { partings.part(all[way].steps, other.steps, at) })
+  }
+
+  for done, parting in found {
+    invariant differ_only_in_forks(all, old all)
+    invariant every way in 0..all.size {
+      every piece: PieceId {
+        all[way].forks_at.has(piece) == any each in found[..done] {
+          each.way == way and (old all)[way].steps.get(each.at)?.piece == piece
+        }
+      }
+    }
+
     edit overlap = all[parting.way]
     overlap.forks_at.add(overlap.steps[parting.at].piece)
+  }
+}
+
+spec fn differ_only_in_forks(after: [Overlap], before: [Overlap]) -> Bool {
+  after.size == before.size and every at in 0..after.size {
+    after[at].steps == before[at].steps and after[at].shortfall == before[at].shortfall
   }
 }
 
@@ -139,7 +169,7 @@ fn meters_left(steps: [Step], length: Meters) -> Meters {
 }
 
 fn overlap_along(layout: Layout, way: Walk, length: Meters) -> Overlap {
-  claim covers(result, layout, way, length)
+  claim covers(result, layout, way, length) and result.forks_at.is_empty()
 
   var steps = copy way.steps
   if way.stop is :blocked(_) { _ = steps.pop() }

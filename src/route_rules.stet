@@ -45,13 +45,47 @@ spec fn goes_along(route: Route, layout: Layout, signal: Signal, way: Walk) -> B
 
 spec fn are_forks_of(forks: [Fork], layout: Layout, way: Walk) -> Bool {
   opaque
-  if way.stop is :arrived(at) {
-    layout.signals.get(at) is some(exit)
-      and overlaps.are_overlaps(forks.map(fork => fork.overlap), layout, way.steps, exit)
-      and overlaps.are_forks_marked(forks.map(fork => fork.overlap))
-  } else {
-    forks is [only] and only.overlap.steps.is_empty()
+  every fork in forks { suits(fork, way.steps) }
+    and if way.stop is :arrived(at) {
+      layout.signals.get(at) is some(exit)
+        and overlaps.are_overlaps(forks.map(fork => fork.overlap), layout, way.steps, exit)
+        and overlaps.are_forks_marked(forks.map(fork => fork.overlap))
+    } else {
+      forks is [only] and only.overlap.steps.is_empty()
+    }
+}
+
+// The fork's overlap and flank protection can be set along with these steps.
+spec fn suits(fork: Fork, route: [Step]) -> Bool {
+  walks.can_be_set(fork.overlap.steps, route)
+    and flank.can_be_set(fork.flank, route, fork.overlap.steps)
+}
+
+// With any one of its forks, the route could be given a row that has all of its locks.
+spec fn never_needs_both_ways(route: Route) -> Bool {
+  opaque
+  every fork in route.forks {
+    every one: Lock, other: Lock {
+      if needs_lock(route, fork, one)
+          and needs_lock(route, fork, other)
+          and one.points == other.points {
+        one.position == other.position
+      }
+    }
   }
+}
+
+spec fn needs_lock(route: Route, fork: Fork, lock: Lock) -> Bool {
+  walks.sets(route.steps, lock)
+    or walks.sets(fork.overlap.steps, lock)
+    or any each in fork.flank { each.guard == :points(lock) }
+}
+
+proof fn real_can_be_set(route: Route, layout: Layout) {
+  require is_real(route, layout)
+  claim never_needs_both_ways(route)
+
+  prove every fork in route.forks { suits(fork, route.steps) }
 }
 
 // Nothing that README.md calls incomplete is true of the layout.
@@ -123,8 +157,9 @@ spec fn is_reached(layout: Layout, entrance: Entrance) -> Bool {
   opaque
   any way: Walk {
     walks.passes(way.steps, entrance)
-      and walks.can_be_set(way.steps, [])
-      and (any _, signal in layout.signals { leads_from(layout, signal, way) }
+      and (any _, signal in layout.signals {
+        leads_from(layout, signal, way) and walks.can_be_set(way.steps, [])
+      }
         or any joint, end in layout.ends {
           end is :buffer | :boundary and comes_in(layout, joint, way)
         })

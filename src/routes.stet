@@ -2,7 +2,7 @@
 part route_rules
 
 import ./flank { Protection }
-import ./layout { Entrance, Layout, Move, Piece, PieceId, Signal, lock_words }
+import ./layout { Entrance, Layout, Lock, Move, Piece, PieceId, Signal, lock_words }
 import ./overlaps { Overlap, Shortfall }
 import ./walks { Start, Step, Stop, Walk }
 
@@ -34,11 +34,16 @@ pub fn survey(layout: Layout) -> Survey {
   claim every _, signal in layout.signals { has_its_routes(result.routes, layout, signal) }
   claim every route in result.routes { is_real(route, layout) }
   claim if result.gaps.is_empty() { is_complete(layout, result.routes) }
+  claim every route in result.routes { never_needs_both_ways(route) }
 
   var reached = Set<Entrance>()
   var found = follow_signals(layout, edit reached)
   found.gaps.extend(follow_ends(layout, edit reached))
   found.gaps.extend(unreached_track(layout, reached))
+  prove every route in found.routes { never_needs_both_ways(route) } by {
+    real_can_be_set(route, layout)
+  }
+
   found
 }
 
@@ -56,6 +61,7 @@ fn follow_signals(layout: Layout, edit reached: Set<Entrance>) -> Survey {
   var found = Survey {}
   for _, signal in layout.signals {
     invariant are_reached(layout, reached)
+    invariant every route in found.routes { is_real(route, layout) }
 
     ways = ways_from(layout, signal)
     found.add_routes(layout, signal, ways)
@@ -112,6 +118,9 @@ fn leaves_run_off(layout: Layout, piece: Piece, move: Move) -> Bool {
 
 fn ways_from(layout: Layout, signal: Signal) -> List<Walk> {
   claim every way: Walk { result.has(way) == leads_from(layout, signal, way) }
+  claim every way in result {
+    (way.stop is not :blocked(_)) == walks.can_be_set(way.steps, [])
+  }
 
   walks.explore(
     layout,
@@ -150,6 +159,10 @@ fn unsignaled_section(layout: Layout, approach: Walk) -> Text? {
 
 fn Survey.add_routes(edit self, layout: Layout, signal: Signal, ways: [Walk]) {
   proved require every way: Walk { ways.has(way) == leads_from(layout, signal, way) }
+  proved require every way in ways {
+    (way.stop is not :blocked(_)) == walks.can_be_set(way.steps, [])
+  }
+
   claim has_its_routes(@routes, layout, signal)
   claim if @gaps.is_empty() {
     (old @gaps).is_empty()
@@ -160,7 +173,9 @@ fn Survey.add_routes(edit self, layout: Layout, signal: Signal, ways: [Walk]) {
 
   claim every route in old @routes { @routes.has(route) }
   claim every route in @routes {
-    (old @routes).has(route) or any way in ways { goes_along(route, layout, signal, way) }
+    any earlier in old @routes { identical(earlier, route) }
+      or (walks.can_be_set(route.steps, [])
+        and any way in ways { goes_along(route, layout, signal, way) })
   }
 
   var exits = Map<Text, Int>()
@@ -205,7 +220,7 @@ fn Survey.add_routes(edit self, layout: Layout, signal: Signal, ways: [Walk]) {
 }
 
 fn Survey.add_route(edit self, take route: Route) {
-  claim @routes == (old @routes) + [old route]
+  claim identical(@routes, (old @routes) + [old route])
   claim if @gaps.is_empty() { (old @gaps).is_empty() and is_provided_for(old route) }
 
   for fork in route.forks {

@@ -43,6 +43,10 @@ pub fn explore(
     result.has(walk) == is_walk(layout, start, walk, is_far_enough)
   }
 
+  claim every walk in result {
+    (walk.stop is not :blocked(_)) == can_be_set(walk.steps, start.behind)
+  }
+
   var walks = List<Walk>()
   var trails: List<Trail> = [
     Trail {
@@ -89,6 +93,14 @@ pub fn explore(
           }
         } by {
           walk_goes_on(layout, start, so_far, walk, is_far_enough)
+        }
+
+        prove every step in steps {
+          every longer: Trail {
+            if extends(longer, trail, layout, step) { is_tracked(layout, start, longer) }
+          }
+        } by {
+          trail_grows(layout, start, trail, step, longer)
         }
 
         trail.branch(layout, steps, edit trails)
@@ -178,6 +190,7 @@ spec fn ahead_of(layout: Layout, start: Start, steps: [Step]) -> Beyond? {
 
 // No step needs points or a group set the other way from another step, or from one that's behind.
 pub spec fn can_be_set(steps: [Step], behind: [Step]) -> Bool {
+  opaque
   every step in steps {
     not (step.move.lock is some(lock) and (runs_against(steps, lock) or runs_against(behind, lock)))
   }
@@ -255,7 +268,15 @@ pub fn choices(steps: [Step]) -> List<Lock> {
   Set.of(steps.filter_map(step => if step.is_facing { step.move.lock } else { none })).keys()
 }
 
-pub fn locks(steps: [Step]) -> Set<Lock> { Set.of(steps.filter_map(step => copy step.move.lock)) }
+pub fn locks(steps: [Step]) -> Set<Lock> {
+  claim every lock: Lock { result.has(lock) == sets(steps, lock) }
+
+  Set.of(steps.filter_map(step => copy step.move.lock))
+}
+
+pub spec fn sets(steps: [Step], lock: Lock) -> Bool {
+  any step in steps { step.move.lock == lock }
+}
 
 pub fn sections(steps: [Step]) -> Set<Text> { Set.of(steps.map(step => copy step.section)) }
 pub fn pieces(steps: [Step]) -> Set<PieceId> { Set.of(steps.map(step => step.piece)) }

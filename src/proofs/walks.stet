@@ -6,6 +6,31 @@ spec fn is_tracked(layout: Layout, start: Start, trail: Trail) -> Bool {
   ahead_of(layout, start, trail.steps) == trail.ahead
     and every piece: PieceId { trail.seen.has(piece) == runs_over(trail.steps, piece) }
     and if trail.steps.last() is some(last) { last.move.to == trail.joint } else { true }
+    and has_locks(trail.locks, start, trail.steps)
+    and (trail.blocked_by is none) == can_be_set(trail.steps, start.behind)
+    and (trail.blocked_by is none
+      or (trail.steps.last() is some(last) and last.move.lock?.points == trail.blocked_by))
+}
+
+spec fn has_locks(all: Set<Lock>, start: Start, steps: [Step]) -> Bool {
+  opaque
+  every lock: Lock {
+    all.has(lock) == (sets(steps, lock) or sets(start.behind, lock))
+  }
+}
+
+proof fn trail_grows(layout: Layout, start: Start, before: Trail, step: Step, trail: Trail) {
+  require is_tracked(layout, start, before) and before.blocked_by is none
+  require extends(trail, before, layout, step)
+  claim is_tracked(layout, start, trail)
+
+  prove has_locks(trail.locks, start, trail.steps)
+  prove if step.move.lock is some(lock) {
+    before.locks.has(lock.opposite())
+      == (runs_against(before.steps, lock) or runs_against(start.behind, lock))
+  }
+
+  prove (trail.blocked_by is none) == can_be_set(trail.steps, start.behind)
 }
 
 spec fn begins_with(walk: Walk, steps: [Step]) -> Bool {
@@ -51,6 +76,15 @@ spec fn extends(trail: Trail, before: Trail, layout: Layout, step: Step) -> Bool
     and every piece: PieceId {
       trail.seen.has(piece) == (before.seen.has(piece) or piece == step.piece)
     }
+    and every lock: Lock {
+      trail.locks.has(lock) == (before.locks.has(lock) or step.move.lock == lock)
+    }
+    and trail.blocked_by
+      == (if step.move.lock is some(lock) and before.locks.has(lock.opposite()) {
+        lock.points
+      } else {
+        before.blocked_by
+      })
     and trail.joint == step.move.to
     and layout.across(step.piece, step.move.to) == trail.ahead
 }
