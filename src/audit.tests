@@ -10,6 +10,23 @@ test "the station's table, which was worked out by hand, is clean" {
   expect audit_of(station, station_table).verdict() == :clean
 }
 
+const slip: Str = embed "../examples/slip.layout"
+const slip_table: Str = embed "../examples/slip.table"
+
+test "so is the table for the crossover and the double slip, which has no word to spare" {
+  expect audit_of(slip, slip_table).verdict() == :clean
+  for at, line in slip_table.lines() {
+    words = line.words().list()
+    if words is not ["clear" | "lock" | "hold" | "bar", ..] { continue }
+    for word in words[1..] {
+      var damaged = slip_table.lines()
+      shorter = words.filter(other => other != word).join(" ")
+      damaged[at] = shorter
+      expect audit_of(slip, damaged.join("\n")).verdict() == :table_at_fault
+    }
+  }
+}
+
 // Each omission, as the row's name and the words that would mend it.
 fn mends(audit: Audit) -> List<Text> {
   var found = Set<Text>()

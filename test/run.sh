@@ -29,6 +29,9 @@ expect_text out CLEAN
 expect_exit 1 "$PROGRAM" check "$examples/station.layout" "$examples/faulty.table"
 expect_text out 'FAILED: 5 omissions and 1 mistake'
 
+expect_exit 0 "$PROGRAM" check "$examples/slip.layout" "$examples/slip.table"
+expect_text out CLEAN
+
 sed 's/^overlap 180/overlap 900/' "$examples/station.layout" > short.layout
 expect_exit 2 "$PROGRAM" check short.layout "$examples/station.table"
 expect_text out 'the overlap of S1 to S3 needs 50 m of track beyond east'
