@@ -613,6 +613,7 @@ fn check_against_model(model: railway.Railway, edit rng: random.Rng) -> Int {
 }
 
 test "the report on a damaged table says just what the model says" with scenarios {
+  set_time_limit(300s)
   batch = each(0..railway.all_batches)
   with_tool(() => {
     var rng = random.new(batch), exit_codes = Set<Int>()

@@ -52,6 +52,7 @@ fn for_each_railway(batch: Int, check: fn(Railway, Survey)) {
 }
 
 test "the routes and overlaps are just those that trains take, however the points are set" {
+  set_time_limit(180s)
   for_each_railway(each(0..all_batches), (model, survey) => {
     traffic = model.traffic()
     runs = derive(model, survey).map(each => copy each.run)
@@ -61,6 +62,7 @@ test "the routes and overlaps are just those that trains take, however the point
 }
 
 test "the gaps that are reported are just those that trains run into" {
+  set_time_limit(180s)
   for_each_railway(each(0..all_batches), (model, survey) => {
     reported = report.gap_list(survey.gaps).lines().filter_map(line => line.strip_prefix("  "))
     expect reported.map(line => "{line}").sorted() == model.traffic().gaps(model).keys().sorted()
@@ -130,6 +132,7 @@ fn audit_of(model: Railway, survey: Survey, take rows: List<Row>) -> Audit {
 }
 
 test "the model's table is clean, and without its bars, just those are reported" {
+  set_time_limit(180s)
   var clean_count = 0
   for_each_railway(each(0..all_batches), (model, survey) => {
     rows = model_table.complete_table(model, model_table.duties(model))

@@ -70,3 +70,47 @@ awk 'BEGIN {
 check_faulty both_ways.layout empty.table
 sections=$(awk 'BEGIN { for (i = 0; i < 1000; i++) printf " T" i }')
 grep -qxF "  missing bar N to j0  both need$sections" out || { echo "a section isn't named"; exit 1; }
+
+# 200 loops in a row, with all of their points in one group, make just two routes. The ways that
+# can't be set have to be dropped as they're met, since there are 2^200 of them.
+awk 'BEGIN {
+  print "overlap 0\nboundary j0\nexit j200\nsignal S at j0 into A0"
+  for (i = 0; i < 200; i++) {
+    print "points P" i " in A" i " toe j" i " normal a" i " 30 reverse b" i " 30"
+    print "points Q" i " in B" i " toe j" i + 1 " normal a" i " 30 reverse b" i " 30"
+    ends = ends " P" i " Q" i
+  }
+  print "coupled 1" ends
+}' > one_group.layout
+"$PROGRAM" routes one_group.layout > out
+expect_last_line '2 routes.'
+
+# An overlap over 14 loops has 16,384 forks, and as many ways again are dropped at the last points.
+awk 'BEGIN {
+  print "overlap 9999\nboundary w\ntrap t\ntrap u\ntrap v\nsignal S at w into W\nsignal X at j0 into A0"
+  print "points P in W toe w normal j0 9 reverse t 9\npoints Q in E toe j14 normal u 9 reverse v 9"
+  print "coupled 1 P Q"
+  for (i = 0; i < 14; i++) {
+    print "points P" i " in A" i " toe j" i " normal a" i " 30 reverse b" i " 30"
+    print "points Q" i " in B" i " toe j" i + 1 " normal a" i " 30 reverse b" i " 30"
+  }
+}' > forks.layout
+code=0
+"$PROGRAM" routes forks.layout > out || code=$?
+[ "$code" = 2 ] || { echo "X only leads into traps, but the exit code is $code"; exit 1; }
+[ "$(grep -c '^  overlap: .* 1=normal$' out)" = 16384 ] || { echo "a fork is lost"; exit 1; }
+
+# Two sidings each have 500 trap points in a row, which are coupled in pairs so that one is open
+# when the other is shut. The groups are given up one by one, until only the signals are left.
+awk 'BEGIN {
+  print "overlap 0\nboundary w\nexit e\nbuffer a500\nbuffer b500\nsignal S at w into X"
+  print "points P in X toe m normal w 9 reverse a0 9\npoints Q in Y toe e normal m 9 reverse b0 9"
+  print "signal SA at a500 into A499\nsignal SB at b500 into B499"
+  for (i = 0; i < 500; i++) {
+    print "points P" i " in A" i " toe a" i + 1 " normal a" i " 9 reverse t" i " 9\ntrap t" i
+    print "points Q" i " in B" i " toe b" i + 1 " normal u" i " 9 reverse b" i " 9\ntrap u" i
+    print "coupled " i " P" i " Q" i
+  }
+}' > rounds.layout
+"$PROGRAM" routes rounds.layout > out
+[ "$(sed -n 2p out)" = '    flank: SA SB' ] || { echo "wrong guards: $(sed -n 2p out)"; exit 1; }
