@@ -6,6 +6,7 @@ missing sections, point locks, flank protection and conflicts, in the routes and
     stet build    # writes tmp/main
     tmp/main routes examples/station.layout
     tmp/main check examples/station.layout examples/station.table
+    tmp/main check examples/slip.layout examples/slip.table
     tmp/main check examples/station.layout examples/faulty.table
 
 `routes` lists what was derived. `check` reports each omission with its route and the track that
@@ -40,22 +41,31 @@ track meet at named joints, and lengths are whole meters. The lines may come in 
 | `track TA from j1 to j2 600` | Plain track in section TA. |
 | `points P1 in TC toe j2 normal j3 50 reverse j4 55` | Points, with the length by each leg. |
 | `crossing TX from a to b 30 and c to d 30` | A diamond crossing. |
+| `coupled 101 P2 P3` | A group, 101, of two or more sets of points, its ends, that are all normal or all reverse. |
 | `signal S1 at j1 into TB` | A signal for trains that enter TB at j1. Add `overlap 50` to give it its own length. |
 | `buffer j9` | A buffer stop. Trains are sent here, and set off again. |
 | `trap j9` | The run-off of trap points. No train is sent here, and none comes out. |
 | `boundary j9` | The line goes on outside the layout, and trains come and go. |
 | `exit j9` | The line goes on outside the layout, and trains only leave. |
 
-Pieces that touch may share a section. Build a slip from points and a crossing in one section.
+Pieces that touch may share a section. Build a slip from points and a crossing in one section, and
+couple each half, as in examples/slip.layout, which has a crossover too.
 
-A layout is refused if a joint doesn't join exactly two things, a name is repeated or unknown, or it
-has no signals or no overlap length. It's audited, but reported as incomplete, if:
+A layout is refused if a joint doesn't join exactly two things, a name is repeated or unknown, a
+group has fewer than two ends or shares one, or it has no signals or no overlap length. It's audited,
+but reported as incomplete, if:
 - an overlap runs past a boundary or an exit, or back onto its own route
+- every way for an overlap needs a group both ways, by itself or with its route
 - a train from a buffer or a boundary gets to points, a crossing or another end before a signal
 - nothing can protect a flank
 - a route loops without meeting a signal, or a signal has no route
 - there's track that no train from a signal, a buffer or a boundary runs over. Each leg of points
-  and each line of a crossing counts, apart from a leg that stops in a trap
+  and each line of a crossing counts, apart from a leg that stops in a trap. A way that needs a
+  group both ways can't be set, so no train runs over it
+
+**The first signal inside a boundary has no overlap audited.** The route to it starts outside the
+layout, so a clean report says nothing about a train that overruns it. To get one, extend the layout
+back to the signal before it, and write a row for the route between the two.
 
 A layout that hangs together is believed. If a signal in the middle of it is left out of both files,
 they describe another railway, so compare the output of `routes` with the signaling plan.
@@ -68,39 +78,44 @@ they describe another railway, so compare the output of `routes` with the signal
       bar   1L 1T 2M 2L 4W 5E 6W
 
 - `route` names the row. Every way from a signal to the next one that faces the same way, or to a
-  buffer, boundary or exit, needs a row. If there are several between the same two, pick one by
-  adding `via P1=reverse`.
+  buffer, boundary or exit, needs a row, unless it needs a group both ways. If there are several
+  between the same two, pick one by adding `via P1=reverse`.
 - `clear` needs the sections of the route and of its overlap. An overlap runs on to the end of the
   section in which its length is reached.
-- `lock` needs the points in those, and the points that protect a flank.
+- `lock` needs the points in those, and the points that protect a flank. Here and in `via`, name a
+  group in place of its ends, as in `lock 101=normal`.
 - `hold` needs the signals that protect a flank by staying at danger. A flank is protected by the
-  nearest signal, or the nearest points that can lead a vehicle away.
+  nearest signal, or the nearest points that can lead a vehicle away. An end doesn't count if the
+  route or its overlap sets its group the other way, or if the flanks would need the group both ways.
 - `bar` needs every row that uses one of the same sections, and each of the two has to name the
-  other. A route from the exit signal may share the overlap, if their points agree.
+  other. A route from the exit signal may share the overlap, if their points and groups agree.
 
 **If an overlap forks,** a row chooses one way by locking the facing points. To allow both, write a
 row for each, as 1L and 1T do in examples/station.table. A row that doesn't choose is reported, and
-is audited for every way that it leaves open.
+is audited for every way that it leaves open. A way that can't be set along with the route is
+dropped, and the overlap only forks where two of the others part.
 
 ## What's proved, and what's tested
 The proofs start from the layout and the table as they were read, and stop at the findings and the
 exit code that's chosen for them. They cover every run that finishes.
 
 Proved of the layout:
-- Every way from a signal to the next, or to a buffer, boundary or exit, is found as a route, and
-  every route is such a way.
-- A route to a signal has an overlap for each way that a train can overrun it. An overlap is marked
-  as falling short unless it has its full length, to the end of a section or of the layout, or ends
-  at a buffer or in a trap.
+- Every way from a signal to the next, or to a buffer, boundary or exit, is found as a route if it
+  doesn't need a group both ways, and every route is such a way.
+- A route to a signal has an overlap for just those ways of overrunning it that can be set along with
+  the route. If there are none, it has each way up to the points that stop it. An overlap is marked
+  as falling short if it's stopped so, or else unless it has its full length, to the end of a section
+  or of the layout, or ends at a buffer or in a trap. It forks just where two of its ways part.
+- No route, with any one fork of its overlap and their flank protection, needs a group both ways.
 - If no gap is reported, every signal has a route and no way that loops, no overlap falls short, no
   flank was found to be open, and a train from a buffer or a boundary gets to a signal over nothing
-  but plain track. Such a train, or one from a signal, runs over all the track, apart from any leg
-  that stops in a trap. If a gap is reported, the verdict is "incomplete".
+  but plain track. Such a train, or one from a signal, runs over all the track by ways that can
+  be set, apart from any leg that stops in a trap. If a gap is reported, the verdict is "incomplete".
 
 Proved of the table, given the flank protection that was found:
 - Every row that fits just one route is audited against it, including a route's second row. Any
   other row is listed as a mistake. A route is only audited with a blank row if it has no other.
-- A row is audited for just those forks of the overlap that it doesn't lock out at facing points.
+- A row is audited for just those forks of the overlap that it doesn't lock out where they part.
 - What's demanded is just the sections, points and flank protection of the route and those forks.
   Each demand has the section that causes it.
 - Two routes conflict at just the sections that both need, apart from an overlap that's shared with
@@ -113,18 +128,21 @@ Proved of the table, given the flank protection that was found:
   that's lent to an onward route whose points agree. This is stated in src/safety.stet.
 
 Only tested:
-- Finding the flank protection, and so finding a flank that's open. All that's proved is that the
-  search puts each guard down to a section of the part, route or overlap, that it names.
+- Finding the flank protection, and so finding a flank that's open, and that nothing can then run
+  into a route's side. All that's proved is that the guards can be set, as above, and that each is
+  put down to a section of the part, route or overlap, that it names.
 - That each gap that's reported is real and names the right track, that no route or row is audited
-  twice, and so that a complete table is reported clean.
-- Reading the files, and finding the names in a table that are unknown.
+  twice, and so that every complete layout has a table that's reported clean.
+- Reading the files, which includes putting each end in its group, and finding the names in a table
+  that are unknown or are an end's.
 - The text of the report, the other exit codes, and all of the `routes` command.
 
-Most of that is compared with a separate model, which drives vehicles over some 3,000 made-up layouts
-in every setting of the points. It works out the routes, gaps and flank guards by itself, and shows
-that each guard is needed and that together they're enough. The command is also run on each layout
-with a damaged table, and every omission in its report has to match the model's, down to the last
-section. Refused files, mistakes in a table and what `routes` prints are tested by examples.
+Most of that is compared with a separate model, which drives vehicles over some 6,000 made-up layouts
+in every setting of the points. Nearly half of them have groups. It works out the routes, gaps and
+flank guards by itself, and shows that together the guards are enough, and on layouts without groups,
+that each is needed. The command is also run on each layout with a damaged table, and every omission
+in its report has to match the model's, down to the last section. Refused files, mistakes in a table
+and what `routes` prints are tested by examples.
 
 It's checked on every run that a row leaves at least one fork to audit.
 
