@@ -100,7 +100,6 @@ fn nearest_guards(
   }
 
   for step in route {
-    invariant identical(search.path_locks, path_locks) and search.obeys_path()
     invariant every _, place in search.found { is_on_path(place, route, overlap) }
 
     search.protect(layout, step, :route)

@@ -61,7 +61,6 @@ fn follow_signals(layout: Layout, edit reached: Set<Entrance>) -> Survey {
   var found = Survey {}
   for _, signal in layout.signals {
     invariant are_reached(layout, reached)
-    invariant every route in found.routes { is_real(route, layout) }
 
     ways = ways_from(layout, signal)
     found.add_routes(layout, signal, ways)

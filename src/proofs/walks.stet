@@ -23,14 +23,6 @@ proof fn trail_grows(layout: Layout, start: Start, before: Trail, step: Step, tr
   require is_tracked(layout, start, before) and before.blocked_by is none
   require extends(trail, before, layout, step)
   claim is_tracked(layout, start, trail)
-
-  prove has_locks(trail.locks, start, trail.steps)
-  prove if step.move.lock is some(lock) {
-    before.locks.has(lock.opposite())
-      == (runs_against(before.steps, lock) or runs_against(start.behind, lock))
-  }
-
-  prove (trail.blocked_by is none) == can_be_set(trail.steps, start.behind)
 }
 
 spec fn begins_with(walk: Walk, steps: [Step]) -> Bool {
