@@ -1,25 +1,22 @@
 # Notes
 
 ## Open questions about the spec
-- **If no way remains for an overlap, may a row choose among the ways that are cut short?** It's
-  taken to, where two of them part. Otherwise it would be asked to lock those points both ways. The
-  layout is incomplete either way.
-- **Is a way that comes back to the same end of a group a loop, or just a way that can't be set?**
-  It's taken to be a loop, as it is at points in no group, so the layout is incomplete. This is the
-  reading that reports more.
+None.
 
 ## Rules that must always hold
 1. Every route that can be set is found, with every way that its overlap can run, and none that can't.
 2. If a row lacks a section, a lock or a flank protection that its route or overlap needs, I'm told,
-   with the route and the track that causes it.
+   with the route and the track that causes it. Clamped points need no lock.
 3. Two routes that need the same track must each bar the other. The only exception is an onward
    route that shares the overlap, with points that agree.
-4. With the flank protection that the checker asks for, and each group's ends moving together,
-   nothing can run into the side of a route or its overlap.
+4. With the flank protection that the checker asks for, each group's ends moving together and
+   clamped points lying as they're clamped, nothing can run into the side of a route or its overlap.
 5. An incomplete layout never earns a clean report.
 6. Every omission that's reported is real, so a complete table is reported clean.
 7. No route, with any one fork of its overlap and their flank protection, ever needs a group both
    ways. So every complete layout has a table that's reported clean.
+8. No route or overlap ever runs over clamped points in the other position.
+9. No row is ever asked to lock clamped points.
 
 ## Other rules that a user would notice
 - Only a route that starts at the exit signal is onward. If an overlap reaches the route after that
@@ -63,12 +60,32 @@
 - Each printed list of locks or guards gives a group once, where it first comes. A missing lock gets
   a line for each cause, and two ends with the same cause in the same section share one.
 - A way that needs a group both ways is no route, and doesn't count as running over any track.
+- A way that comes back to the same end of a group is a loop, as it is at points in no group, so the
+  layout is incomplete.
 - A way for an overlap is dropped if it and its route together run over a group both ways. An overlap
   forks only where two remaining ways part. Other facing points are just run over.
 - If no way remains, the layout is incomplete. Each way is listed and audited up to the points that
   stop it, even if those are facing points. Ways that are the same up to there are listed once.
+- A row may still choose among ways that are cut short, where two of them part.
 - An end protects no flank if the route or its overlap sets its group the other way. What lies beyond
   its toe is demanded instead, and is put down to where the end then leads.
 - If flank protection alone would need groups both ways, none of their ends protects that route with
   that fork, and what lies beyond them is demanded. This repeats until none is needed both ways.
 - An onward route shares an overlap only if the two agree about every group, whichever ends they use.
+
+### Clamped points
+- A `clamped` line is refused if its name is unknown or an end's, its position isn't `normal` or
+  `reverse`, or an earlier one has the same name. The line and the word at fault are given.
+- A way that needs the other position is no route. Like one that needs a group both ways, it's dropped
+  from an overlap, or cut short if no way remains. So an overlap never forks at clamped points.
+- Where a way for an overlap goes against both its route and a clamp, the gap names the clamp.
+- Routes that loop, signals with no route, and track that no train runs over are judged as if nothing
+  were clamped. Overlaps and flanks are judged only for the routes that remain, with the clamps on.
+- Points that are clamped to lead away from a route protect its flank. If they're clamped to lead
+  toward it, they protect nothing, and what lies beyond their toe is demanded instead.
+- A clamp doesn't stop a vehicle from trailing through the points, so the leg that's out of use needs
+  flank protection like any other.
+- A row may lock clamped points as they lie. To lock them the other way is a mistake.
+- `routes` and `via` name clamped points like any others. A `via` with the other position fits no
+  route, and a title has no `via` if the clamps leave just one route between its two ends.
+- `check` lists the clamps just before its verdict, in the order of their lines.
