@@ -50,7 +50,8 @@ pub type Layout {
   pub readonly pieces: List<Piece>,
   pub readonly ends: Map<Text, End>,
   pub readonly signals: Map<Entrance, Signal>,
-  pub readonly groups: Map<Text, Text>,  // For each set of points that's coupled, its group.
+  pub readonly groups: Map<Text, Text>,      // For each set of points that's coupled, its group.
+  pub readonly clamps: Map<Text, Position>,  // By points or group, in the order of their lines.
   joints: Map<Text, List<PieceId>>,
 }
 

@@ -76,6 +76,7 @@ test "no name may have = in it" {
     "exit x=y",
     "coupled x=y P Q",
     "coupled 1 P x=y",
+    "clamped x=y normal",
   )
 
   expect mistakes_in(siding + line) == "6: the name x=y can't contain ="
@@ -117,5 +118,38 @@ test "a group can't have the name of points or of another group" {
 
 test "every name that's at fault in a group is given" {
   expect group_mistakes("coupled 1 P8 A1 P9")
+    == "1: the layout has no points named P8\n1: the layout has no points named P9"
+}
+
+test "clamps are kept in the order of their lines, wherever those come" {
+  clamps = "clamped P1 reverse\nclamped 101 normal\n"
+  coupled = station + "coupled 101 P2 P3\n"
+  layout = parse(each(clamps + coupled, coupled + clamps))
+  expect layout.clamps.map((name, position) => "{name} {position.name}")
+    == ["P1 reverse", "101 normal"]
+}
+
+test "a clamp needs points or a group, and a position" {
+  expect group_mistakes(each("clamped", "clamped A1", "clamped A1=normal", "clamped A1 normal A2"))
+    == "1: expected: clamped POINTS-OR-GROUP POSITION"
+
+  word = each("left", "Normal")
+  expect group_mistakes("clamped A1 {word}") == "1: expected normal or reverse, but found {word}"
+
+  name = each("a1", "TA1", "SA", "aw")
+  expect group_mistakes("clamped {name} normal")
+    == "1: the layout has no points or group named {name}"
+  expect group_mistakes("clamped B2 normal\ncoupled 1 A1 B2")
+    == "1: B2 is an end of 1, so name that instead"
+}
+
+test "nothing is clamped twice, even the same way" {
+  name = each("A2", "1")
+  lines = "coupled 1 A1 B2\nclamped {name} normal\nclamped {name} {each("normal", "reverse")}"
+  expect group_mistakes(lines) == "3: {name} is clamped twice"
+}
+
+test "a clamp isn't blamed for a fault in its group's line" {
+  expect group_mistakes("coupled 1 P8 P9\nclamped 1 normal")
     == "1: the layout has no points named P8\n1: the layout has no points named P9"
 }

@@ -13,19 +13,29 @@ table Keyword | form: Str {
   boundary    | "boundary JOINT"
   exit        | "exit JOINT"
   coupled     | "coupled NAME POINTS POINTS ..."
+  clamped     | "clamped POINTS-OR-GROUP POSITION"
 }
 
 data SignalLine { line: Int, joint: Text, section: Text, overlap: Meters? }
 data GroupLine { line: Int, name: Text, ends: List<Text> }
+data ClampLine { line: Int, name: Text, position: Position }
 
 // The file as far as it has been read. Lines may come in any order, so signals are placed and
-// points are coupled last.
+// points are coupled and clamped last.
 type Draft {
-  layout: Layout = Layout { pieces: [], ends: Map(), signals: Map(), groups: Map(), joints: Map() },
+  layout: Layout = Layout {
+    pieces: [],
+    ends: Map(),
+    signals: Map(),
+    groups: Map(),
+    clamps: Map(),
+    joints: Map(),
+  },
   overlap: Meters? = none,
   points: Set<Text> = Set(),
   signals: Map<Text, SignalLine> = Map(),
   groups: List<GroupLine> = [],
+  clamps: List<ClampLine> = [],
   piece_lines: List<Int> = [],
   joint_lines: Map<Text, Int> = Map(),  // The last line that names each joint.
 }
@@ -36,6 +46,7 @@ pub fn parse(text: Str) -> Layout fails Rejected {
 
   var mistakes = draft.joint_mistakes() + draft.section_mistakes()
   mistakes.append(draft.form_groups())
+  mistakes.append(draft.fit_clamps())
   for name, signal in copy draft.signals {
     draft.place_signal(name, signal) catch bad {
       mistakes.push(Mistake { line: signal.line, message: bad.message })
@@ -81,6 +92,11 @@ fn Draft.add_line(edit self, line: Line) fails BadLine {
     ["coupled", name, ..] => {
       ends = line.words[2..].map(source.name)
       @groups.push(GroupLine { line: line.number, name: source.name(name), ends })
+    }
+    ["clamped", name, word] => {
+      position = Position.from_name(word)
+        else fail BadLine { message: "expected normal or reverse, but found {word}" }
+      @clamps.push(ClampLine { line: line.number, name: source.name(name), position })
     }
     [word, joint] if End.from_name(word) is some(end) => {
       if @layout.ends.has(joint) { fail BadLine { message: "the end {joint} is given twice" } }
@@ -184,6 +200,25 @@ fn Draft.form_groups(edit self) -> List<Mistake> {
     }
 
     mistakes.append(faults.map(message => Mistake { line, message }))
+  }
+
+  mistakes
+}
+
+// Notes each clamp, once the groups are formed, and returns what's wrong with the `clamped` lines.
+fn Draft.fit_clamps(edit self) -> List<Mistake> {
+  var mistakes = List<Mistake>()
+  groups = Set.of(@groups.map(group => copy group.name))
+  for ClampLine { line, name, position } in @clamps {
+    if @layout.groups.get(name) is some(group) {
+      mistakes.push(Mistake { line, message: "{name} is an end of {group}, so name that instead" })
+    } else if not @points.has(name) and not groups.has(name) {
+      mistakes.push(Mistake { line, message: "the layout has no points or group named {name}" })
+    } else if @layout.clamps.has(name) {
+      mistakes.push(Mistake { line, message: "{name} is clamped twice" })
+    } else {
+      @layout.clamps[name] = position
+    }
   }
 
   mistakes

@@ -583,6 +583,18 @@ test "a group that flank protection would need both ways gives way to signals" w
   })
 }
 
+test "a clamp on an end is refused, and so is a second clamp" with scenarios {
+  with_tool(() => {
+    expect routes_of(crossover + "clamped P2 normal\n") == CommandResult {
+      exit_code: 2,
+      stderr: "interlock: a.layout:15: P2 is an end of 101, so name that instead\n",
+    }
+
+    expect routes_of(crossover + "clamped 101 normal\nclamped 101 reverse\n")
+      == CommandResult { exit_code: 2, stderr: "interlock: a.layout:16: 101 is clamped twice\n" }
+  })
+}
+
 // Checks a made-up layout and a damaged table, with their lines and rows in any order, and returns
 // the exit code.
 fn check_against_model(model: railway.Railway, edit rng: random.Rng) -> Int {
