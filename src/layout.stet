@@ -55,6 +55,13 @@ pub type Layout {
   joints: Map<Text, List<PieceId>>,
 }
 
+// Whether the points are clamped in the lock's position.
+pub fn Layout.is_clamped(self, lock: Lock) -> Bool {
+  claim result == (@clamps.get(lock.points) == lock.position)
+
+  @clamps.get(lock.points) is some(position) and position == lock.position
+}
+
 // There are two moves at the toe of points, and one anywhere else.
 pub fn Layout.moves(self, entrance: Entrance) -> List<Move> {
   claim every move: Move { result.has(move) == @has_move(entrance, move) }

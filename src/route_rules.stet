@@ -12,23 +12,30 @@ spec fn leads_from(layout: Layout, signal: Signal, way: Walk) -> Bool {
   )
 }
 
-// Each way from the signal that can be set has a route, unless it loops or leads into a trap.
+// Each way from the signal has a route, unless a clamp stops it or it could be none anyway.
 spec fn has_its_routes(all: [Route], layout: Layout, signal: Signal) -> Bool {
   every way: Walk {
-    if leads_from(layout, signal, way)
-        and walks.can_be_set(way.steps, [])
-        and way.stop is not :looped(_) | :ended(_, :trap) {
+    if is_route_if_unclamped(layout, signal, way) and walks.obeys_clamps(layout, way.steps) {
       any route in all { goes_along(route, layout, signal, way) }
     }
   }
 }
 
+// The way leads from the signal, needs no group both ways, and neither loops nor ends in a trap.
+spec fn is_route_if_unclamped(layout: Layout, signal: Signal, way: Walk) -> Bool {
+  leads_from(layout, signal, way)
+    and walks.can_be_set(way.steps, [])
+    and way.stop is not :looped(_) | :ended(_, :trap)
+}
+
 spec fn is_real(route: Route, layout: Layout) -> Bool {
-  walks.can_be_set(route.steps, []) and any _, signal in layout.signals {
-    any way: Walk {
-      leads_from(layout, signal, way) and goes_along(route, layout, signal, way)
+  walks.can_be_set(route.steps, [])
+    and walks.obeys_clamps(layout, route.steps)
+    and any _, signal in layout.signals {
+      any way: Walk {
+        leads_from(layout, signal, way) and goes_along(route, layout, signal, way)
+      }
     }
-  }
 }
 
 spec fn goes_along(route: Route, layout: Layout, signal: Signal, way: Walk) -> Bool {
@@ -90,7 +97,9 @@ proof fn real_can_be_set(route: Route, layout: Layout) {
 
 // Nothing that README.md calls incomplete is true of the layout.
 pub spec fn is_complete(layout: Layout, all: [Route]) -> Bool {
-  every _, signal in layout.signals { never_loops(layout, signal) and has_a_route(all, signal) }
+  every _, signal in layout.signals {
+    never_loops(layout, signal) and has_a_route(all, layout, signal)
+  }
     and every route in all { is_provided_for(route) }
     and every joint, end in layout.ends { end is :trap | :exit or is_signaled(layout, joint) }
     and every entrance: Entrance {
@@ -104,8 +113,11 @@ spec fn never_loops(layout: Layout, signal: Signal) -> Bool {
   }
 }
 
-spec fn has_a_route(all: [Route], signal: Signal) -> Bool {
-  any route in all { route.entry == signal.name }
+// It's enough that the signal would have one if nothing were clamped.
+spec fn has_a_route(all: [Route], layout: Layout, signal: Signal) -> Bool {
+  any route in all { route.entry == signal.name } or any way: Walk {
+    is_route_if_unclamped(layout, signal, way) and not walks.obeys_clamps(layout, way.steps)
+  }
 }
 
 spec fn is_provided_for(route: Route) -> Bool {

@@ -54,7 +54,7 @@ fn follow_signals(layout: Layout, edit reached: Set<Entrance>) -> Survey {
   claim every route in result.routes { is_real(route, layout) }
   claim if result.gaps.is_empty() {
     every _, signal in layout.signals {
-      never_loops(layout, signal) and has_a_route(result.routes, signal)
+      never_loops(layout, signal) and has_a_route(result.routes, layout, signal)
     } and every route in result.routes { is_provided_for(route) }
   }
 
@@ -115,6 +115,8 @@ fn leaves_run_off(layout: Layout, piece: Piece, move: Move) -> Bool {
   move.lock is not none and not is_toe and layout.ends.get(move.from) == :trap
 }
 
+// These take no notice of clamps, since loops, signals with no route and track that no train runs
+// over are judged as if there were none.
 fn ways_from(layout: Layout, signal: Signal) -> List<Walk> {
   claim every way: Walk { result.has(way) == leads_from(layout, signal, way) }
   claim every way in result {
@@ -166,7 +168,7 @@ fn Survey.add_routes(edit self, layout: Layout, signal: Signal, ways: [Walk]) {
   claim if @gaps.is_empty() {
     (old @gaps).is_empty()
       and never_loops(layout, signal)
-      and has_a_route(@routes, signal)
+      and has_a_route(@routes, layout, signal)
       and every route in @routes { (old @routes).has(route) or is_provided_for(route) }
   }
 
@@ -174,9 +176,11 @@ fn Survey.add_routes(edit self, layout: Layout, signal: Signal, ways: [Walk]) {
   claim every route in @routes {
     any earlier in old @routes { identical(earlier, route) }
       or (walks.can_be_set(route.steps, [])
+        and walks.obeys_clamps(layout, route.steps)
         and any way in ways { goes_along(route, layout, signal, way) })
   }
 
+  // For each exit, the number of routes to it, which is 0 if clamps stop every way there.
   var exits = Map<Text, Int>()
   for done, way in ways {
     invariant if @gaps.is_empty() {
@@ -186,7 +190,11 @@ fn Survey.add_routes(edit self, layout: Layout, signal: Signal, ways: [Walk]) {
     invariant exits.is_empty()
       or any each in ways { each.stop is not :looped(_) | :blocked(_) | :ended(_, :trap) }
 
-    if exit_name(layout, way.stop) is some(exit) { exits.increment(exit) }
+    if exit_name(layout, way.stop) is some(exit) {
+      edit count = exits.get_or_insert(exit, 0)
+      if not walks.is_stopped_by_a_clamp(layout, way.steps) { count += 1 }
+    }
+
     if way.stop is :looped(section) { @gaps.add(:endless_route(signal.name, section)) }
   }
 
@@ -196,6 +204,7 @@ fn Survey.add_routes(edit self, layout: Layout, signal: Signal, ways: [Walk]) {
   for done, way in ways {
     invariant every each in ways[..done] {
       each.stop is :looped(_) | :blocked(_) | :ended(_, :trap)
+        or not walks.obeys_clamps(layout, each.steps)
         or any route in @routes { goes_along(route, layout, signal, each) }
     }
 
@@ -204,6 +213,8 @@ fn Survey.add_routes(edit self, layout: Layout, signal: Signal, ways: [Walk]) {
     }
 
     exit = exit_name(layout, way.stop) else continue
+    if walks.is_stopped_by_a_clamp(layout, way.steps) { continue }
+
     var title = "{signal.name} to {exit}"
     if exits[exit] > 1 { title.add(" via {lock_words(walks.choices(way.steps))}") }
 

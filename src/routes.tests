@@ -190,6 +190,36 @@ test "a title gives a group once, and has no via if the other ways can't be set"
   expect titles(one_way) == ["S to e"]
 }
 
+test "a way that a clamp stops is no route, at facing or trailing points" {
+  expect titles(station + "clamped P3 normal")
+    == ["S1 to S3", "S1 to S5", "S2 to S4", "S3 to east", "S4 to west", "S6 to west"]
+  expect titles(crossover + "clamped 101 normal") == ["S1 to e1", "S2 to e2"]
+  expect titles(crossover + "clamped 101 reverse") == ["S1 to e2"]
+}
+
+test "track and signals that only a clamp keeps out of use are no gap" {
+  expect survey_of(station + "clamped P3 normal").gaps.is_empty()
+  expect survey_of(crossover + "clamped 101 " + each("normal", "reverse")).gaps.is_empty()
+}
+
+test "a clamp hides no loop, signal with no route, or track that no train runs over" {
+  expect survey_of(balloon + "clamped P " + each("normal", "reverse")).gaps.keys()
+    == [:endless_route("S1", "B"), :no_route("S1")]
+
+  crossed = crossover.replace("normal a2 40 reverse m 45", "normal m 45 reverse a2 40")
+  expect survey_of(crossed + "clamped 101 normal").gaps.keys()
+    == [:unreached("X1"), :unreached("X2")]
+}
+
+test "a title names clamped points, but has no via if the clamps leave one route" {
+  expect titles(two_ways + "clamped " + each("P1 normal", "P2 reverse")) == ["S1 to S2", "S2 to e"]
+
+  text = two_ways
+    .replace("track E from f to e 100", "points P3 in E toe f normal e 99 reverse t 9")
+    .replace("signal S2 at f into E", "trap t\nclamped P3 normal")
+  expect titles(text) == ["S1 to e via P1=normal P3=normal", "S1 to e via P1=reverse P3=normal"]
+}
+
 // The sections of each fork of a route's overlap.
 fn overlap_sections(text: Str, title: Str) -> List<Text> {
   route = route_of(text, title)

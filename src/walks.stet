@@ -204,6 +204,18 @@ pub spec fn runs_against(steps: [Step], lock: Lock) -> Bool {
   }
 }
 
+// No step runs over clamped points in the other position.
+pub spec fn obeys_clamps(layout: Layout, steps: [Step]) -> Bool {
+  opaque
+  every step in steps {
+    not (step.move.lock is some(lock) and is_clamped_against(layout, lock))
+  }
+}
+
+pub spec fn is_clamped_against(layout: Layout, lock: Lock) -> Bool {
+  layout.clamps.get(lock.points) is some(position) and position != lock.position
+}
+
 pub spec fn runs_over(steps: [Step], piece: PieceId) -> Bool {
   any step in steps { step.piece == piece }
 }
@@ -261,6 +273,12 @@ pub fn steps_from(layout: Layout, entrance: Entrance) -> List<Step> {
   moves = layout.moves(entrance)
   section = layout.pieces[entrance.piece].section
   moves.map(move => Step { piece: entrance.piece, section, move, is_facing: moves.size > 1 })
+}
+
+pub fn is_stopped_by_a_clamp(layout: Layout, steps: [Step]) -> Bool {
+  claim result == not obeys_clamps(layout, steps)
+
+  steps.any(step => step.move.lock is some(lock) and layout.is_clamped(lock.opposite()))
 }
 
 // The positions of facing points, which tell a walk from the others with the same start.
