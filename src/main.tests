@@ -595,6 +595,40 @@ test "a clamp on an end is refused, and so is a second clamp" with scenarios {
   })
 }
 
+const clamped_station: Text = station + "clamped P3 normal\n"
+
+test "routes leaves out what a clamp stops, and names clamped points like others" with scenarios {
+  with_tool(() => {
+    expect routes_of(clamped_station) == CommandResult {
+      stdout: """
+        Route S1 to S3: TB TC TD with P1=normal
+          overlap: TF TH with P2=normal
+            flank: S6 P3=normal
+
+        Route S1 to S5: TB TC TE with P1=reverse
+          overlap: TG with P3=normal
+            flank: S4 P2=normal
+
+        Route S2 to S4: TH TF TD with P2=normal
+          overlap: TC TB with P1=normal
+            flank: P3=normal S6
+
+        Route S3 to east: TF TH TJ with P2=normal
+            flank: P3=normal
+
+        Route S4 to west: TC TB TA with P1=normal
+            flank: S6
+
+        Route S6 to west: TC TB TA with P1=reverse
+            flank: S4
+
+        6 routes.
+
+        """,
+    }
+  })
+}
+
 // Checks a made-up layout and a damaged table, with their lines and rows in any order, and returns
 // the exit code.
 fn check_against_model(model: railway.Railway, edit rng: random.Rng) -> Int {

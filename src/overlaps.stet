@@ -1,5 +1,5 @@
 // Finds the track that's kept clear beyond a route's exit signal, in case a train overruns.
-import ./layout { Layout, Meters, Piece, PieceId, Signal }
+import ./layout { Layout, Lock, Meters, Piece, PieceId, Signal }
 import ./partings { Parting }
 import ./walks { Start, Step, Walk }
 
@@ -8,6 +8,7 @@ pub type Shortfall =
   | leaves_layout(end: Text, missing: Meters)  // The rest is on track that the layout doesn't show.
   | turns_back(section: Text)  // It runs onto its own route, or onto itself.
   | both_ways(group: Text)  // It comes to an end of a group that's set against it.
+  | clamped(Lock)  // It comes to points that are clamped against it, in this position.
 
 // One way that an overlap can run. If it falls short, it has the steps as far as they're known.
 pub data Overlap {
@@ -17,16 +18,16 @@ pub data Overlap {
 }
 
 // Returns an overlap for each way through the facing points that lie within its length, apart from
-// those that can't be set along with the route. If none can be, each is cut short.
+// those that can't be set along with the route and the clamps. If none can be, each is cut short.
 pub fn beyond(layout: Layout, route: [Step], exit: Signal) -> List<Overlap> {
   claim are_overlaps(result, layout, route, exit)
   claim are_forks_marked(result)
-  claim every overlap in result { walks.can_be_set(overlap.steps, route) }
+  claim every overlap in result { can_be_set(layout, route, overlap.steps) }
 
   on_route = walks.pieces(route)
   var ways = walks.explore(
     layout,
-    Start { entrance: exit.entrance, behind: route },
+    Start { entrance: exit.entrance, behind: route, heeds_clamps: true },
     (steps, next, piece) => is_complete(steps, piece, exit.overlap) or on_route.has(next.piece),
   )
 
@@ -110,16 +111,20 @@ pub spec fn are_overlaps(all: [Overlap], layout: Layout, route: [Step], exit: Si
 spec fn is_kept(layout: Layout, route: [Step], exit: Signal, way: Walk) -> Bool {
   opaque
   is_overrun(layout, route, exit, way)
-    and (walks.can_be_set(way.steps, route) or every other: Walk {
-      not (is_overrun(layout, route, exit, other) and walks.can_be_set(other.steps, route))
+    and (can_be_set(layout, route, way.steps) or every other: Walk {
+      not (is_overrun(layout, route, exit, other) and can_be_set(layout, route, other.steps))
     })
+}
+
+pub spec fn can_be_set(layout: Layout, route: [Step], overlap: [Step]) -> Bool {
+  walks.can_be_set(overlap, route) and walks.obeys_clamps(layout, overlap)
 }
 
 spec fn is_overrun(layout: Layout, route: [Step], exit: Signal, way: Walk) -> Bool {
   opaque
   walks.is_walk(
     layout,
-    Start { entrance: exit.entrance, behind: route },
+    Start { entrance: exit.entrance, behind: route, heeds_clamps: true },
     way,
     (steps, next, piece) => is_long_enough(steps, piece, exit.overlap)
       or walks.runs_over(route, next.piece),
@@ -182,6 +187,8 @@ fn shortfall_of(layout: Layout, way: Walk, length: Meters) -> Shortfall? {
     :arrived(next) if is_complete(way.steps, layout.pieces[next.piece], length) => none
     :arrived(next) => :turns_back(layout.pieces[next.piece].section)
     :looped(section) => :turns_back(section)
+    :blocked(points) if layout.clamps.get(points) is some(position) =>
+      :clamped(Lock { points, position })
     :blocked(group) => :both_ways(group)
     :ended(joint, :boundary | :exit) if missing > 0 => :leaves_layout(joint, missing)
     :ended(_, :boundary | :exit) => none

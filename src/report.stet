@@ -2,7 +2,7 @@
 import unicode
 import ./audit { Audit }
 import ./entries { Entry, Fault, Misfit }
-import ./layout { lock_words }
+import ./layout { Lock, lock_words }
 import ./omissions { Clash, Omissions }
 import ./plans { Need }
 import ./routes { Gap, Route }
@@ -108,10 +108,14 @@ fn gap_words(gap: Gap) -> Text {
     :short_overlap(route, :turns_back(section)) =>
       "the overlap of {route} comes back to {section}, which the train has already run over"
     :short_overlap(route, :both_ways(group)) => "the overlap of {route} needs {group} both ways"
+    :short_overlap(route, :clamped(clamp)) =>
+      "the overlap of {route} needs {lock_words([clamp.opposite()])}, but {clamp_words(clamp)}"
     :open_flank(route, section, end) =>
       "nothing can stop a vehicle from {end} running into the side of {route} at {section}"
   }
 }
+
+fn clamp_words(clamp: Lock) -> Text { "{clamp.points} is clamped {clamp.position.name}" }
 
 fn headed_list(title: Str, lines: [Text]) -> Text {
   if lines.is_empty() { return "" }

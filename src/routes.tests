@@ -1,4 +1,5 @@
 import ./layout
+import ./report
 import ./samples { balloon, crossover, junction, route_of, station, two_ways }
 
 fn survey_of(text: Str) -> Survey { survey(layout.parse(text)) }
@@ -286,4 +287,39 @@ test "if no way remains for an overlap, each is cut short before the points that
   expect overlap_sections(text, "S1 to S3") == ["C X2", "C"]
   expect survey_of(text).gaps.keys().filter(gap => gap is :short_overlap(_, _))
     == [:short_overlap("S1 to S3", :both_ways("101"))]
+}
+
+test "a way for an overlap is dropped if a clamp stops it, and the rest don't fork there" {
+  expect overlap_sections(station + "clamped P3 normal", "S1 to S5") == ["TG"]
+  expect overlap_sections(station + "clamped P3 reverse", "S1 to S5") == ["TG TF TH"]
+
+  // P2 is trailing, and lies beyond the facing points.
+  expect route_of(station + "clamped P2 normal", "S1 to S5").forks is [only]
+    and only.overlap.steps.size == 1
+    and only.overlap.forks_at.is_empty()
+}
+
+fn gap_lines(text: Str) -> List<Text> {
+  report.gap_list(survey_of(text).gaps).lines().filter_map(line => copy line.strip_prefix("  "))
+}
+
+test "if no way remains for an overlap, each has a gap for the clamp or the group that stops it" {
+  text = junction + "clamped P2 normal"
+  expect overlap_sections(text, "S1 to S3") == ["C X2", "C"]
+  expect gap_lines(text) == [
+    "the overlap of S1 to S3 needs 101 both ways",
+    "the overlap of S1 to S3 needs P2=reverse, but P2 is clamped normal",
+  ]
+}
+
+test "a way that goes against both its route and a clamp is put down to the clamp" {
+  expect gap_lines(junction + "clamped 101 normal\nclamped P2 normal") == [
+    "the overlap of S1 to S3 needs 101=reverse, but 101 is clamped normal",
+    "the overlap of S1 to S3 needs P2=reverse, but P2 is clamped normal",
+  ]
+}
+
+test "a way that's no route because of a clamp needs no overlap" {
+  expect survey_of(two_ways.replace("overlap 100", "overlap 101") + "clamped P1 normal").gaps.keys()
+    == [:short_overlap("S1 to S2", :leaves_layout("e", 1))]
 }

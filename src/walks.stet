@@ -7,13 +7,13 @@ import ./layout { Beyond, End, Entrance, Layout, Lock, Move, Piece, PieceId }
 pub data Step { piece: PieceId, section: Text, move: Move, is_facing: Bool }
 
 // Where a walk begins, and the steps that brought the train there, whose points stay as they are.
-pub data Start { entrance: Entrance, behind: [Step] = [] }
+pub data Start { entrance: Entrance, behind: [Step] = [], heeds_clamps: Bool = false }
 
 pub type Stop =
   | arrived(Entrance)  // It went as far as it was asked to, and would go on here.
   | ended(joint: Text, end: End)
   | looped(section: Text)  // It came back to a piece that it had already run over.
-  | blocked(group: Text)   // Its last step needs a group the other way from an earlier one.
+  | blocked(points: Text)  // Its last step needs them set against an earlier step, or a clamp.
 
 pub data Walk { steps: List<Step>, stop: Stop }
 
@@ -32,8 +32,8 @@ type Trail {
 }
 
 // Returns every way from `start`, with normal before reverse. Each goes on until the track ends, it
-// needs a group both ways or `is_far_enough`, which is given the steps so far, and where and on
-// what the next would begin.
+// is blocked or `is_far_enough`, which is given the steps so far, and where and on what the next
+// would begin.
 pub fn explore(
   layout: Layout,
   start: Start,
@@ -44,7 +44,7 @@ pub fn explore(
   }
 
   claim every walk in result {
-    (walk.stop is not :blocked(_)) == can_be_set(walk.steps, start.behind)
+    (walk.stop is not :blocked(_)) == is_open(layout, start, walk.steps)
   }
 
   var walks = List<Walk>()
@@ -76,7 +76,7 @@ pub fn explore(
     }
 
     stop: Stop = match trail.ahead {
-      _ if trail.blocked_by is some(group) => :blocked(group)
+      _ if trail.blocked_by is some(points) => :blocked(points)
       :end(end) => :ended(trail.joint, end)
       :track(next) if is_far_enough(trail.steps, next, layout.pieces[next.piece]) => :arrived(next)
       :track(next) if trail.seen.has(next.piece) => :looped(layout.pieces[next.piece].section)
@@ -97,13 +97,13 @@ pub fn explore(
 
         prove every step in steps {
           every longer: Trail {
-            if extends(longer, trail, layout, step) { is_tracked(layout, start, longer) }
+            if extends(longer, trail, layout, start, step) { is_tracked(layout, start, longer) }
           }
         } by {
           trail_grows(layout, start, trail, step, longer)
         }
 
-        trail.branch(layout, steps, edit trails)
+        trail.branch(layout, start, steps, edit trails)
         continue
       }
     }
@@ -152,7 +152,7 @@ spec fn goes_on(
   step: Step,
   is_far_enough: fn([Step], Entrance, Piece) -> Bool,
 ) -> Bool {
-  can_be_set(before, start.behind)
+  is_open(layout, start, before)
     and ahead_of(layout, start, before) is some(:track(next))
     and layout.piece(next.piece) is some(piece)
     and not is_far_enough(before, next, piece)
@@ -168,8 +168,8 @@ spec fn stops(
   is_far_enough: fn([Step], Entrance, Piece) -> Bool,
 ) -> Bool {
   ahead = ahead_of(layout, start, steps)
-  (stop is not :blocked(_)) == can_be_set(steps, start.behind) and match stop {
-    :blocked(group) => steps.last() is some(last) and last.move.lock?.points == group
+  (stop is not :blocked(_)) == is_open(layout, start, steps) and match stop {
+    :blocked(points) => steps.last() is some(last) and last.move.lock?.points == points
     :arrived(next) => ahead == :track(next)
       and layout.piece(next.piece) is some(piece)
       and is_far_enough(steps, next, piece)
@@ -186,6 +186,11 @@ spec fn stops(
 spec fn ahead_of(layout: Layout, start: Start, steps: [Step]) -> Beyond? {
   last = steps.last() else return :track(start.entrance)
   layout.across(last.piece, last.move.to)
+}
+
+// Nothing blocks a train from `start` on these steps.
+pub spec fn is_open(layout: Layout, start: Start, steps: [Step]) -> Bool {
+  can_be_set(steps, start.behind) and (not start.heeds_clamps or obeys_clamps(layout, steps))
 }
 
 // No step needs points or a group set the other way from another step, or from one that's behind.
@@ -237,7 +242,7 @@ spec fn is_step_from(layout: Layout, entrance: Entrance, step: Step) -> Bool {
 
 // Adds a trail for each of the steps, so that the first is the next to be followed. Only the others
 // copy this trail, which keeps a long stretch of plain track cheap.
-fn Trail.branch(take self, layout: Layout, steps: [Step], edit trails: List<Trail>) {
+fn Trail.branch(take self, layout: Layout, start: Start, steps: [Step], edit trails: List<Trail>) {
   claim trails.size == (old trails).size + steps.size
   claim every at in 0..(old trails).size { identical(trails[at], (old trails)[at]) }
   claim every step in steps {
@@ -245,18 +250,22 @@ fn Trail.branch(take self, layout: Layout, steps: [Step], edit trails: List<Trai
   }
 
   claim every at in (old trails).size..trails.size {
-    any step in steps { extends(trails[at], old self, layout, step) }
+    any step in steps { extends(trails[at], old self, layout, start, step) }
   }
 
-  for step in reverse steps[1..] { trails.push(@extended(layout, step)) }
-  trails.push(@extended(layout, steps[0]))
+  for step in reverse steps[1..] { trails.push(@extended(layout, start, step)) }
+  trails.push(@extended(layout, start, steps[0]))
 }
 
-fn Trail.extended(take self, layout: Layout, step: Step) -> Trail {
-  claim extends(result, old self, layout, step)
+fn Trail.extended(take self, layout: Layout, start: Start, step: Step) -> Trail {
+  claim extends(result, old self, layout, start, step)
 
   if step.move.lock is some(lock) {
-    if @locks.has(lock.opposite()) { @blocked_by = lock.points }
+    other_way = lock.opposite()
+    if @locks.has(other_way) or (start.heeds_clamps and layout.is_clamped(other_way)) {
+      @blocked_by = lock.points
+    }
+
     @locks.add(lock)
   }
 

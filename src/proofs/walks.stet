@@ -7,7 +7,7 @@ spec fn is_tracked(layout: Layout, start: Start, trail: Trail) -> Bool {
     and every piece: PieceId { trail.seen.has(piece) == runs_over(trail.steps, piece) }
     and if trail.steps.last() is some(last) { last.move.to == trail.joint } else { true }
     and has_locks(trail.locks, start, trail.steps)
-    and (trail.blocked_by is none) == can_be_set(trail.steps, start.behind)
+    and (trail.blocked_by is none) == is_open(layout, start, trail.steps)
     and (trail.blocked_by is none
       or (trail.steps.last() is some(last) and last.move.lock?.points == trail.blocked_by))
 }
@@ -21,7 +21,7 @@ spec fn has_locks(all: Set<Lock>, start: Start, steps: [Step]) -> Bool {
 
 proof fn trail_grows(layout: Layout, start: Start, before: Trail, step: Step, trail: Trail) {
   require is_tracked(layout, start, before) and before.blocked_by is none
-  require extends(trail, before, layout, step)
+  require extends(trail, before, layout, start, step)
   claim is_tracked(layout, start, trail)
 }
 
@@ -63,7 +63,7 @@ proof fn walk_goes_on(
   }
 }
 
-spec fn extends(trail: Trail, before: Trail, layout: Layout, step: Step) -> Bool {
+spec fn extends(trail: Trail, before: Trail, layout: Layout, start: Start, step: Step) -> Bool {
   trail.steps == before.steps + [step]
     and every piece: PieceId {
       trail.seen.has(piece) == (before.seen.has(piece) or piece == step.piece)
@@ -72,11 +72,13 @@ spec fn extends(trail: Trail, before: Trail, layout: Layout, step: Step) -> Bool
       trail.locks.has(lock) == (before.locks.has(lock) or step.move.lock == lock)
     }
     and trail.blocked_by
-      == (if step.move.lock is some(lock) and before.locks.has(lock.opposite()) {
-        lock.points
-      } else {
-        before.blocked_by
-      })
+      == (if step.move.lock is some(lock)
+          and (before.locks.has(lock.opposite())
+            or (start.heeds_clamps and is_clamped_against(layout, lock))) {
+              lock.points
+            } else {
+              before.blocked_by
+            })
     and trail.joint == step.move.to
     and layout.across(step.piece, step.move.to) == trail.ahead
 }
