@@ -28,6 +28,7 @@ type Search {
 pub fn protections(layout: Layout, route: [Step], overlap: [Step]) -> List<Protection> {
   claim are_on_path(result, route, overlap)
   claim can_be_set(result, route, overlap)
+  claim obey_clamps(result, layout)
 
   // What lies beyond the ends of one group may need another both ways, so this can take many
   // rounds.
@@ -61,6 +62,13 @@ spec fn agree_with_path(all: [Protection], route: [Step], overlap: [Step]) -> Bo
   }
 }
 
+// No guard needs clamped points in the other position.
+pub spec fn obey_clamps(all: [Protection], layout: Layout) -> Bool {
+  every each in all {
+    not (each.guard is :points(lock) and walks.is_clamped_against(layout, lock))
+  }
+}
+
 spec fn agree(all: [Protection]) -> Bool {
   every one in all {
     every other in all {
@@ -86,6 +94,7 @@ fn nearest_guards(
 ) -> List<Protection> {
   claim are_on_path(result, route, overlap)
   claim agree_with_path(result, route, overlap)
+  claim obey_clamps(result, layout)
 
   var search = Search {
     on_path: walks.pieces(route).union(walks.pieces(overlap)),
@@ -106,7 +115,7 @@ fn nearest_guards(
   }
 
   for step in overlap {
-    invariant identical(search.path_locks, path_locks) and search.obeys_path()
+    invariant identical(search.path_locks, path_locks) and search.can_set_guards(layout)
     invariant every _, place in search.found { is_on_path(place, route, overlap) }
 
     search.protect(layout, step, :overlap)
@@ -120,16 +129,17 @@ fn nearest_guards(
 
 fn Search.protect(edit self, layout: Layout, step: Step, part: Part) {
   claim adds_only(@found, old @found, Place { section: step.section, part })
-  claim if (old self).obeys_path() { @obeys_path() }
+  claim if (old self).can_set_guards(layout) { @can_set_guards(layout) }
   claim identical(@path_locks, old @path_locks)
 
   place = Place { section: step.section, part }
   for side in side_entrances(layout, step) { @trace_back(layout, side, place) }
 }
 
-spec fn Search.obeys_path(self) -> Bool {
+spec fn Search.can_set_guards(self, layout: Layout) -> Bool {
   every post, _ in @found {
-    not (post.guard is :points(lock) and @path_locks.has(lock.opposite()))
+    not (post.guard is :points(lock)
+      and (@path_locks.has(lock.opposite()) or walks.is_clamped_against(layout, lock)))
   }
 }
 
@@ -146,10 +156,11 @@ fn side_entrances(layout: Layout, step: Step) -> List<Entrance> {
 
 // Goes back along every way that a vehicle could take to `side`, as far as something that stops it.
 // Ways only merge at points, which one call passes at most once, so it can't go round in circles.
-// A later call may pass an end of a group again, which moves what's beyond it to the later place.
+// A later call may pass an end of a group or clamped points again, which moves what's beyond them
+// to the later place.
 fn Search.trace_back(edit self, layout: Layout, side: Entrance, place: Place) {
   claim adds_only(@found, old @found, place)
-  claim if (old self).obeys_path() { @obeys_path() }
+  claim if (old self).can_set_guards(layout) { @can_set_guards(layout) }
   claim identical(@path_locks, old @path_locks)
 
   var threats: List<Entrance> = [side], passed = Set<PieceId>()
@@ -166,7 +177,9 @@ fn Search.trace_back(edit self, layout: Layout, side: Entrance, place: Place) {
       :track(back) => {
         moves = layout.moves(back)
         if moves is [only] and only.lock is some(toward) {
-          if @try_to_divert(back.piece, toward, place) or not passed.add(back.piece) { continue }
+          if @try_to_divert(layout, back.piece, toward, place) or not passed.add(back.piece) {
+            continue
+          }
         }
 
         for move in reverse moves { threats.push(Entrance { joint: move.to, piece: back.piece }) }
@@ -177,9 +190,15 @@ fn Search.trace_back(edit self, layout: Layout, side: Entrance, place: Place) {
 
 // Sets points away from the leg that leads to the path, or returns false if they protect nothing.
 // The protection then has to come from beyond their toe.
-fn Search.try_to_divert(edit self, piece: PieceId, toward: Lock, place: Place) -> Bool {
+fn Search.try_to_divert(
+  edit self,
+  layout: Layout,
+  piece: PieceId,
+  toward: Lock,
+  place: Place,
+) -> Bool {
   @legs_met.add((piece, toward.position))
-  if not @can_divert(piece, toward) {
+  if not @can_divert(layout, piece, toward) {
     @useless.add(piece)
     return false
   }
@@ -188,13 +207,18 @@ fn Search.try_to_divert(edit self, piece: PieceId, toward: Lock, place: Place) -
   true
 }
 
-fn Search.can_divert(self, piece: PieceId, toward: Lock) -> Bool {
-  if @path_locks.has(toward) or @given_up.has(toward.points) { return false }
+fn Search.can_divert(self, layout: Layout, piece: PieceId, toward: Lock) -> Bool {
+  if @is_fixed(layout, toward) or @given_up.has(toward.points) { return false }
 
-  // It's no use if the other leg leads to the path too, as in a scissors crossover. But if the path
-  // sets the group for that leg, no vehicle takes this one, so the search only goes on from there.
+  // It's no use if the other leg leads to the path too, as in a scissors crossover. But if they're
+  // fixed for that leg, no vehicle takes this one, so the search only goes on from there.
   away = toward.opposite()
-  @path_locks.has(away) or not @legs_met.has((piece, away.position))
+  @is_fixed(layout, away) or not @legs_met.has((piece, away.position))
+}
+
+// The path or a clamp keeps the points in this position.
+fn Search.is_fixed(self, layout: Layout, lock: Lock) -> Bool {
+  @path_locks.has(lock) or layout.is_clamped(lock)
 }
 
 fn Search.add(edit self, take guard: Guard, piece: PieceId, place: Place) {

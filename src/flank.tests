@@ -199,3 +199,25 @@ test "the search ends on a ring that leads back to an end that protects nothing"
 
   expect guards(text, "S to j1") == [""]
 }
+
+test "points that are clamped toward a route protect nothing, and those clamped away do" {
+  expect guards(station + "clamped P3 normal", "S3 to east") == ["P3=normal@TF"]
+  expect guards(station + "clamped P3 reverse", "S3 to east") == ["S5@TF"]
+  expect guards(station + "clamped P3 reverse", "S1 to S3") == ["S6@TC S5@TF"]
+}
+
+test "a clamp settles a group that flank protection would need both ways" {
+  expect guards(two_sidings + "clamped 101 normal", "S1 to e") == ["101=normal@X1 S3@X2"]
+  expect guards(two_sidings + "clamped 101 reverse", "S1 to e") == ["S2@X1 101=reverse@X2"]
+}
+
+test "if both legs of clamped points lead to the route, what's beyond is put down to the open one" {
+  text = line_with_junctions(["a", "b"])
+    + "points A in TA toe y normal a 9 reverse b 9\nbuffer y\nsignal S1 at y into TA\n"
+  expect guards(text + "clamped A normal", "S to j2") == ["S1@X0"]
+  expect guards(text + "clamped A reverse", "S to j2") == ["S1@X1"]
+}
+
+test "a vehicle could trail through clamped points, so the leg that's out of use needs a guard" {
+  expect guards(station + "clamped P1 normal", "S4 to west") == ["S6@TC"]
+}
