@@ -21,26 +21,28 @@ pub fn run(layout: Layout, survey: Survey, rows: [Row]) -> Audit {
   claim result.gaps == survey.gaps
   claim result.omissions.size == result.entries.size
   claim every at in 0..result.entries.size {
-    omissions.is_exact(result.omissions[at], result.entries, at)
+    omissions.is_exact(result.omissions[at], layout, result.entries, at)
   }
 
   claim (result.verdict() is :clean)
-    == (survey.gaps.is_empty() and result.misfits.is_empty() and safety.is_complete(result.entries))
+    == (survey.gaps.is_empty()
+      and result.misfits.is_empty()
+      and safety.is_complete(layout, result.entries))
 
-  claim if result.verdict() is :clean { safety.keeps_trains_safe(rows, survey.routes) }
+  claim if result.verdict() is :clean { safety.keeps_trains_safe(layout, rows, survey.routes) }
 
   pairing = entries.pair(layout, survey.routes, rows)
-  found = omissions.find(pairing.entries)
+  found = omissions.find(layout, pairing.entries)
   prove every at in 0..found.size {
-    found[at].is_empty() == omissions.lacks_nothing(pairing.entries, at)
+    found[at].is_empty() == omissions.lacks_nothing(layout, pairing.entries, at)
   } by {
-    omissions.empty_means_complete(found[at], pairing.entries, at)
+    omissions.empty_means_complete(found[at], layout, pairing.entries, at)
   }
 
-  prove if pairing.misfits.is_empty() and safety.is_complete(pairing.entries) {
-    safety.keeps_trains_safe(rows, survey.routes)
+  prove if pairing.misfits.is_empty() and safety.is_complete(layout, pairing.entries) {
+    safety.keeps_trains_safe(layout, rows, survey.routes)
   } by {
-    safety.complete_is_safe(pairing.entries, survey.routes, rows)
+    safety.complete_is_safe(layout, pairing.entries, survey.routes, rows)
   }
 
   Audit { gaps: survey.gaps, misfits: pairing.misfits, entries: pairing.entries, omissions: found }

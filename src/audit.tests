@@ -1,5 +1,5 @@
 import ./control_table
-import ./samples { station, station_table }
+import ./samples { crossover, station, station_table }
 
 fn audit_of(layout_text: Str, table_text: Str) -> Audit {
   track = layout.parse(layout_text)
@@ -110,4 +110,16 @@ test "two rows for the same route have to bar each other" {
   rows = "route R from S to e\nclear A\nbar Q\nroute Q from S to e\nclear A\n"
   expect mends(audit_of(line, rows)) == ["Q: bar R"]
   expect audit_of(line, rows + "bar R").verdict() == :clean
+}
+
+test "no row has to lock clamped points, in its route, its overlap or its flank" {
+  name = each("P1", "P2", "P3")
+  found = mends(audit_of(station + "clamped {name} {each("normal", "reverse")}", ""))
+  expect not found.any(mend => mend.contains("lock {name}="))
+  expect found.any(mend => mend.contains("lock P"))  // The others still need their locks.
+}
+
+test "a row may lock clamped points as they lie" {
+  rows = "route 1 from S1 to e1\nclear X1 B1\n{each("", "lock 101=normal")}\nroute 2 from S2 to e2\nclear X2 B2"
+  expect audit_of(crossover + "clamped 101 normal", rows).verdict() == :clean
 }

@@ -47,7 +47,7 @@ fn check_table(layout_file: cli.File, table_file: cli.File) -> Outcome {
 fn check(track: Layout, rows: [Row]) -> Outcome {
   // A script that only reads the exit code can rely on it.
   claim if result.exit.code == 0 and routes.survey(track) returns found {
-    routes.is_complete(track, found.routes) and safety.keeps_trains_safe(rows, found.routes)
+    routes.is_complete(track, found.routes) and safety.keeps_trains_safe(track, rows, found.routes)
   }
 
   survey = routes.survey(track)

@@ -1,6 +1,8 @@
 // Finds what each row leaves out.
 import ./conflicts { conflict_at }
+import ./control_table { Control, Row }
 import ./entries { Entry }
+import ./layout { Layout }
 import ./plans { Need, Plan }
 import ./walks { Part }
 
@@ -12,25 +14,28 @@ pub data Omissions { unmet: Set<Need>, unbarred: Set<Clash> }
 pub fn Omissions.is_empty(self) -> Bool { @unmet.is_empty() and @unbarred.is_empty() }
 
 // Returns the omissions of each entry, in the same order.
-pub fn find(entries: [Entry]) -> List<Omissions> {
+pub fn find(layout: Layout, entries: [Entry]) -> List<Omissions> {
   claim result.size == entries.size
-  claim every at in 0..entries.size { is_exact(result[at], entries, at) }
+  claim every at in 0..entries.size { is_exact(result[at], layout, entries, at) }
 
   users = users_by_section(entries)
-  List.filled_by(entries.size, at => omissions_of(entries, at, users))
+  List.filled_by(entries.size, at => omissions_of(layout, entries, at, users))
 }
 
-fn omissions_of(entries: [Entry], at: Int, users: Users) -> Omissions {
+fn omissions_of(layout: Layout, entries: [Entry], at: Int, users: Users) -> Omissions {
   proved require 0 <= at < entries.size and lists_all(users, entries)
-  claim is_exact(result, entries, at)
+  claim is_exact(result, layout, entries, at)
 
   near = neighbors(entries[at], users)
-  Omissions { unmet: unmet_needs(entries[at]), unbarred: unbarred_clashes(entries, at, near) }
+  Omissions {
+    unmet: unmet_needs(layout, entries[at]),
+    unbarred: unbarred_clashes(entries, at, near),
+  }
 }
 
-pub proof fn empty_means_complete(found: Omissions, entries: [Entry], at: Int) {
-  require is_exact(found, entries, at)
-  claim found.is_empty() == lacks_nothing(entries, at)
+pub proof fn empty_means_complete(found: Omissions, layout: Layout, entries: [Entry], at: Int) {
+  require is_exact(found, layout, entries, at)
+  claim found.is_empty() == lacks_nothing(layout, entries, at)
 
   prove every other in 0..entries.size {
     are_apart(entries[at], entries[other])
@@ -41,16 +46,21 @@ pub proof fn empty_means_complete(found: Omissions, entries: [Entry], at: Int) {
 }
 
 // The row demands all that its route needs, and bars every other whose route conflicts with it.
-pub spec fn lacks_nothing(entries: [Entry], at: Int) -> Bool {
+pub spec fn lacks_nothing(layout: Layout, entries: [Entry], at: Int) -> Bool {
   0 <= at < entries.size
     and every plan in entries[at].plans {
-      every need in plan.needs { entries[at].row.has(need.control) }
+      every need in plan.needs { is_met(layout, entries[at].row, need.control) }
     }
     and every other in 0..entries.size {
       other == at
         or entries[at].row.bars.has(entries[other].row.name)
         or are_apart(entries[at], entries[other])
     }
+}
+
+// The row demands it, or else it's a lock on points that are clamped that way.
+spec fn is_met(layout: Layout, row: Row, control: Control) -> Bool {
+  row.has(control) or (control is :lock(lock) and layout.clamps.get(lock.points) == lock.position)
 }
 
 spec fn are_apart(one: Entry, other: Entry) -> Bool {
@@ -76,14 +86,14 @@ proof fn conflict_has_clash(one: Entry, other: Entry) {
 }
 
 // Every omission of the entry at this position is listed, and nothing else is.
-pub spec fn is_exact(found: Omissions, entries: [Entry], at: Int) -> Bool {
+pub spec fn is_exact(found: Omissions, layout: Layout, entries: [Entry], at: Int) -> Bool {
   0 <= at < entries.size
-    and every need: Need { found.unmet.has(need) == is_unmet(entries[at], need) }
+    and every need: Need { found.unmet.has(need) == is_unmet(layout, entries[at], need) }
     and every clash: Clash { found.unbarred.has(clash) == is_unbarred(entries, at, clash) }
 }
 
-spec fn is_unmet(entry: Entry, need: Need) -> Bool {
-  not entry.row.has(need.control) and any plan in entry.plans { plan.needs.has(need) }
+spec fn is_unmet(layout: Layout, entry: Entry, need: Need) -> Bool {
+  not is_met(layout, entry.row, need.control) and any plan in entry.plans { plan.needs.has(need) }
 }
 
 spec fn is_unbarred(entries: [Entry], at: Int, clash: Clash) -> Bool {
@@ -111,13 +121,14 @@ spec fn is_clash_of(a: Plan, b: Plan, name: Text, clash: Clash) -> Bool {
     and clash.other_part == b.part_of(clash.section)
 }
 
-fn unmet_needs(entry: Entry) -> Set<Need> {
-  claim every need: Need { result.has(need) == is_unmet(entry, need) }
+fn unmet_needs(layout: Layout, entry: Entry) -> Set<Need> {
+  claim every need: Need { result.has(need) == is_unmet(layout, entry, need) }
 
   var unmet = Set<Need>()
   for plan in entry.plans {
     for need in plan.needs {
-      if not entry.row.has(need.control) { unmet.add(need) }
+      is_clamped = need.control is :lock(lock) and layout.is_clamped(lock)
+      if not is_clamped and not entry.row.has(need.control) { unmet.add(need) }
     }
   }
 

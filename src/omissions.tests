@@ -7,7 +7,7 @@ import ./samples { station }
 fn first_route_lacks(table_text: Str) -> Omissions {
   track = layout.parse(station)
   pairing = entries.pair(track, routes.survey(track).routes, control_table.parse(table_text))
-  find(pairing.entries)[0]
+  find(track, pairing.entries)[0]
 }
 
 const heading = "route 1M from S1 to S3\n"

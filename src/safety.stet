@@ -1,7 +1,9 @@
-// What a clean verdict means for trains. It's stated of the table and the routes alone, so that it
-// doesn't depend on how the audit pairs them up or lists omissions. None of this is ever run.
+// What a clean verdict means for trains. It's stated of the table, the routes and the clamps alone,
+// so that it doesn't depend on how the audit pairs rows with routes or lists omissions. None of
+// this is ever run.
 import ./control_table { Row }
 import ./entries { Entry, fits, is_pairing_of, is_row_for, leaves_open }
+import ./layout { Layout, Lock }
 import ./omissions { lacks_nothing }
 import ./plans { Need, is_needed, is_plan_for, runs_over, takes_up }
 import ./routes { Fork, Route }
@@ -10,13 +12,13 @@ import ./walks { Step }
 // A train that's sent by a row along a route, and that may overrun into a fork of its overlap.
 data Train { row: Row, route: Route, fork: Fork }
 
-pub spec fn keeps_trains_safe(rows: [Row], routes: [Route]) -> Bool {
+pub spec fn keeps_trains_safe(layout: Layout, rows: [Row], routes: [Route]) -> Bool {
   opaque
   every route in routes {
     any row in rows { fits(row, route) }
   }
     and every train: Train {
-      if can_run(train, rows, routes) { is_secured(train) }
+      if can_run(train, rows, routes) { is_secured(layout, train) }
     }
     and every a: Train, b: Train {
       if can_run(a, rows, routes) and can_run(b, rows, routes) and fails_to_bar(a, b) {
@@ -34,25 +36,26 @@ spec fn can_run(train: Train, rows: [Row], routes: [Route]) -> Bool {
 }
 
 // The train finds its track clear and its points set, and every guard of its flank is in place.
-spec fn is_secured(train: Train) -> Bool {
-  every step in train.route.steps { secures(train.row, step) }
-    and every step in train.fork.overlap.steps { secures(train.row, step) }
+spec fn is_secured(layout: Layout, train: Train) -> Bool {
+  every step in train.route.steps { secures(layout, train.row, step) }
+    and every step in train.fork.overlap.steps { secures(layout, train.row, step) }
     and every protection in train.fork.flank {
       match protection.guard {
         :signal(name) => train.row.holds.has(name)
-        :points(lock) => train.row.locks.get(lock.points) == lock.position
+        :points(lock) => stays(layout, train.row, lock)
         :nothing(_) => true  // This is a gap in the layout.
       }
     }
 }
 
-spec fn secures(row: Row, step: Step) -> Bool {
+spec fn secures(layout: Layout, row: Row, step: Step) -> Bool {
   row.clear.has(step.section)
-    and if step.move.lock is some(lock) {
-      row.locks.get(lock.points) == lock.position
-    } else {
-      true
-    }
+    and if step.move.lock is some(lock) { stays(layout, row, lock) } else { true }
+}
+
+// The points are locked or clamped in this position.
+spec fn stays(layout: Layout, row: Row, lock: Lock) -> Bool {
+  row.locks.get(lock.points) == lock.position or layout.clamps.get(lock.points) == lock.position
 }
 
 spec fn fails_to_bar(a: Train, b: Train) -> Bool {
@@ -86,22 +89,22 @@ spec fn points_agree(a: Train, b: Train) -> Bool {
 
 // Every entry has a written row, which demands all that it needs and bars all that conflict with
 // it.
-pub spec fn is_complete(all: [Entry]) -> Bool {
-  every at in 0..all.size { all[at].row.is_written() and lacks_nothing(all, at) }
+pub spec fn is_complete(layout: Layout, all: [Entry]) -> Bool {
+  every at in 0..all.size { all[at].row.is_written() and lacks_nothing(layout, all, at) }
 }
 
-pub proof fn complete_is_safe(all: [Entry], routes: [Route], rows: [Row]) {
-  require is_pairing_of(all, routes, rows) and is_complete(all)
+pub proof fn complete_is_safe(layout: Layout, all: [Entry], routes: [Route], rows: [Row]) {
+  require is_pairing_of(all, routes, rows) and is_complete(layout, all)
   require every row in rows {
     any at in 0..routes.size { is_row_for(row, routes, at) }
   }
 
-  claim keeps_trains_safe(rows, routes)
+  claim keeps_trains_safe(layout, rows, routes)
 
   prove every at in 0..routes.size {
     any row in rows { fits(row, routes[at]) }
   } by {
-    has_a_row(all, routes, rows, at)
+    has_a_row(layout, all, routes, rows, at)
   }
 
   prove every train: Train {
@@ -111,15 +114,15 @@ pub proof fn complete_is_safe(all: [Entry], routes: [Route], rows: [Row]) {
   }
 
   prove every train: Train {
-    if is_audited(train, all) { is_secured(train) }
+    if is_audited(train, all) { is_secured(layout, train) }
   } by {
-    audited_is_secured(train, all)
+    audited_is_secured(layout, train, all)
   }
 
   prove every a: Train, b: Train {
     if is_audited(a, all) and is_audited(b, all) and fails_to_bar(a, b) { never_meet(a, b) }
   } by {
-    audited_never_meet(a, b, all)
+    audited_never_meet(layout, a, b, all)
   }
 }
 
@@ -131,8 +134,8 @@ spec fn is_audited(train: Train, all: [Entry]) -> Bool {
   }
 }
 
-proof fn has_a_row(all: [Entry], routes: [Route], rows: [Row], at: Int) {
-  require is_pairing_of(all, routes, rows) and is_complete(all) and 0 <= at < routes.size
+proof fn has_a_row(layout: Layout, all: [Entry], routes: [Route], rows: [Row], at: Int) {
+  require is_pairing_of(all, routes, rows) and is_complete(layout, all) and 0 <= at < routes.size
   claim any row in rows { fits(row, routes[at]) }
 }
 
@@ -142,12 +145,15 @@ proof fn has_an_entry(train: Train, all: [Entry], routes: [Route], rows: [Row]) 
   claim is_audited(train, all)
 }
 
-proof fn audited_is_secured(train: Train, all: [Entry]) {
-  require is_complete(all) and is_audited(train, all)
-  claim is_secured(train)
+proof fn audited_is_secured(layout: Layout, train: Train, all: [Entry]) {
+  require is_complete(layout, all) and is_audited(train, all)
+  claim is_secured(layout, train)
 }
 
-proof fn audited_never_meet(a: Train, b: Train, all: [Entry]) {
-  require is_complete(all) and is_audited(a, all) and is_audited(b, all) and fails_to_bar(a, b)
+proof fn audited_never_meet(layout: Layout, a: Train, b: Train, all: [Entry]) {
+  require is_complete(layout, all)
+    and is_audited(a, all)
+    and is_audited(b, all)
+    and fails_to_bar(a, b)
   claim never_meet(a, b)
 }
