@@ -16,6 +16,7 @@ pub type Fault =
   | ambiguous(titles: List<Text>)
   | unknown(Kind, name: Text)
   | locks_an_end(end: Text, group: Text)
+  | locks_against(clamp: Lock)
 
 pub type Kind = section | points | signal | row
 
@@ -50,7 +51,7 @@ fn misfits_of(
   claim is_accounted_for(row, all_routes, result)
 
   line = row.line else panic("only written rows are paired")
-  var faults = names.unknown_in(layout, row)
+  var faults = names.faults_in(layout, row)
   match fitting(all_routes, index, row) {
     [] => faults.insert(0, :no_such_route(row.entry, row.exit, names.groups_once(row.via)))
     [_] => {}
@@ -282,16 +283,18 @@ fn Names.of(layout: Layout, rows: [Row]) -> Names {
   }
 }
 
-fn Names.unknown_in(self, layout: Layout, row: Row) -> List<Fault> {
+fn Names.faults_in(self, layout: Layout, row: Row) -> List<Fault> {
   unknown(:section, row.clear, @sections)
-    + Set.of(row.locks.keys()).difference(@points).map(name => lock_fault(layout, name))
+    + row.locks.filter_map((points, position) => @lock_fault(layout, Lock { points, position }))
     + unknown(:signal, row.holds, @signals)
     + unknown(:row, row.bars, @rows)
 }
 
-fn lock_fault(layout: Layout, name: Text) -> Fault {
-  group = layout.groups.get(name) else return :unknown(:points, name)
-  :locks_an_end(name, group)
+fn Names.lock_fault(self, layout: Layout, lock: Lock) -> Fault? {
+  if layout.is_clamped(lock.opposite()) { return :locks_against(lock.opposite()) }
+  if @points.has(lock.points) { return none }
+  group = layout.groups.get(lock.points) else return :unknown(:points, lock.points)
+  :locks_an_end(lock.points, group)
 }
 
 // A row's `via` as it was written, apart from any repeats of a group's lock.

@@ -67,3 +67,24 @@ test "a row chooses nothing by facing points whose other way was dropped" {
   expect pairing_of(junction, row).entries[0].plans.map(plan => plan.track.keys().join(" "))
     == ["X1 B C X2 E"]
 }
+
+test "a lock against a clamp is a mistake, and closes no fork" {
+  clamped = station + "coupled 101 P2 P3\nclamped 101 normal"
+  expect faults(pairing_of(clamped, "route A from S1 to S5\nlock 101=normal")) == []
+
+  pairing = pairing_of(clamped, "route A from S1 to S5\nlock P9=normal 101=reverse P3=reverse")
+  expect faults(pairing) == [
+    :unknown(:points, "P9"),
+    :locks_against(Lock { points: "101", position: :normal }),
+    :locks_an_end("P3", "101"),
+  ]
+
+  expect pairing.entries[1].plans.map(plan => plan.track.keys().join(" ")) == ["TB TC TE TG"]
+}
+
+test "a via may name clamped points as they lie, and fits no route with the other position" {
+  clamped = two_ways + "clamped P1 normal"
+  expect faults(pairing_of(clamped, "route A from S1 to S2" + each("", " via P1=normal"))) == []
+  expect faults(pairing_of(clamped, "route A from S1 to S2 via P1=reverse"))
+    == [:no_such_route("S1", "S2", [Lock { points: "P1", position: :reverse }])]
+}

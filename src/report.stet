@@ -89,6 +89,7 @@ fn fault_words(fault: Fault) -> Text {
     :unknown(:row, name) => "it bars {name}, but no row has that name"
     :unknown(kind, name) => "the layout has no {kind.name} named {name}"
     :locks_an_end(end, group) => "{end} is an end of {group}, so name that instead"
+    :locks_against(clamp) => clamp_words(clamp)
   }
 }
 
