@@ -52,7 +52,10 @@ fn check(track: Layout, rows: [Row]) -> Outcome {
 
   survey = routes.survey(track)
   found = audit.run(track, survey, rows)
-  Outcome { output: report.audit_text(found, survey.routes), exit: exit_for(found.verdict()) }
+  Outcome {
+    output: report.audit_text(track, found, survey.routes),
+    exit: exit_for(found.verdict()),
+  }
 }
 
 table exit_for(verdict: Verdict) -> Exit {

@@ -2,13 +2,13 @@
 import unicode
 import ./audit { Audit }
 import ./entries { Entry, Fault, Misfit }
-import ./layout { Lock, lock_words }
+import ./layout { Layout, Lock, lock_words }
 import ./omissions { Clash, Omissions }
 import ./plans { Need }
 import ./routes { Gap, Route }
 import ./walks { Part }
 
-pub fn audit_text(audit: Audit, all_routes: [Route]) -> Text {
+pub fn audit_text(layout: Layout, audit: Audit, all_routes: [Route]) -> Text {
   var text = gap_list(audit.gaps) + misfit_list(audit.misfits), omission_count = 0
   for at, entry in audit.entries {
     lines = omission_lines(entry, audit.omissions[at])
@@ -17,7 +17,7 @@ pub fn audit_text(audit: Audit, all_routes: [Route]) -> Text {
     text.add("{heading(entry)}\n{unicode.format_table(lines, [])}\n")
   }
 
-  text + scope(all_routes) + verdict_line(audit, omission_count)
+  text + scope(all_routes) + clamp_list(layout) + verdict_line(audit, omission_count)
 }
 
 fn heading(entry: Entry) -> Text {
@@ -134,6 +134,13 @@ fn scope(all_routes: [Route]) -> Text {
   }
 
   text
+}
+
+// The verdict relies on these, and no row has to mention them.
+fn clamp_list(layout: Layout) -> Text {
+  if layout.clamps.is_empty() { return "" }
+  clamps = layout.clamps.map((points, position) => Lock { points, position })
+  "Taken to be clamped: {lock_words(clamps)}.\n"
 }
 
 fn verdict_line(audit: Audit, omission_count: Int) -> Text {
