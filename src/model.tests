@@ -141,7 +141,7 @@ test "the model's table is clean, and without its bars, just those are reported"
     if verdict is :clean { clean_count += 1 }
 
     // If ways are cut short, one may be the start of another, and no row can choose between those.
-    if survey.gaps.any(gap => gap is :short_overlap(_, :both_ways(_))) { return }
+    if survey.gaps.any(gap => gap is :short_overlap(_, :both_ways(_) | :clamped(_))) { return }
 
     without_bars = rows.map(row => Row {
       ..row,

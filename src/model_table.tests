@@ -37,7 +37,7 @@ fn demands(model: Railway, run: Run, forks: [Pass]) -> List<Demand> {
   flank = model.flank(run)
   for signal, spot in flank.holds { all.push(protecting(spot, "hold {signal}")) }
   for (lock, spot), _ in flank.locks { all.push(protecting(spot, "lock {lock}")) }
-  all
+  all.filter(demand => not model.clamp_locks().any(lock => demand.words == "lock {lock}"))
 }
 
 fn protecting(spot: Spot, words: Str) -> Demand {

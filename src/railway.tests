@@ -14,21 +14,26 @@ pub data Railway {
   ends: Map<Port, Text> = Map(),
   signals: Map<Port, Int> = Map(),  // At the port that a signal lets trains into, its overlap.
   groups: Map<Int, Text> = Map(),   // For each part that's an end of a group, the group's name.
+  clamps: Map<Text, Bool> = Map(),  // For each lever that's clamped, whether it lies reversed.
 }
 
 // A vehicle's way over one part.
 pub data Pass { part: Int, from: Int, to: Int }
 
 // Tests take 250 seeds to a batch. The layouts of the later batches have groups, and more points.
+// Those of the last have clamps, and half of them have groups.
 pub const plain_batches = 12
-pub const all_batches = 24
+const unclamped_batches = 24
+pub const all_batches = 32
 
 pub fn made_up(seed: Int) -> Railway {
   var rng = random.new(seed)
   if seed < 250 * plain_batches { return tangle(edit rng, [2, 2, 2, 3, 3, 3, 4]) }
 
   var railway = if seed % 2 == 0 { yard(edit rng) } else { tangle(edit rng, [2, 3, 3, 3, 3, 3, 4]) }
-  railway.add_groups(edit rng)
+  has_clamps = seed >= 250 * unclamped_batches
+  if not has_clamps or rng.chance(0.5) { railway.add_groups(edit rng) }
+  if has_clamps { railway.add_clamps(edit rng) }
   railway
 }
 
@@ -109,6 +114,12 @@ fn Railway.add_groups(edit self, edit rng: random.Rng) {
   }
 }
 
+fn Railway.add_clamps(edit self, edit rng: random.Rng) {
+  var points = @points()
+  rng.shuffle(edit points)
+  for part in points.first_items(1 + rng.below(3)) { @clamps[@lever(part)] = rng.chance(0.5) }
+}
+
 fn Railway.points(self) -> List<Int> {
   List.filled_by(@parts.size, part => part).filter(part => @parts[part].ports == 3)
 }
@@ -165,7 +176,21 @@ pub fn Railway.text(self) -> Text {
     text.add("coupled {name} {ends.map(part => "P{part}").join(" ")}\n")
   }
 
+  for lever, is_reversed in @clamps { text.add("clamped {lever} {position(is_reversed)}\n") }
   text
+}
+
+fn position(is_reversed: Bool) -> Str {
+  if is_reversed { "reverse" } else { "normal" }
+}
+
+// The locks that the clamps stand in for.
+pub fn Railway.clamp_locks(self) -> List<Text> {
+  @clamps.map((lever, is_reversed) => "{lever}={position(is_reversed)}")
+}
+
+fn Railway.is_against_clamp(self, pass: Pass) -> Bool {
+  @clamps.get(@lever(pass.part)) is some(is_reversed) and is_reversed != pass.is_second_way()
 }
 
 // Every way to set these points, each by itself. A setting is the parts whose points are reversed.
@@ -175,7 +200,7 @@ fn settings_of(parts: [Int]) -> List<List<Int>> {
   all
 }
 
-// Every way to set all of the points, with each group's ends moving together.
+// Every way to set all of the points, with each group's ends moving together and the clamps off.
 fn Railway.settings(self) -> List<List<Int>> {
   var all: List<List<Int>> = [[]]
   for _, ends in @points().group_by(part => @lever(part)) {
@@ -217,7 +242,7 @@ pub fn Railway.lock(self, pass: Pass) -> Text? {
 }
 
 fn Railway.lock_words(self, part: Int, is_reversed: Bool) -> Text {
-  "{@lever(part)}={if is_reversed { "reverse" } else { "normal" }}"
+  "{@lever(part)}={position(is_reversed)}"
 }
 
 // A train's run from a signal to the end of its overlap.
@@ -231,6 +256,7 @@ pub data Traffic {
   shortfalls: Map<Run, Text> = Map(),  // What's wrong with a run's overlap.
   strays: Set<Text> = Set(),  // A sentence about each train whose way is in no route.
   visited: Set<Port> = Set(),  // The ports that any train ran through.
+  routed: Set<Text> = Set(),  // The signals that would have a route if nothing were clamped.
   cut_short: Set<Run> = Set(),  // Runs whose overlap comes to points that can't be set for it.
 }
 
@@ -271,7 +297,7 @@ fn Traffic.drive(edit self, railway: Railway, setting: [Int], signal: Port) {
     if not railway.can_set(run.route) { return }
     if railway.ends.get(pass.way_out()) is some(end) {
       @visit(run.route)
-      if end != "trap" {
+      if end != "trap" and @admit(railway, run) {
         @runs.push_unique(Run { ..run, exit: railway.joint(pass.way_out()) })
       }
 
@@ -282,13 +308,21 @@ fn Traffic.drive(edit self, railway: Railway, setting: [Int], signal: Port) {
   }
 
   @visit(run.route)
+  if not @admit(railway, run) { return }
+
   run.exit = signal_name(at)
   if run.overrun(railway, setting, at) is some(shortfall) {
     @shortfalls[run] = shortfall
-    if shortfall.ends_with("both ways") { @cut_short.add(run) }
+    if shortfall.ends_with("both ways") or shortfall.contains("is clamped") { @cut_short.add(run) }
   }
 
   @runs.push_unique(run)
+}
+
+// Notes that the run's signal leads somewhere, and returns whether the clamps allow its route.
+fn Traffic.admit(edit self, railway: Railway, run: Run) -> Bool {
+  @routed.add(run.entry)
+  not run.route.any(pass => railway.is_against_clamp(pass))
 }
 
 fn Traffic.visit(edit self, passes: [Pass]) {
@@ -308,6 +342,12 @@ fn Run.overrun(edit self, railway: Railway, setting: [Int], signal: Port) -> Tex
     }
 
     pass = railway.pass(setting, at)
+    if railway.is_against_clamp(pass) {
+      needed = railway.lock_words(at.part, pass.is_second_way())
+      clamp = "{railway.lever(at.part)} is clamped {position(not pass.is_second_way())}"
+      return "needs {needed}, but {clamp}"
+    }
+
     if not railway.can_set(@passes() + [pass]) { return "needs {railway.lever(at.part)} both ways" }
     @overlap.push(pass)
     left -= railway.length(pass)
@@ -378,7 +418,7 @@ pub fn Traffic.gaps(self, railway: Railway) -> Set<Text> {
   }
 
   for signal in railway.signals.keys().map(signal_name) {
-    if not @runs.any(run => run.entry == signal) { gaps.add("no route starts at {signal}") }
+    if not @routed.has(signal) { gaps.add("no route starts at {signal}") }
   }
 
   for port in railway.links.keys() + railway.ends.keys() {
@@ -392,20 +432,23 @@ pub fn Traffic.gaps(self, railway: Railway) -> Set<Text> {
 }
 
 // Whether a vehicle that starts at one of `starts` can run into the side of a run, when the points
-// obey the run and `locks`, and it stops at nothing but the signals in `held`.
+// obey the run, the clamps and `locks`, and it stops at nothing but the signals in `held`.
 pub fn Railway.can_hit_side(self, run: Run, starts: [Port], locks: [Text], held: [Text]) -> Bool {
   all_locks = @locks_of(run) + locks
   possible = @settings().filter(setting => {
     @points().all(part => not all_locks.has(@lock_words(part, not setting.has(part))))
   })
 
-  expect not possible.is_empty()  // No group is needed both ways.
+  expect not possible.is_empty()  // Nothing is needed both ways, or against a clamp.
   possible.any(
     setting => starts.any(start => @side_hit(run.passes(), setting, start, held) is not none)
   )
 }
 
-fn Railway.locks_of(self, run: Run) -> List<Text> { run.passes().filter_map(pass => @lock(pass)) }
+// All that's fixed while a train makes the run.
+fn Railway.locks_of(self, run: Run) -> List<Text> {
+  run.passes().filter_map(pass => @lock(pass)) + @clamp_locks()
+}
 
 // Returns the position in the path at which a vehicle runs into its side, if it does.
 fn Railway.side_hit(self, path: [Pass], setting: [Int], start: Port, held: [Text]) -> Int? {
@@ -432,7 +475,7 @@ pub fn Railway.spot(self, run: Run, at: Int) -> Spot {
 
 // The points that are off a run, by who decides which way they lie.
 data Grip {
-  // The run sets their group reverse. Those that it sets normal aren't listed.
+  // The run or a clamp keeps them reverse. Those that are kept normal aren't listed.
   reversed: List<Int> = [],
   free: List<Int> = [],      // Each can be set to save the run.
   given_up: List<Int> = [],  // They may lie either way.
