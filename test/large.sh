@@ -39,12 +39,19 @@ sed 's/hold  S3.1234 S4.1234$/hold  S4.1234/' many.table > slip.table
 check_faulty many.layout slip.table
 expect_last_line 'FAILED: 2 omissions and 0 mistakes in the table.'
 
+# 2,000 clamps leave 12,000 routes. With an empty table, none is asked to lock the clamped points.
+{ cat many.layout; echo 'clamped P3 normal' | repeat -; } > clamped.layout
+: > empty.table
+check_faulty clamped.layout empty.table
+grep -qx 'Audited 12,000 routes.' out
+[ "$(grep '^Taken to be clamped: ' out | wc -w)" = 2004 ] || { echo "a clamp isn't listed"; exit 1; }
+if grep -q 'missing lock P3' out; then echo "a row is asked to lock clamped points"; exit 1; fi
+
 # One route over 100,000 sections, with an empty table.
 awk 'BEGIN {
   print "overlap 0\nboundary j0\nexit j100000\nsignal S at j0 into T0"
   for (i = 0; i < 100000; i++) print "track T" i " from j" i " to j" i + 1 " 10"
 }' > long.layout
-: > empty.table
 check_faulty long.layout empty.table
 expect_last_line 'FAILED: 100,001 omissions and 0 mistakes in the table.'
 
@@ -99,6 +106,22 @@ code=0
 "$PROGRAM" routes forks.layout > out || code=$?
 [ "$code" = 2 ] || { echo "X only leads into traps, but the exit code is $code"; exit 1; }
 [ "$(grep -c '^  overlap: .* 1=normal$' out)" = 16384 ] || { echo "a fork is lost"; exit 1; }
+
+# An overlap over 200 clamped loops has just one way. The others have to be dropped as they're met.
+# Each loop has its own signal, since the ways from a signal are followed as if nothing were clamped.
+awk 'BEGIN {
+  print "overlap 0\nboundary w\nbuffer j200\ntrack W from w to j0 9\nsignal S at w into W"
+  print "signal N at j200 into B199"
+  for (i = 0; i < 200; i++) {
+    print "points P" i " in A" i " toe j" i " normal a" i " 30 reverse b" i " 30"
+    print "points Q" i " in B" i " toe j" i + 1 " normal a" i " 30 reverse b" i " 30"
+    print "signal X" i " at j" i " into A" i (i ? "" : " overlap 99999") "\nclamped P" i " reverse"
+    print "signal Y" i " at j" i " into " (i ? "B" i - 1 : "W")
+  }
+}' > clamped_loops.layout
+"$PROGRAM" routes clamped_loops.layout > out
+[ "$(grep -c '^  overlap: ' out)" = 1 ] || { echo "expected just one overlap"; exit 1; }
+grep -q '^  overlap: A0 .* P199=reverse Q199=reverse$' out
 
 # Two sidings each have 500 trap points in a row, which are coupled in pairs so that one is open
 # when the other is shut. The groups are given up one by one, until only the signals are left.
