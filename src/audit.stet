@@ -3,8 +3,10 @@ import ./control_table { Row }
 import ./entries { Entry, Misfit, is_pairing_of }
 import ./layout { Layout }
 import ./omissions { Omissions }
-import ./routes { Gap, Survey }
+import ./plans
+import ./routes { Gap, Route, Survey }
 import ./safety
+import ./walks
 
 pub data Audit {
   gaps: Set<Gap>,
@@ -16,6 +18,7 @@ pub data Audit {
 pub type Verdict = clean | table_at_fault | layout_incomplete
 
 pub fn run(layout: Layout, survey: Survey, rows: [Row]) -> Audit {
+  proved require every route in survey.routes { routes.never_moves_a_clamp(route, layout) }
   claim (result.verdict() is :layout_incomplete) == not survey.gaps.is_empty()
   claim is_pairing_of(result.entries, survey.routes, rows)
   claim result.gaps == survey.gaps
@@ -24,6 +27,7 @@ pub fn run(layout: Layout, survey: Survey, rows: [Row]) -> Audit {
     omissions.is_exact(result.omissions[at], layout, result.entries, at)
   }
 
+  claim every each in result.omissions { asks_for_no_clamp(each, layout) }
   claim (result.verdict() is :clean)
     == (survey.gaps.is_empty()
       and result.misfits.is_empty()
@@ -39,6 +43,10 @@ pub fn run(layout: Layout, survey: Survey, rows: [Row]) -> Audit {
     omissions.empty_means_complete(found[at], layout, pairing.entries, at)
   }
 
+  prove every at in 0..found.size { asks_for_no_clamp(found[at], layout) } by {
+    clamps_are_met(found[at], layout, pairing.entries, at, survey.routes, rows)
+  }
+
   prove if pairing.misfits.is_empty() and safety.is_complete(layout, pairing.entries) {
     safety.keeps_trains_safe(layout, rows, survey.routes)
   } by {
@@ -46,6 +54,39 @@ pub fn run(layout: Layout, survey: Survey, rows: [Row]) -> Audit {
   }
 
   Audit { gaps: survey.gaps, misfits: pairing.misfits, entries: pairing.entries, omissions: found }
+}
+
+// The row isn't asked to lock clamped points, in either position.
+spec fn asks_for_no_clamp(found: Omissions, layout: Layout) -> Bool {
+  every need in found.unmet {
+    not (need.control is :lock(lock) and layout.clamps.has(lock.points))
+  }
+}
+
+// A route only needs clamped points as they lie, and the clamp meets that need.
+proof fn clamps_are_met(
+  found: Omissions,
+  layout: Layout,
+  all: [Entry],
+  at: Int,
+  all_routes: [Route],
+  rows: [Row],
+) {
+  require omissions.is_exact(found, layout, all, at) and is_pairing_of(all, all_routes, rows)
+  require every route in all_routes { routes.never_moves_a_clamp(route, layout) }
+  claim asks_for_no_clamp(found, layout)
+
+  prove every plan in all[at].plans {
+    any route in all_routes {
+      any fork in route.forks { plans.is_plan_for(plan, route, fork) }
+    }
+  }
+
+  prove every plan in all[at].plans {
+    every need in plan.needs {
+      not (need.control is :lock(lock) and walks.is_clamped_against(layout, lock))
+    }
+  }
 }
 
 pub fn Audit.verdict(self) -> Verdict {

@@ -52,7 +52,7 @@ spec fn goes_along(route: Route, layout: Layout, signal: Signal, way: Walk) -> B
 
 spec fn are_forks_of(forks: [Fork], layout: Layout, way: Walk) -> Bool {
   opaque
-  every fork in forks { suits(fork, way.steps) }
+  every fork in forks { suits(fork, layout, way.steps) }
     and if way.stop is :arrived(at) {
       layout.signals.get(at) is some(exit)
         and overlaps.are_overlaps(forks.map(fork => fork.overlap), layout, way.steps, exit)
@@ -62,10 +62,11 @@ spec fn are_forks_of(forks: [Fork], layout: Layout, way: Walk) -> Bool {
     }
 }
 
-// The fork's overlap and flank protection can be set along with these steps.
-spec fn suits(fork: Fork, route: [Step]) -> Bool {
-  walks.can_be_set(fork.overlap.steps, route)
+// The fork's overlap and flank protection can be set along with these steps and the clamps.
+spec fn suits(fork: Fork, layout: Layout, route: [Step]) -> Bool {
+  overlaps.can_be_set(layout, route, fork.overlap.steps)
     and flank.can_be_set(fork.flank, route, fork.overlap.steps)
+    and flank.obey_clamps(fork.flank, layout)
 }
 
 // With any one of its forks, the route could be given a row that has all of its locks.
@@ -82,6 +83,18 @@ spec fn never_needs_both_ways(route: Route) -> Bool {
   }
 }
 
+// The route, its overlaps and their flank protection only need clamped points as they lie.
+pub spec fn never_moves_a_clamp(route: Route, layout: Layout) -> Bool {
+  opaque
+  every fork in route.forks {
+    every lock: Lock {
+      if needs_lock(route, fork, lock) and layout.clamps.get(lock.points) is some(position) {
+        lock.position == position
+      }
+    }
+  }
+}
+
 spec fn needs_lock(route: Route, fork: Fork, lock: Lock) -> Bool {
   walks.sets(route.steps, lock)
     or walks.sets(fork.overlap.steps, lock)
@@ -90,9 +103,9 @@ spec fn needs_lock(route: Route, fork: Fork, lock: Lock) -> Bool {
 
 proof fn real_can_be_set(route: Route, layout: Layout) {
   require is_real(route, layout)
-  claim never_needs_both_ways(route)
+  claim never_needs_both_ways(route) and never_moves_a_clamp(route, layout)
 
-  prove every fork in route.forks { suits(fork, route.steps) }
+  prove every fork in route.forks { suits(fork, layout, route.steps) }
 }
 
 // Nothing that README.md calls incomplete is true of the layout.

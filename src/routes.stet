@@ -35,12 +35,15 @@ pub fn survey(layout: Layout) -> Survey {
   claim every route in result.routes { is_real(route, layout) }
   claim if result.gaps.is_empty() { is_complete(layout, result.routes) }
   claim every route in result.routes { never_needs_both_ways(route) }
+  claim every route in result.routes { never_moves_a_clamp(route, layout) }
 
   var reached = Set<Entrance>()
   var found = follow_signals(layout, edit reached)
   found.gaps.extend(follow_ends(layout, edit reached))
   found.gaps.extend(unreached_track(layout, reached))
-  prove every route in found.routes { never_needs_both_ways(route) } by {
+  prove every route in found.routes {
+    never_needs_both_ways(route) and never_moves_a_clamp(route, layout)
+  } by {
     real_can_be_set(route, layout)
   }
 
