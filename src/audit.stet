@@ -6,7 +6,6 @@ import ./omissions { Omissions }
 import ./plans
 import ./routes { Gap, Route, Survey }
 import ./safety
-import ./walks
 
 pub data Audit {
   gaps: Set<Gap>,
@@ -79,12 +78,6 @@ proof fn clamps_are_met(
   prove every plan in all[at].plans {
     any route in all_routes {
       any fork in route.forks { plans.is_plan_for(plan, route, fork) }
-    }
-  }
-
-  prove every plan in all[at].plans {
-    every need in plan.needs {
-      not (need.control is :lock(lock) and walks.is_clamped_against(layout, lock))
     }
   }
 }

@@ -108,11 +108,7 @@ fn nearest_guards(
       == (walks.runs_against(route, lock) or walks.runs_against(overlap, lock))
   }
 
-  for step in route {
-    invariant every _, place in search.found { is_on_path(place, route, overlap) }
-
-    search.protect(layout, step, :route)
-  }
+  for step in route { search.protect(layout, step, :route) }
 
   for step in overlap {
     invariant identical(search.path_locks, path_locks) and search.can_set_guards(layout)

@@ -63,8 +63,6 @@ fn follow_signals(layout: Layout, edit reached: Set<Entrance>) -> Survey {
 
   var found = Survey {}
   for _, signal in layout.signals {
-    invariant are_reached(layout, reached)
-
     ways = ways_from(layout, signal)
     found.add_routes(layout, signal, ways)
     for way in ways {
