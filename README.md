@@ -42,6 +42,7 @@ track meet at named joints, and lengths are whole meters. The lines may come in 
 | `points P1 in TC toe j2 normal j3 50 reverse j4 55` | Points, with the length by each leg. |
 | `crossing TX from a to b 30 and c to d 30` | A diamond crossing. |
 | `coupled 101 P2 P3` | A group, 101, of two or more sets of points, its ends, that are all normal or all reverse. |
+| `clamped P3 normal` | Points or a group that stay `normal` or `reverse`. See below. |
 | `signal S1 at j1 into TB` | A signal for trains that enter TB at j1. Add `overlap 50` to give it its own length. |
 | `buffer j9` | A buffer stop. Trains are sent here, and set off again. |
 | `trap j9` | The run-off of trap points. No train is sent here, and none comes out. |
@@ -52,16 +53,23 @@ Pieces that touch may share a section. Build a slip from points and a crossing i
 couple each half, as in examples/slip.layout, which has a crossover too.
 
 A layout is refused if a joint doesn't join exactly two things, a name is repeated or unknown, a
-group has fewer than two ends or shares one, or it has no signals or no overlap length. It's audited,
-but reported as incomplete, if:
+group has fewer than two ends or shares one, a clamp names an end of a group, or it has no signals or
+no overlap length. It's audited, but reported as incomplete, if:
 - an overlap runs past a boundary or an exit, or back onto its own route
-- every way for an overlap needs a group both ways, by itself or with its route
+- every way for an overlap needs a group both ways, by itself or with its route, or is stopped by a
+  clamp
 - a train from a buffer or a boundary gets to points, a crossing or another end before a signal
 - nothing can protect a flank
 - a route loops without meeting a signal, or a signal has no route
 - there's track that no train from a signal, a buffer or a boundary runs over. Each leg of points
   and each line of a crossing counts, apart from a leg that stops in a trap. A way that needs a
   group both ways can't be set, so no train runs over it
+
+**Clamped points** are taken to stay as their line says, and `check` lists them before its verdict.
+A way that needs the other position is no route, and is dropped from an overlap. Loops, signals with
+no route and track that no train runs over are judged as if nothing were clamped, so a siding that
+isn't open yet leaves the layout complete. Points that are clamped toward a route don't protect its
+flank, so a row may need a guard beyond them that it didn't need before.
 
 **The first signal inside a boundary has no overlap audited.** The route to it starts outside the
 layout, so a clean report says nothing about a train that overruns it. To get one, extend the layout
@@ -78,12 +86,13 @@ they describe another railway, so compare the output of `routes` with the signal
       bar   1L 1T 2M 2L 4W 5E 6W
 
 - `route` names the row. Every way from a signal to the next one that faces the same way, or to a
-  buffer, boundary or exit, needs a row, unless it needs a group both ways. If there are several
-  between the same two, pick one by adding `via P1=reverse`.
+  buffer, boundary or exit, needs a row, unless it needs a group both ways or a clamp stops it. If
+  there are several between the same two, pick one by adding `via P1=reverse`.
 - `clear` needs the sections of the route and of its overlap. An overlap runs on to the end of the
   section in which its length is reached.
 - `lock` needs the points in those, and the points that protect a flank. Here and in `via`, name a
-  group in place of its ends, as in `lock 101=normal`.
+  group in place of its ends, as in `lock 101=normal`. Clamped points need no lock. A row may lock
+  them as they lie, but the other position is a mistake.
 - `hold` needs the signals that protect a flank by staying at danger. A flank is protected by the
   nearest signal, or the nearest points that can lead a vehicle away. An end doesn't count if the
   route or its overlap sets its group the other way, or if the flanks would need the group both ways.
@@ -92,8 +101,8 @@ they describe another railway, so compare the output of `routes` with the signal
 
 **If an overlap forks,** a row chooses one way by locking the facing points. To allow both, write a
 row for each, as 1L and 1T do in examples/station.table. A row that doesn't choose is reported, and
-is audited for every way that it leaves open. A way that can't be set along with the route is
-dropped, and the overlap only forks where two of the others part.
+is audited for every way that it leaves open. A way that can't be set along with the route and the
+clamps is dropped, and the overlap only forks where two of the others part.
 
 ## What's proved, and what's tested
 The proofs start from the layout and the table as they were read, and stop at the findings and the
@@ -101,16 +110,21 @@ exit code that's chosen for them. They cover every run that finishes.
 
 Proved of the layout:
 - Every way from a signal to the next, or to a buffer, boundary or exit, is found as a route if it
-  doesn't need a group both ways, and every route is such a way.
+  doesn't need a group both ways or clamped points in the other position, and every route is such a
+  way.
 - A route to a signal has an overlap for just those ways of overrunning it that can be set along with
-  the route. If there are none, it has each way up to the points that stop it. An overlap is marked
-  as falling short if it's stopped so, or else unless it has its full length, to the end of a section
-  or of the layout, or ends at a buffer or in a trap. It forks just where two of its ways part.
-- No route, with any one fork of its overlap and their flank protection, needs a group both ways.
+  the route and the clamps. If there are none, it has each way up to the points that stop it. An
+  overlap is marked as falling short if it's stopped so, or else unless it has its full length, to
+  the end of a section or of the layout, or ends at a buffer or in a trap. It forks just where two of
+  its ways part.
+- No route, with any one fork of its overlap and their flank protection, needs a group both ways, or
+  clamped points in the other position.
 - If no gap is reported, every signal has a route and no way that loops, no overlap falls short, no
   flank was found to be open, and a train from a buffer or a boundary gets to a signal over nothing
   but plain track. Such a train, or one from a signal, runs over all the track by ways that can
-  be set, apart from any leg that stops in a trap. If a gap is reported, the verdict is "incomplete".
+  be set, apart from any leg that stops in a trap. Here a signal's route, its loops and the track
+  that's run over are judged as if nothing were clamped. If a gap is reported, the verdict is
+  "incomplete".
 
 Proved of the table, given the flank protection that was found:
 - Every row that fits just one route is audited against it, including a route's second row. Any
@@ -120,12 +134,14 @@ Proved of the table, given the flank protection that was found:
   Each demand has the section that causes it.
 - Two routes conflict at just the sections that both need, apart from an overlap that's shared with
   an onward route whose points agree. A conflict always goes both ways.
-- The omissions found for a row are exactly the demands that it doesn't meet and the conflicts that
-  it doesn't bar. The verdict is clean just when there's no omission, missing row, mistake or gap.
+- The omissions found for a row are exactly the demands that neither it nor a clamp meets, and the
+  conflicts that it doesn't bar. None is a lock on clamped points. The verdict is clean just when
+  there's no omission, missing row, mistake or gap.
 - `check` chooses exit code 0 only if the layout has none of the gaps above, and every route has a
-  row. Any train that a row can send then finds its sections clear, its points locked and its flank
-  guards set. It shares no section with the train of a row that isn't barred, except for an overlap
-  that's lent to an onward route whose points agree. This is stated in src/safety.stet.
+  row. Any train that a row can send then finds its sections clear, its points locked or clamped its
+  way, and its flank guards set. It shares no section with the train of a row that isn't barred,
+  except for an overlap that's lent to an onward route whose points agree. This is stated in
+  src/safety.stet.
 
 Only tested:
 - Finding the flank protection, and so finding a flank that's open, and that nothing can then run
@@ -133,18 +149,20 @@ Only tested:
   put down to a section of the part, route or overlap, that it names.
 - That each gap that's reported is real and names the right track, that no route or row is audited
   twice, and so that every complete layout has a table that's reported clean.
-- Reading the files, which includes putting each end in its group, and finding the names in a table
-  that are unknown or are an end's.
+- Reading the files, which includes putting each end in its group and noting the clamps. Finding the
+  names in a table that are unknown or are an end's, and the locks that go against a clamp.
 - The text of the report, the other exit codes, and all of the `routes` command.
 
-Most of that is compared with a separate model, which drives vehicles over some 6,000 made-up layouts
-in every setting of the points. Nearly half of them have groups. It works out the routes, gaps and
-flank guards by itself, and shows that together the guards are enough, and on layouts without groups,
-that each is needed. The command is also run on each layout with a damaged table, and every omission
-in its report has to match the model's, down to the last section. Refused files, mistakes in a table
-and what `routes` prints are tested by examples.
+Most of that is compared with a separate model, which drives vehicles over some 8,000 made-up layouts
+in every setting of the points. Nearly half of them have groups, and a quarter have clamps. It works
+out the routes, gaps and flank guards by itself, and shows that together the guards are enough, and
+on layouts without groups or clamps, that each is needed. The command is also run on each layout with
+a damaged table, and every omission in its report has to match the model's, down to the last section.
+Refused files, mistakes in a table, the list of clamps and what `routes` prints are tested by examples.
 
 It's checked on every run that a row leaves at least one fork to audit.
 
 A layout of 16,000 routes with its table takes under a second. Time and memory grow with what there
 is to report: 1,024 routes that all conflict, with an empty table, take about 20 seconds and 6 GB.
+The ways from a signal that a clamp stops are still followed, to judge the layout, so they take time
+and memory too.
