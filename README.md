@@ -68,12 +68,14 @@ no overlap length. It's audited, but reported as incomplete, if:
 **Clamped points** are taken to stay as their line says, and `check` lists them before its verdict.
 A way that needs the other position is no route, and is dropped from an overlap. Loops, signals with
 no route and track that no train runs over are judged as if nothing were clamped, so a siding that
-isn't open yet leaves the layout complete. Points that are clamped toward a route don't protect its
-flank, so a row may need a guard beyond them that it didn't need before.
+isn't open yet leaves the layout complete, as long as it has a signal for trains that leave it. Points
+that are clamped toward a route don't protect its flank, so a row may need a guard beyond them that it
+didn't need before.
 
 **The first signal inside a boundary has no overlap audited.** The route to it starts outside the
 layout, so a clean report says nothing about a train that overruns it. To get one, extend the layout
-back to the signal before it, and write a row for the route between the two.
+back to the signal before it, and write a row for the route between the two. The first signal that a
+train meets from a buffer has no overlap audited either.
 
 A layout that hangs together is believed. If a signal in the middle of it is left out of both files,
 they describe another railway, so compare the output of `routes` with the signaling plan.
@@ -106,51 +108,57 @@ clamps is dropped, and the overlap only forks where two of the others part.
 
 ## What's proved, and what's tested
 The proofs start from the layout and the table as they were read, and stop at the findings and the
-exit code that's chosen for them. They cover every run that finishes.
+exit code that's chosen for them. They cover every run that finishes. Two things limit them:
+- **Finding the flank protection is only tested.** Below, it means the protection that was found.
+- **A train isn't covered until it gets to its first signal** from a boundary or a buffer, since no
+  row sends it. Nothing is proved of what it meets on the way, or if it overruns that signal.
+
+A way "can be set" if it needs no group both ways, and no clamped points in the other position.
 
 Proved of the layout:
-- Every way from a signal to the next, or to a buffer, boundary or exit, is found as a route if it
-  doesn't need a group both ways or clamped points in the other position, and every route is such a
-  way.
+- The routes are just the ways that can be set from a signal to the next, or to a buffer, boundary
+  or exit.
 - A route to a signal has an overlap for just those ways of overrunning it that can be set along with
-  the route and the clamps. If there are none, it has each way up to the points that stop it. An
-  overlap is marked as falling short if it's stopped so, or else unless it has its full length, to
-  the end of a section or of the layout, or ends at a buffer or in a trap. It forks just where two of
-  its ways part.
-- No route, with any one fork of its overlap and their flank protection, needs a group both ways, or
-  clamped points in the other position.
-- If no gap is reported, every signal has a route and no way that loops, no overlap falls short, no
-  flank was found to be open, and a train from a buffer or a boundary gets to a signal over nothing
-  but plain track. Such a train, or one from a signal, runs over all the track by ways that can
-  be set, apart from any leg that stops in a trap. Here a signal's route, its loops and the track
-  that's run over are judged as if nothing were clamped. If a gap is reported, the verdict is
-  "incomplete".
+  the route. If there are none, it has each way up to the points that stop it, and these fall short.
+  An overlap forks just where two of its ways part.
+- Any other overlap has its full length and runs on to the end of a section, or it ends at a buffer
+  or in a trap, or else it's marked as falling short.
+- A route can be set together with any one fork of its overlap and their flank protection.
+- If a gap is reported, the verdict is "incomplete". If none is:
+  - No overlap falls short, and no flank was found to be open.
+  - A train from a buffer or a boundary gets to a signal over nothing but plain track.
+  - If nothing were clamped, every signal would have a route and no way that loops, and trains could
+    run over all the track, apart from any leg that stops in a trap. With the clamps on, a signal may
+    have no route, and that isn't reported.
 
-Proved of the table, given the flank protection that was found:
+Proved of the table:
 - Every row that fits just one route is audited against it, including a route's second row. Any
-  other row is listed as a mistake. A route is only audited with a blank row if it has no other.
-- A row is audited for just those forks of the overlap that it doesn't lock out where they part.
+  other row is listed as a mistake. A route with no row is audited as if it had a blank one.
+- A row is audited for each fork of the overlap, unless it locks the points the other way where the
+  overlap forks.
 - What's demanded is just the sections, points and flank protection of the route and those forks.
-  Each demand has the section that causes it.
+  Each demand for a section, or for points that the train runs over, names the section that causes it.
 - Two routes conflict at just the sections that both need, apart from an overlap that's shared with
   an onward route whose points agree. A conflict always goes both ways.
 - The omissions found for a row are exactly the demands that neither it nor a clamp meets, and the
   conflicts that it doesn't bar. None is a lock on clamped points. The verdict is clean just when
   there's no omission, missing row, mistake or gap.
-- `check` chooses exit code 0 only if the layout has none of the gaps above, and every route has a
-  row. Any train that a row can send then finds its sections clear, its points locked or clamped its
-  way, and its flank guards set. It shares no section with the train of a row that isn't barred,
-  except for an overlap that's lent to an onward route whose points agree. This is stated in
-  src/safety.stet.
+- `check` chooses exit code 0 only if every route has a row, and all that's said above of a layout
+  with no gap holds. Any train that a row can send then finds its sections clear, its points locked
+  or clamped its way, and its flank guards set. It shares no section with the train of another row
+  that isn't barred, except for an overlap that it shares with an onward route whose points agree.
+  This is stated in src/safety.stet.
 
 Only tested:
-- Finding the flank protection, and so finding a flank that's open, and that nothing can then run
-  into a route's side. All that's proved is that the guards can be set, as above, and that each is
-  put down to a section of the part, route or overlap, that it names.
-- That each gap that's reported is real and names the right track, that no route or row is audited
-  twice, and so that every complete layout has a table that's reported clean.
-- Reading the files, which includes putting each end in its group and noting the clamps. Finding the
-  names in a table that are unknown or are an end's, and the locks that go against a clamp.
+- Finding the flank guards and any flank that's open, and that nothing can then run into a route's
+  side. Of the section that's given for a guard, it's only proved that it's in the route or the
+  overlap, whichever the report names.
+- That each gap or mistake that's reported is real, that a gap names the right track, and that no
+  route or row is audited twice. So it's only tested that every complete layout has a table that's
+  reported clean.
+- Reading the files, which includes joining the track, placing the signals, putting each end in its
+  group and noting the clamps.
+- Finding the names in a table that are unknown or are an end's, and the locks that go against a clamp.
 - The text of the report, the other exit codes, and all of the `routes` command.
 
 Most of that is compared with a separate model, which drives vehicles over some 8,000 made-up layouts
