@@ -175,3 +175,25 @@ pub const two_sidings = """
   coupled 101 P1 P2
 
   """
+
+// The overlap of S1 to S3 is N. P2 leads to that route's side by L, and head-on into N.
+//
+//                    _________L_________
+//                   /                   \
+//   w --A-- S1> -- P1 --M-- S3> ---N--- P2 -- <S2 --E-- e
+pub const passing_loop = """
+  overlap 100
+  boundary w
+  boundary e
+  track A from w to a 300
+  points P1 in X toe a normal b 40 reverse c 40
+  track M from b to d 400
+  track N from d to f 150
+  track L from c to g 550
+  points P2 in Y toe h normal f 40 reverse g 40
+  track E from h to e 300
+  signal S1 at a into X
+  signal S3 at d into N
+  signal S2 at h into Y
+
+  """
