@@ -89,6 +89,21 @@ test "with its flank protection, nothing runs into a route's side, or else the l
   })
 }
 
+// A group's lock doesn't say which end is the guard, so those are left to the test of the nearest.
+test "no flank lock aims a vehicle head-on at the route or its overlap" {
+  for_each_railway(each(0..all_batches), (model, survey) => {
+    for each in derive(model, survey) {
+      for guard in each.guards() {
+        :points(lock) = guard else continue
+        number = lock.points.strip_prefix("P") else continue
+        part = number.to_int() else panic("points are named for their part")
+        leg = Port { part, number: if lock.position is :normal { 1 } else { 2 } }
+        expect not model.aims_head_on(each.run, leg)
+      }
+    }
+  })
+}
+
 // This isn't so of an end of a group, since the route or another end may need the same lock.
 test "without any one of its guards, a vehicle from there runs into a route's side" {
   for_each_railway(each(0..plain_batches), (model, survey) => {

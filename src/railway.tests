@@ -450,19 +450,34 @@ fn Railway.locks_of(self, run: Run) -> List<Text> {
   run.passes().filter_map(pass => @lock(pass)) + @clamp_locks()
 }
 
-// Returns the position in the path at which a vehicle runs into its side, if it does.
-fn Railway.side_hit(self, path: [Pass], setting: [Int], start: Port, held: [Text]) -> Int? {
+// The port by which a vehicle first gets onto the path, if it does.
+fn Railway.way_onto(self, path: [Pass], setting: [Int], start: Port, held: [Text]) -> Port? {
   var at = start
   for _ in 0..4 * @parts.size {
     if held.has(signal_name(at)) { return none }
-    if path.find_where(pass => pass.part == at.part) is some(hit) {
-      return if at.number == path[hit].from or at.number == path[hit].to { none } else { hit }
-    }
-
+    if path.any(pass => pass.part == at.part) { return at }
     at = try @links.get(@pass(setting, at).way_out())
   }
 
   none  // It's going round in circles.
+}
+
+// Returns the position in the path at which a vehicle runs into its side, if it does.
+fn Railway.side_hit(self, path: [Pass], setting: [Int], start: Port, held: [Text]) -> Int? {
+  at = try @way_onto(path, setting, start, held)
+  path.find_where(pass => pass.part == at.part and at.number != pass.from and at.number != pass.to)
+}
+
+// Whether a row that set these points for this leg would aim a vehicle head-on at the run. The
+// vehicle stops at any signal that faces it. If the run or a clamp sets them, no row does the aiming.
+pub fn Railway.aims_head_on(self, run: Run, leg: Port) -> Bool {
+  start = @links.get(leg) else return false
+  grip = @grip(run, Set())
+  path = run.passes()
+  signals = @signals.keys().map(signal_name)
+  grip.free.has(leg.part) and settings_of(grip.free).any(setting => {
+    @way_onto(path, grip.reversed + setting, start, signals) == path[path.size - 1].way_out()
+  })
 }
 
 // The part of a run, "route" or "overlap", and the section there.
@@ -521,8 +536,8 @@ fn Railway.furthest_hit(
   @spot(run, hits.max() else panic("the vehicle can hit the run"))
 }
 
-// The points with just one leg from which a hit is certain, and that can be set for the other. Each
-// has whether it's then reversed.
+// The points with just one leg from which a hit is certain, and that can be set for the other
+// without aiming a vehicle head-on. Each has whether it's then reversed.
 fn Railway.guarding_points(self, run: Run, grip: Grip) -> Map<Int, Bool> {
   var guards = Map<Int, Bool>()
   signals = @signals.keys().map(signal_name)
@@ -534,7 +549,10 @@ fn Railway.guarding_points(self, run: Run, grip: Grip) -> Map<Int, Bool> {
     })
 
     can_be_set = grip.free.has(part) or grip.reversed.has(part) == by_leg[0]
-    if by_leg[0] != by_leg[1] and can_be_set { guards[part] = by_leg[0] }
+    other_leg = Port { part, number: if by_leg[0] { 2 } else { 1 } }
+    if by_leg[0] != by_leg[1] and can_be_set and not @aims_head_on(run, other_leg) {
+      guards[part] = by_leg[0]
+    }
   }
 
   guards
