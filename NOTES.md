@@ -35,9 +35,15 @@ None.
 - Only the nearest flank protection is accepted. A signal or points further back don't stand in for it.
 - Points whose two legs both lead to the route, as in a scissors crossover, protect nothing. What
   lies beyond their toe is demanded instead.
+- Nor do points whose other leg can take a vehicle head-on into the route or its overlap before it
+  meets a signal that faces it, unless a clamp, the route or its overlap already sets them for that
+  leg. What lies beyond their toe is demanded instead, and is put down to the side that it would hit.
+- Facing points on that way may lie either way, unless a clamp, the route or its overlap sets them. A
+  flank lock doesn't set them, even one on their group. Trailing points never stop the vehicle.
 - A guard is put down to the place where a vehicle from it would first hit the route or its overlap.
   If points in between could lead it to several, that's the furthest along.
-- A flank that leads only to a trap, to an exit or back to the route needs no protection.
+- A flank needs no protection if it leads to a trap, to an exit or back to the route before it comes
+  to a guard. Points that can protect it are locked even if only those lie beyond their toe.
 - Whether two routes' points agree takes in their flank locks too.
 - Two rows for the same route have to bar each other.
 - A route with no row is reported with all that it would need, for every fork of its overlap, and so
@@ -71,6 +77,8 @@ None.
   its toe is demanded instead, and is put down to where the end then leads.
 - If flank protection alone would need groups both ways, none of their ends protects that route with
   that fork, and what lies beyond them is demanded. This repeats until none is needed both ways.
+- An end that leads head-on doesn't count as needing its group. Another end may still have the group
+  locked that way.
 - An onward route shares an overlap only if the two agree about every group, whichever ends they use.
 
 ### Clamped points

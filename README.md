@@ -98,8 +98,16 @@ they describe another railway, so compare the output of `routes` with the signal
 - `hold` needs the signals that protect a flank by staying at danger. A flank is protected by the
   nearest signal, or the nearest points that can lead a vehicle away. An end doesn't count if the
   route or its overlap sets its group the other way, or if the flanks would need the group both ways.
+  Nor do points whose other leg can take a vehicle head-on into the route or its overlap before it
+  meets a signal that faces it, unless a clamp, the route or its overlap already sets them for that
+  leg. What lies beyond the toe of such points is demanded instead.
 - `bar` needs every row that uses one of the same sections, and each of the two has to name the
   other. A route from the exit signal may share the overlap, if their points and groups agree.
+
+**Two flank locks can disagree, and then a route has to bar its onward route.** Points that protect a
+flank are locked even if only an exit, a trap or the route itself lies beyond their toe. If a route
+needs such a lock one way and its onward route needs it the other, they can't share the overlap, so a
+train can't be signaled straight through both.
 
 **If an overlap forks,** a row chooses one way by locking the facing points. To allow both, write a
 row for each, as 1L and 1T do in examples/station.table. A row that doesn't choose is reported, and

@@ -79,4 +79,9 @@ test "an onward route can't share the overlap if the two need flank points set o
 
   expect between(text, "S1 to S2", "S2 to e") == ["B"]
   expect between(text + "\nsignal SY at y into C", "S1 to S2", "S2 to e") == [""]
+
+  // It's still so if nothing can come from beyond F's toe.
+  one_way =
+    text.replace("boundary n", each("exit n", "trap n")).replace("signal SN at n into D", "")
+  expect between(one_way, "S1 to S2", "S2 to e") == ["B"]
 }

@@ -1,6 +1,6 @@
 // Finds the nearest signals and points that stop anything from running into the side of a path,
 // which is a route together with its overlap.
-import ./layout { Entrance, Layout, Lock, PieceId, Position }
+import ./layout { Beyond, Entrance, Layout, Lock, PieceId, Position }
 import ./walks { Part, Place, Step }
 
 pub type Guard =
@@ -16,11 +16,13 @@ data Post { guard: Guard, piece: PieceId }
 
 type Search {
   on_path: Set<PieceId>,
+  head: Entrance?,
   path_locks: Set<Lock>,
   given_up: Set<Text>,  // Groups that flank protection would need both ways.
   found: Map<Post, Place> = Map(),
   legs_met: Set<(PieceId, Position)> = Set(),  // The legs of points that lead to the path.
   useless: Set<PieceId> = Set(),               // Points that protect nothing.
+  dead_ends: Set<Entrance> = Set(),            // From these, no vehicle gets to the head.
 }
 
 // A guard is put down to the place where a vehicle from it would first hit the path. If points in
@@ -98,6 +100,7 @@ fn nearest_guards(
 
   var search = Search {
     on_path: walks.pieces(route).union(walks.pieces(overlap)),
+    head: head_of(layout, if overlap.is_empty() { route } else { overlap }),
     path_locks: walks.locks(route).union(walks.locks(overlap)),
     given_up,
   }
@@ -121,6 +124,13 @@ fn nearest_guards(
     if post.guard is :points(_) and search.useless.has(post.piece) { return none }
     Protection { guard: post.guard, place }
   })
+}
+
+// Where a vehicle would run head-on into the steps, or none if the track ends or a signal faces it.
+fn head_of(layout: Layout, steps: [Step]) -> Entrance? {
+  last = try steps.last()
+  head = Entrance { joint: last.move.to, piece: last.piece }
+  if layout.signals.has(head) or layout.ends.has(head.joint) { none } else { head }
 }
 
 fn Search.protect(edit self, layout: Layout, step: Step, part: Part) {
@@ -152,8 +162,8 @@ fn side_entrances(layout: Layout, step: Step) -> List<Entrance> {
 
 // Goes back along every way that a vehicle could take to `side`, as far as something that stops it.
 // Ways only merge at points, which one call passes at most once, so it can't go round in circles.
-// A later call may pass an end of a group or clamped points again, which moves what's beyond them
-// to the later place.
+// A later call may pass points that protect nothing again, which moves what's beyond them to the
+// later place.
 fn Search.trace_back(edit self, layout: Layout, side: Entrance, place: Place) {
   claim adds_only(@found, old @found, place)
   claim if (old self).can_set_guards(layout) { @can_set_guards(layout) }
@@ -203,13 +213,42 @@ fn Search.try_to_divert(
   true
 }
 
-fn Search.can_divert(self, layout: Layout, piece: PieceId, toward: Lock) -> Bool {
+fn Search.can_divert(edit self, layout: Layout, piece: PieceId, toward: Lock) -> Bool {
   if @is_fixed(layout, toward) or @given_up.has(toward.points) { return false }
 
-  // It's no use if the other leg leads to the path too, as in a scissors crossover. But if they're
-  // fixed for that leg, no vehicle takes this one, so the search only goes on from there.
+  // It's no use if the other leg leads to the path too, either to its side, as in a scissors
+  // crossover, or head-on. But if they're fixed for that leg, no vehicle takes this one, so the
+  // search only goes on from there.
   away = toward.opposite()
-  @is_fixed(layout, away) or not @legs_met.has((piece, away.position))
+  @is_fixed(layout, away)
+    or not (@legs_met.has((piece, away.position)) or @leads_head_on(layout, piece, away))
+}
+
+// Whether a vehicle that takes this leg of the points can run head-on into the path before it meets
+// a signal. Only the path and the clamps steer it, so the answer doesn't depend on other guards.
+fn Search.leads_head_on(edit self, layout: Layout, points: PieceId, leg: Lock) -> Bool {
+  if @head is none { return false }
+
+  piece = layout.pieces[points]
+  first = piece.moves.first_where(move => move.lock == leg and piece.is_toe(move.from))
+    else panic("points have a leg for each position")
+
+  var ahead: List<Beyond> = [layout.beyond(points, first.to)], seen = Set<Entrance>()
+  while ahead.pop() is some(beyond) {
+    :track(next) = beyond else continue
+    if next == @head { return true }
+    if layout.signals.has(next) or @on_path.has(next.piece) { continue }
+    if @dead_ends.has(next) or not seen.add(next) { continue }
+
+    moves = layout.moves(next)
+    for move in moves {
+      is_shut = moves.size > 1 and move.lock is some(lock) and @is_fixed(layout, lock.opposite())
+      if not is_shut { ahead.push(layout.beyond(next.piece, move.to)) }
+    }
+  }
+
+  @dead_ends.add_all(seen)
+  false
 }
 
 // The path or a clamp keeps the points in this position.

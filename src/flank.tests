@@ -1,4 +1,4 @@
-import ./samples { double_slip, route_of, scissors, station, two_sidings, two_ways }
+import ./samples { double_slip, passing_loop, route_of, scissors, station, two_sidings, two_ways }
 
 // For each fork of a route, its guards and the sections that they protect.
 fn guards(text: Str, title: Str) -> List<Text> {
@@ -220,4 +220,56 @@ test "if both legs of clamped points lead to the route, what's beyond is put dow
 
 test "a vehicle could trail through clamped points, so the leg that's out of use needs a guard" {
   expect guards(station + "clamped P1 normal", "S4 to west") == ["S6@TC"]
+}
+
+test "points that lead head-on into a route or its overlap give way to what's beyond them" {
+  text = passing_loop.replace("overlap 100", "overlap {each(0, 100)}")
+  expect guards(text, "S1 to S3") == ["S2@X"]
+  expect guards(text + "signal S4 at f into N", "S1 to S3") == ["P2=normal@X"]
+}
+
+test "a signal inside the overlap is too late to stop a vehicle that runs head-on into it" {
+  text = passing_loop + "signal S4 at d into M\n"
+  expect guards(text, "S1 to S3") == ["S2@X"]
+  expect guards(text.replace("overlap 100", "overlap 0"), "S1 to S3") == ["P2=normal@X"]
+}
+
+// The passing loop, with the points F between P2 and the overlap.
+fn loop_with_points(toe: Str, normal: Str) -> Text {
+  passing_loop.replace("from d to f", "from d to k")
+    + "points F in Z toe {toe} normal {normal} 9 reverse t 9\ntrap t\n"
+}
+
+test "facing points on the way head-on may lie either way, unless the path or a clamp sets them" {
+  text = loop_with_points(toe: "f", normal: "k")
+  expect guards(text + each("", "clamped F normal", "coupled 1 P1 F"), "S1 to S3") == ["S2@X"]
+  expect guards(text + "clamped F reverse", "S1 to S3") == ["P2=normal@X"]
+
+  // F now leads into the trap when it's normal.
+  swapped = text.replace("normal k 9 reverse t 9", "normal t 9 reverse k 9")
+  expect guards(swapped + "coupled 1 P1 F", "S1 to S3") == ["P2=normal@X"]
+  expect guards(swapped + "coupled 1 P2 F", "S1 to S3") == ["S2@X"]
+}
+
+test "trailing points don't stop a vehicle on its way head-on, however they lie" {
+  text = loop_with_points(toe: "k", normal: "f") + each("", "clamped F normal", "clamped F reverse")
+  expect guards(text, "S1 to S3") == ["S2@X"]
+}
+
+test "points that the path or a clamp sets for the way head-on still protect the flank" {
+  expect guards(passing_loop + "clamped P2 normal", "S1 to S3") == ["P2=normal@X"]
+  expect guards(passing_loop + "coupled 1 P1 P2", "S1 to S3") == ["1=normal@X"]
+
+  in_overlap = passing_loop.replace(
+    "track N from d to f 150",
+    "points C in N toe f normal d 150 reverse t 9\ntrap t",
+  )
+  expect guards(in_overlap + "coupled 1 C P2", "S1 to S3") == ["1=normal@X"]
+}
+
+test "points are locked even if only an exit, a trap or the route lies beyond their toe" {
+  points = "points A in TA toe b normal a 9 reverse t 9\ntrap t\n"
+  expect guards(line_with_junctions(["a"]) + points + each("exit b", "trap b"), "S to j1")
+    == ["A=reverse@X0"]
+  expect guards(line_with_junctions(["a", "b"]) + points, "S to j2") == ["A=reverse@X0"]
 }

@@ -33,6 +33,7 @@ pub type PieceId = index of Layout.pieces
 pub data Piece { section: Text, moves: List<Move> }
 
 pub fn Piece.is_plain(self) -> Bool { @moves.size == 2 }
+pub fn Piece.is_toe(self, joint: Str) -> Bool { @moves.count(move => move.from == joint) > 1 }
 
 // One way over a piece, in one direction. Over points, it has the position that leads that way.
 pub data Move { from: Text, to: Text, length: Meters, lock: Lock? = none }

@@ -76,30 +76,37 @@ fn can_hit(model: Railway, run: Run, starts: [Port], guards: [Guard]) -> Bool {
   model.can_hit_side(run, starts, flank_locks(guards), held_signals(guards))
 }
 
+// The points that the flank locks set so as to aim a vehicle head-on at the run.
+fn aiming(model: Railway, derived: Derived) -> List<Int> {
+  locks = flank_locks(derived.guards())
+  model.links.keys().filter_map(leg => {
+    lock = try model.lock(Pass { part: leg.part, from: 0, to: leg.number })
+    is_set = leg.number > 0 and locks.has(lock)
+    if is_set and model.aims_head_on(derived.run, leg) { leg.part } else { none }
+  })
+}
+
 test "with its flank protection, nothing runs into a route's side, or else the layout has a gap" {
   for_each_railway(each(0..all_batches), (model, survey) => {
     for each in derive(model, survey) {
       is_open = each.guards().any(guard => guard is :nothing(_))
       is_hit = can_hit(model, each.run, sources(model), each.guards())
 
-      // A group that's given up counts for nothing, even if its ends happen to stop a vehicle.
-      expect is_hit == is_open or (is_open and not model.given_up(each.run).is_empty())
+      // A group that's given up counts for nothing, even if its ends happen to stop a vehicle. Nor
+      // does an end that turns it head-on, as it follows the lock on another end.
+      expect is_hit == is_open
+        or (is_open
+          and not (model.given_up(each.run).is_empty() and aiming(model, each).is_empty()))
       if is_open { expect survey.gaps.any(gap => gap is :open_flank(_, _, _)) }
     }
   })
 }
 
-// A group's lock doesn't say which end is the guard, so those are left to the test of the nearest.
+// An end of a group may just be following the one that guards, so those are left to a later test.
 test "no flank lock aims a vehicle head-on at the route or its overlap" {
   for_each_railway(each(0..all_batches), (model, survey) => {
     for each in derive(model, survey) {
-      for guard in each.guards() {
-        :points(lock) = guard else continue
-        number = lock.points.strip_prefix("P") else continue
-        part = number.to_int() else panic("points are named for their part")
-        leg = Port { part, number: if lock.position is :normal { 1 } else { 2 } }
-        expect not model.aims_head_on(each.run, leg)
-      }
+      expect aiming(model, each).all(part => model.groups.has(part))
     }
   })
 }

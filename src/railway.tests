@@ -469,7 +469,8 @@ fn Railway.side_hit(self, path: [Pass], setting: [Int], start: Port, held: [Text
 }
 
 // Whether a row that set these points for this leg would aim a vehicle head-on at the run. The
-// vehicle stops at any signal that faces it. If the run or a clamp sets them, no row does the aiming.
+// vehicle stops at any signal that faces it. If the run or a clamp sets them, no row does the
+// aiming.
 pub fn Railway.aims_head_on(self, run: Run, leg: Port) -> Bool {
   start = @links.get(leg) else return false
   grip = @grip(run, Set())
@@ -536,9 +537,9 @@ fn Railway.furthest_hit(
   @spot(run, hits.max() else panic("the vehicle can hit the run"))
 }
 
-// The points with just one leg from which a hit is certain, and that can be set for the other
-// without aiming a vehicle head-on. Each has whether it's then reversed.
-fn Railway.guarding_points(self, run: Run, grip: Grip) -> Map<Int, Bool> {
+// The points with just one leg from which a hit is certain, and that can be set for the other. Each
+// has whether it's then reversed.
+fn Railway.diverting_points(self, run: Run, grip: Grip) -> Map<Int, Bool> {
   var guards = Map<Int, Bool>()
   signals = @signals.keys().map(signal_name)
   for part in @points() {
@@ -549,20 +550,32 @@ fn Railway.guarding_points(self, run: Run, grip: Grip) -> Map<Int, Bool> {
     })
 
     can_be_set = grip.free.has(part) or grip.reversed.has(part) == by_leg[0]
-    other_leg = Port { part, number: if by_leg[0] { 2 } else { 1 } }
-    if by_leg[0] != by_leg[1] and can_be_set and not @aims_head_on(run, other_leg) {
-      guards[part] = by_leg[0]
-    }
+    if by_leg[0] != by_leg[1] and can_be_set { guards[part] = by_leg[0] }
   }
 
   guards
+}
+
+// The same, but points that would aim a vehicle head-on are given up, until there are no more.
+fn Railway.guarding_points(self, run: Run, edit grip: Grip) -> Map<Int, Bool> {
+  loop {
+    guards = @diverting_points(run, grip)
+    aiming = guards.keys().filter(part => {
+      @aims_head_on(run, Port { part, number: if guards[part] { 2 } else { 1 } })
+    })
+
+    if aiming.is_empty() { return guards }
+    grip.free.retain(part => not aiming.has(part))
+    grip.given_up.extend(aiming)
+  }
 }
 
 // The groups that flank protection alone would need both ways, each with the round that finds it.
 pub fn Railway.given_up(self, run: Run) -> Map<Text, Int> {
   var rounds = Map<Text, Int>(), round = 1
   while not @groups.is_empty() {
-    guards = @guarding_points(run, @grip(run, Set.of(rounds.keys())))
+    var grip = @grip(run, Set.of(rounds.keys()))
+    guards = @guarding_points(run, edit grip)
     opposed = guards.keys().filter(one => guards.any((other, is_reversed) => {
       @lever(other) == @lever(one) and is_reversed != guards[one]
     }))
@@ -586,8 +599,8 @@ pub data Flank {
 // This drives vehicles toward the run, where the checker searches outward from it.
 pub fn Railway.flank(self, run: Run) -> Flank {
   var flank = Flank {}
-  grip = @grip(run, Set.of(@given_up(run).keys()))
-  guards = @guarding_points(run, grip)
+  var grip = @grip(run, Set.of(@given_up(run).keys()))
+  guards = @guarding_points(run, edit grip)
   signals = @signals.keys().map(signal_name)
   for port, _ in @signals {
     name = signal_name(port)
