@@ -105,6 +105,18 @@ test "a row may demand more than is needed" {
   expect audit_of(station, station_table.replace(row, "{row}{extra}\n")).verdict() == :clean
 }
 
+test "a row may hold its exit signal, but not its entry signal, and may not bar itself" {
+  heading = "route 1M from S1 to S3\n"
+  (extra, verdict) = each(
+    ("hold S3", Verdict.clean),
+    ("hold S1", Verdict.table_at_fault),
+    ("bar 1M", Verdict.table_at_fault),
+  )
+
+  rows = station_table.replace(heading, "{heading}{extra}\n")
+  expect rows != station_table and audit_of(station, rows).verdict() == verdict
+}
+
 test "two rows for the same route have to bar each other" {
   line = "overlap 0\nboundary w\nexit e\ntrack A from w to e 9\nsignal S at w into A"
   rows = "route R from S to e\nclear A\nbar Q\nroute Q from S to e\nclear A\n"

@@ -1006,6 +1006,50 @@ test "the far end of a crossover is locked, though only an exit is beyond it" wi
   })
 }
 
+test "to hold its own entry signal or bar itself are a row's last mistakes" with scenarios {
+  text = """
+    overlap 100
+    boundary w
+    exit e
+    track A from w to a 300
+    track B from a to b 300
+    track C from b to e 300
+    signal S1 at a into B
+    signal S3 at b into C
+
+    """
+
+  rows = """
+    route 1 from S1 to S3
+      clear B C
+      hold S1 S3
+      bar 1 9
+    route 3 from S3 to e
+      clear C
+      hold S1
+      bar 3
+
+    """
+
+  with_tool(() => {
+    expect check_of(text, rows) == CommandResult {
+      exit_code: 1,
+      stdout: """
+        The table has mistakes
+          row 1 (line 1): it bars 9, but no row has that name
+          row 1 (line 1): it holds S1, its own entry signal
+          row 1 (line 1): it bars itself
+          row 3 (line 5): it bars itself
+
+        Audited 2 routes.
+        Routes that leave the layout (1) were audited only as far as its edge.
+        FAILED: 0 omissions and 4 mistakes in the table.
+
+        """,
+    }
+  })
+}
+
 // Checks a made-up layout and a damaged table, with their lines and rows in any order, and returns
 // the exit code.
 fn check_against_model(model: railway.Railway, edit rng: random.Rng) -> Int {
