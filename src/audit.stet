@@ -33,6 +33,7 @@ pub fn run(layout: Layout, survey: Survey, rows: [Row]) -> Audit {
       and safety.is_complete(layout, result.entries))
 
   claim if result.verdict() is :clean { safety.keeps_trains_safe(layout, rows, survey.routes) }
+  claim if result.verdict() is :clean { safety.none_blocks_itself(rows) }
 
   pairing = entries.pair(layout, survey.routes, rows)
   found = omissions.find(layout, pairing.entries)

@@ -50,6 +50,8 @@ fn check(track: Layout, rows: [Row]) -> Outcome {
     routes.is_complete(track, found.routes) and safety.keeps_trains_safe(track, rows, found.routes)
   }
 
+  claim if result.exit.code == 0 { safety.none_blocks_itself(rows) }
+
   survey = routes.survey(track)
   found = audit.run(track, survey, rows)
   Outcome {
