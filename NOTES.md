@@ -17,6 +17,7 @@ None.
    ways. So every complete layout has a table that's reported clean.
 8. No route or overlap ever runs over clamped points in the other position.
 9. No row is ever asked to lock clamped points.
+10. A row that holds its own entry signal, or bars itself, never earns a clean report.
 
 ## Other rules that a user would notice
 - Only a route that starts at the exit signal is onward. If an overlap reaches the route after that
@@ -50,6 +51,8 @@ None.
   is each row that would have to bar it.
 - A row may demand more than is needed, but a name that's unknown, or a row that fits no route or
   several, is a mistake that keeps the table from being clean.
+- So is a row that holds its own entry signal, even if that's its exit too, and one that bars itself.
+  These come in that order, after the row's other mistakes, even if the row fits no route.
 - A table is refused if it locks points both ways in one row, or gives two rows the same name.
 - A file that's refused has its mistakes printed on standard error, with their lines, and no verdict.
   Lines that can't be read come first, and a clash between lines may only show once they're mended.

@@ -104,6 +104,9 @@ they describe another railway, so compare the output of `routes` with the signal
 - `bar` needs every row that uses one of the same sections, and each of the two has to name the
   other. A route from the exit signal may share the overlap, if their points and groups agree.
 
+A row may demand more than it needs, and may hold its exit signal. But to hold its own entry signal
+or to bar itself is a mistake, since it could then never be set.
+
 **Two flank locks can disagree, and then a route has to bar its onward route.** Points that protect a
 flank are locked even if only an exit, a trap or the route itself lies beyond their toe. If a route
 needs such a lock one way and its onward route needs it the other, they can't share the overlap, so a
@@ -155,7 +158,7 @@ Proved of the table:
   with no gap holds. Any train that a row can send then finds its sections clear, its points locked
   or clamped its way, and its flank guards set. It shares no section with the train of another row
   that isn't barred, except for an overlap that it shares with an onward route whose points agree.
-  This is stated in src/safety.stet.
+  No row holds its own entry signal or bars itself. This is stated in src/safety.stet.
 
 Only tested:
 - Finding the flank guards and any flank that's open, and that nothing can then run into a route's

@@ -3,12 +3,13 @@ import ./control_table { Row }
 import ./layout { Layout, Lock }
 import ./plans { Plan }
 import ./routes { Fork, Route }
+import ./safety
 
 // A row with the plans that it has to be safe for: one for each fork that its locks leave open.
 // A row can't lock the points at a fork both ways, so there's always one, and no audit is vacuous.
 pub data Entry { title: Text, row: Row, plans: List<Plan> } where not plans.is_empty()
 
-// Something in a row that doesn't fit the layout or the rest of the table.
+// Something in a row that doesn't fit the layout or the rest of the table, or that blocks the row.
 pub data Misfit { row: Text, line: Int, fault: Fault }
 
 pub type Fault =
@@ -17,6 +18,8 @@ pub type Fault =
   | unknown(Kind, name: Text)
   | locks_an_end(end: Text, group: Text)
   | locks_against(clamp: Lock)
+  | holds_its_entry(signal: Text)
+  | bars_itself
 
 pub type Kind = section | points | signal | row
 
@@ -25,6 +28,7 @@ pub data Pairing { entries: List<Entry>, misfits: List<Misfit> }
 pub fn pair(layout: Layout, all_routes: [Route], rows: [Row]) -> Pairing {
   claim is_pairing_of(result.entries, all_routes, rows)
   claim every row in rows { is_accounted_for(row, all_routes, result.misfits) }
+  claim if result.misfits.is_empty() { safety.none_blocks_itself(rows) }
 
   names = Names.of(layout, rows)
   index = index_by_ends(all_routes)
@@ -49,6 +53,9 @@ fn misfits_of(
 ) -> List<Misfit> {
   proved require is_index_of(index, all_routes, all_routes.size)
   claim is_accounted_for(row, all_routes, result)
+  claim if safety.blocks_itself(row) {
+    any misfit in result { misfit.row == row.name }
+  }
 
   line = row.line else panic("only written rows are paired")
   var faults = names.faults_in(layout, row)
@@ -58,6 +65,8 @@ fn misfits_of(
     several => faults.insert(0, :ambiguous(several.map(at => copy all_routes[at].title)))
   }
 
+  if row.holds.has(row.entry) { faults.push(:holds_its_entry(row.entry)) }
+  if row.bars.has(row.name) { faults.push(:bars_itself) }
   faults.map(fault => Misfit { row: row.name, line, fault })
 }
 

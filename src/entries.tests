@@ -36,6 +36,13 @@ test "a name has to be of the kind that its line asks for" {
   ]
 }
 
+test "a row may not hold its entry signal, even if that's its exit too, or it fits no route" {
+  ring = "overlap 0\ntrack A from a to b 9\ntrack B from b to a 9\nsignal S at a into A"
+  expect faults(pairing_of(ring, "route R from S to S\nhold S")) == [:holds_its_entry("S")]
+  expect faults(pairing_of(ring, "route R from S to e\nbar R\nhold S"))
+    == [:no_such_route("S", "e", []), :holds_its_entry("S"), :bars_itself]
+}
+
 test "via takes a group's name, and not an end's" {
   coupled = two_ways + "coupled 101 P1 P2"
   expect row_names(pairing_of(coupled, "route B from S1 to S2 via 101=reverse"))

@@ -90,6 +90,8 @@ fn fault_words(fault: Fault) -> Text {
     :unknown(kind, name) => "the layout has no {kind.name} named {name}"
     :locks_an_end(end, group) => "{end} is an end of {group}, so name that instead"
     :locks_against(clamp) => clamp_words(clamp)
+    :holds_its_entry(signal) => "it holds {signal}, its own entry signal"
+    :bars_itself => "it bars itself"
   }
 }
 

@@ -27,10 +27,12 @@ pub spec fn keeps_trains_safe(layout: Layout, rows: [Row], routes: [Route]) -> B
     }
 }
 
-// No row waits for its own signal to be at danger, or for its own route not to be set.
 pub spec fn none_blocks_itself(rows: [Row]) -> Bool {
-  every row in rows { not row.holds.has(row.entry) and not row.bars.has(row.name) }
+  every row in rows { not blocks_itself(row) }
 }
+
+// The row waits for its own signal to be at danger, or for its own route not to be set.
+pub spec fn blocks_itself(row: Row) -> Bool { row.holds.has(row.entry) or row.bars.has(row.name) }
 
 spec fn can_run(train: Train, rows: [Row], routes: [Route]) -> Bool {
   any row in rows { identical(row, train.row) }
