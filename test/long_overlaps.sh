@@ -1,0 +1,62 @@
+#!/bin/sh
+# A long overlap forks many ways. That mustn't slow down a failing check, or change its report.
+set -eu
+
+# Prints a station with 12 platforms and 6 lines, which has two ladders of crossovers at each end.
+station() {
+  awk -v overlap="$1" '
+    function points(line, name, is_facing, leg) {
+      toe = is_facing ? at[line] : name
+      heel = is_facing ? name : at[line]
+      print "points " name " in " name " toe " toe " normal " heel " 30 reverse " leg " 32"
+      at[line] = name
+    }
+
+    function throat(s) {
+      for (i = 0; i < 6; i++) {
+        at[i] = s "j" i
+        points(i, s "F" i, 0, s "k" i)
+        for (n = 1; n <= 2; n++) {
+          end = substr("jk", n, 1) i
+          print "signal " s "S" end " at " s end " into " s "F" i
+          if (s == "W") print "track PL" end " from W" end " to E" end " 300"
+        }
+      }
+
+      for (d = 0; d < 2; d++) for (i = 0; i < 5; i++) {
+        points(d ? 5 - i : i, s "A" d i, 1, s "m" d i)
+        points(d ? 4 - i : i + 1, s "B" d i, 0, s "m" d i)
+      }
+
+      for (i = 0; i < 6; i++) {
+        print "signal " s "H" i " at " at[i] " into " at[i] "\nboundary " s i
+        print "track " s "T" i " from " at[i] " to " s i " 800"
+      }
+    }
+
+    BEGIN { print "overlap " overlap; throat("W"); throat("E") }'
+}
+
+# Checks a layout against an empty table, and saves the report in the file out. It sets `took` to
+# the processor time in milliseconds, which other work on the machine hardly changes.
+timed_check() {
+  code=0
+  ("$PROGRAM" check "$1" /dev/null > out || code=$?; times > spent; exit "$code") || code=$?
+  [ "$code" = 1 ] || { echo "$1: expected exit code 1, but got $code"; exit 1; }
+  took=$(awk -F '[ms]' 'NR == 2 { printf "%d", 1000 * (60 * $1 + $2) }' spent)
+}
+
+# The sums are those of the reports that were found by comparing every fork with every other.
+expect_report() {
+  [ "$(cksum < out)" = "$1" ] || { echo "another report, ending: $(tail -n 1 out)"; exit 1; }
+}
+
+station 180 > short.layout
+timed_check short.layout
+expect_report '1353374516 109139024'
+short=$took
+
+station 500 > long.layout
+timed_check long.layout
+expect_report '4277086181 129891228'
+[ "$took" -le $((3 * short)) ] || { echo "overlap 500 took $took ms, and 180 took $short ms"; exit 1; }
