@@ -60,3 +60,55 @@ station 500 > long.layout
 timed_check long.layout
 expect_report '4277086181 129891228'
 [ "$took" -le $((3 * short)) ] || { echo "overlap 500 took $took ms, and 180 took $short ms"; exit 1; }
+
+# Prints some lines that run east through some blocks, each of which has ladders of crossovers. An
+# overlap takes in the next block, so a route and its onward route both have many forks.
+blocks() {
+  awk -v overlap="$1" -v lines="$2" -v blocks="$3" -v ladders="$4" '
+    function piece(line, name, rest) {
+      if (is_first[line]) print "signal S" name " at " at[line] " into " name
+      is_first[line] = 0
+      print rest
+      at[line] = name
+    }
+
+    BEGIN {
+      print "overlap " overlap
+      for (i = 0; i < lines; i++) { at[i] = "w" i; print "boundary w" i }
+      for (b = 0; b <= blocks; b++) {
+        for (i = 0; i < lines; i++) is_first[i] = 1
+        for (d = 0; b < blocks && d < ladders; d++) for (i = 0; i < lines - 1; i++) {
+          from = d % 2 ? lines - 1 - i : i
+          to = d % 2 ? from - 1 : from + 1
+          n = b "." d "." i
+          legs = " 1 reverse m" n " 1"
+          piece(from, "A" n, "points A" n " in A" n " toe " at[from] " normal A" n legs)
+          piece(to, "B" n, "points B" n " in B" n " toe B" n " normal " at[to] legs)
+        }
+
+        for (i = 0; i < lines; i++) {
+          piece(i, "T" b "." i, "track T" b "." i " from " at[i] " to T" b "." i " 500")
+        }
+      }
+
+      for (i = 0; i < lines; i++) print "exit " at[i]
+    }'
+}
+
+# Whatever the shape, the time goes by the size of the report. With no overlap there are no forks,
+# so that sets the rate. Finding the forks and their flanks makes these some two times slower.
+station 0 > none.layout
+timed_check none.layout
+words_per_ms=$(($(wc -w < out) / took))
+
+while read -r lines blocks ladders sum; do
+  blocks 200 "$lines" "$blocks" "$ladders" > blocks.layout
+  timed_check blocks.layout
+  expect_report "$sum"
+  allowed=$((8 * $(wc -w < out) / words_per_ms))
+  [ "$took" -le "$allowed" ] || { echo "$lines lines took $took ms, and not $allowed"; exit 1; }
+done << END
+2 3 7 101207845 7440357
+3 4 4 290857520 18207772
+6 3 2 1356433576 22939604
+END
