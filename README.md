@@ -183,5 +183,6 @@ It's checked on every run that a row leaves at least one fork to audit.
 
 A layout of 16,000 routes with its table takes under a second. Time and memory grow with what there
 is to report: 1,024 routes that all conflict, with an empty table, take about 20 seconds and 6 GB.
-The ways from a signal that a clamp stops are still followed, to judge the layout, so they take time
-and memory too.
+A station of 728 routes with an empty table takes about 3 seconds with an overlap of 180 m, and 5 with
+one of 500 m, whose report names more sections. The ways from a signal that a clamp stops are still
+followed, to judge the layout, so they take time and memory too.

@@ -1,5 +1,5 @@
 // Decides when two routes can't be set at the same time.
-import ./plans { Need, Plan }
+import ./plans { Plan }
 
 // Routes that need the same track conflict, except that a train's onward route may share its
 // overlap when their points agree.
@@ -25,39 +25,22 @@ spec fn points_agree(a: Plan, b: Plan) -> Bool {
   }
 }
 
-// Returns the sections that keep the two from being set together, in a's order.
-pub fn contested(a: Plan, b: Plan) -> List<Text> {
-  claim every section: Text { result.has(section) == conflict_at(a, b, section) }
+// Whether a section that both need keeps the two from being set together.
+pub fn is_contested(a: Plan, b: Plan, section: Text) -> Bool {
+  proved require a.track.has(section) and b.track.has(section)
+  claim result == conflict_at(a, b, section)
 
   // Two trains are never sent over the same section.
-  claim every section in a.track {
-    if a.route.has(section) and b.route.has(section) and b.track.has(section) {
-      result.has(section)
-    }
-  }
+  claim if a.route.has(section) and b.route.has(section) { result }
 
   // A train that overruns never meets one that isn't going on from the same signal.
-  claim if a.exit != b.entry and b.exit != a.entry {
-    every section in a.track {
-      if b.track.has(section) { result.has(section) }
-    }
-  }
+  claim if a.exit != b.entry and b.exit != a.entry { result }
 
-  a_lends = leads_on(a, b)
-  b_lends = leads_on(b, a)
-  a.track.keys().filter(section => {
-    is_lent = (a_lends and not a.route.has(section)) or (b_lends and not b.route.has(section))
-    b.track.has(section) and not is_lent
-  })
+  not lends(a, b, section) and not lends(b, a, section)
 }
 
-fn leads_on(first: Plan, onward: Plan) -> Bool {
-  first.exit == onward.entry
-    and not first.needs.any(one => onward.needs.any(other => are_opposed(one, other)))
-}
-
-fn are_opposed(one: Need, other: Need) -> Bool {
-  one.control is :lock(lock) and other.control == :lock(lock.opposite())
+fn lends(first: Plan, onward: Plan, section: Text) -> Bool {
+  first.exit == onward.entry and not first.route.has(section) and not first.opposes(onward)
 }
 
 // If one row has to bar another, that one has to bar it too.

@@ -3,7 +3,12 @@ import ./samples { plans_of, scissors, station }
 // The sections that two routes contest, for each fork of the first.
 fn between(text: Str, first: Str, second: Str) -> List<Text> {
   other = plans_of(text, second)[0]
-  plans_of(text, first).map(plan => contested(plan, other).join(" "))
+  plans_of(text, first).map(plan => {
+    plan.track.intersection(other.track)
+      .keys()
+      .filter(section => is_contested(plan, other, section))
+      .join(" ")
+  })
 }
 
 test "routes conflict where they run over the same sections" {

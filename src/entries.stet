@@ -1,13 +1,15 @@
 // Pairs the rows of a control table with the routes that were derived.
 import ./control_table { Row }
 import ./layout { Layout, Lock }
-import ./plans { Plan }
+import ./plans { Plan, share_a_route }
 import ./routes { Fork, Route }
 import ./safety
 
 // A row with the plans that it has to be safe for: one for each fork that its locks leave open.
 // A row can't lock the points at a fork both ways, so there's always one, and no audit is vacuous.
-pub data Entry { title: Text, row: Row, plans: List<Plan> } where not plans.is_empty()
+pub type Entry { pub readonly title: Text, pub readonly row: Row, pub readonly plans: List<Plan> }
+  where not plans.is_empty()
+  claim share_a_route(@plans)
 
 // Something in a row that doesn't fit the layout or the rest of the table, or that blocks the row.
 pub data Misfit { row: Text, line: Int, fault: Fault }

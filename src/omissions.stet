@@ -2,8 +2,9 @@
 import ./conflicts { conflict_at }
 import ./control_table { Control, Row }
 import ./entries { Entry }
+import ./footprints { Footprint }
 import ./layout { Layout }
-import ./plans { Need, Plan }
+import ./plans { Need, Plan, share_a_route }
 import ./walks { Part }
 
 // A section that the row's route contests with that of the row named `other`.
@@ -19,17 +20,30 @@ pub fn find(layout: Layout, entries: [Entry]) -> List<Omissions> {
   claim every at in 0..entries.size { is_exact(result[at], layout, entries, at) }
 
   users = users_by_section(entries)
-  List.filled_by(entries.size, at => omissions_of(layout, entries, at, users))
+  prints = entries.map(entry => Footprint.of(entry.plans))
+  List.filled_by(entries.size, at => omissions_of(layout, entries, at, users, prints))
 }
 
-fn omissions_of(layout: Layout, entries: [Entry], at: Int, users: Users) -> Omissions {
+spec fn are_footprints_of(prints: [Footprint], entries: [Entry]) -> Bool {
+  prints.size == entries.size
+    and every at in 0..entries.size { identical(prints[at].plans, entries[at].plans) }
+}
+
+fn omissions_of(
+  layout: Layout,
+  entries: [Entry],
+  at: Int,
+  users: Users,
+  prints: [Footprint],
+) -> Omissions {
   proved require 0 <= at < entries.size and lists_all(users, entries)
+  proved require are_footprints_of(prints, entries)
   claim is_exact(result, layout, entries, at)
 
-  near = neighbors(entries[at], users)
+  near = neighbors(prints[at], users)
   Omissions {
     unmet: unmet_needs(layout, entries[at]),
-    unbarred: unbarred_clashes(entries, at, near),
+    unbarred: unbarred_clashes(entries, prints, at, near),
   }
 }
 
@@ -109,8 +123,12 @@ spec fn fails_to_bar(entries: [Entry], at: Int, other: Int, clash: Clash) -> Boo
 }
 
 spec fn clashes(entry: Entry, other: Entry, clash: Clash) -> Bool {
-  any a in entry.plans {
-    any b in other.plans { is_clash_of(a, b, other.row.name, clash) }
+  any_clash(entry.plans, other.plans, other.row.name, clash)
+}
+
+spec fn any_clash(own: [Plan], other: [Plan], name: Text, clash: Clash) -> Bool {
+  any a in own {
+    any b in other { is_clash_of(a, b, name, clash) }
   }
 }
 
@@ -174,8 +192,8 @@ fn add_user(edit users: Users, at: Int, entry: Entry) {
   }
 }
 
-fn neighbors(entry: Entry, users: Users) -> List<Int> {
-  claim every plan in entry.plans {
+fn neighbors(print: Footprint, users: Users) -> List<Int> {
+  claim every plan in print.plans {
     every section in plan.track {
       every other: Int {
         if lists(users, section, other) { result.has(other) }
@@ -183,11 +201,11 @@ fn neighbors(entry: Entry, users: Users) -> List<Int> {
     }
   }
 
-  sections = entry.plans.flat_map(plan => plan.track.keys())
-  Set.of(sections.flat_map(section => users[section].keys())).keys().sorted()
+  Set.of(print.sections().flat_map(section => users[section].keys())).keys().sorted()
 }
 
-fn unbarred_clashes(entries: [Entry], at: Int, others: [Int]) -> Set<Clash> {
+fn unbarred_clashes(entries: [Entry], prints: [Footprint], at: Int, others: [Int]) -> Set<Clash> {
+  proved require are_footprints_of(prints, entries)
   claim every clash: Clash {
     result.has(clash) == any other in others { fails_to_bar(entries, at, other, clash) }
   }
@@ -199,25 +217,49 @@ fn unbarred_clashes(entries: [Entry], at: Int, others: [Int]) -> Set<Clash> {
     }
 
     if other != at and not entries[at].row.bars.has(entries[other].row.name) {
-      unbarred.extend(clashes_between(entries[at], entries[other]))
+      unbarred.extend(clashes_between(prints[at], prints[other], entries[other].row.name))
     }
   }
 
   unbarred
 }
 
-fn clashes_between(entry: Entry, other: Entry) -> List<Clash> {
-  claim every clash: Clash { result.has(clash) == clashes(entry, other, clash) }
+fn clashes_between(own: Footprint, other: Footprint, name: Text) -> List<Clash> {
+  proved require share_a_route(own.plans) and share_a_route(other.plans)
+  claim every clash: Clash {
+    result.has(clash) == any_clash(own.plans, other.plans, name, clash)
+  }
 
-  entry.plans.flat_map(a => other.plans.flat_map(b => clashes_of(a, b, other.row.name)))
+  contests = own.contests(other)
+  all = contests.map(each => Clash {
+    other: name,
+    section: each.section,
+    own_part: each.own.part,
+    other_part: each.other.part,
+  })
+
+  // A section is in the same part of each of a row's plans, so one clash stands for every pair.
+  prove every a in own.plans {
+    every b in other.plans {
+      every each in contests {
+        each.own.part == a.part_of(each.section) and each.other.part == b.part_of(each.section)
+      }
+    }
+  }
+
+  prove every clash: Clash {
+    if any_clash(own.plans, other.plans, name, clash) {
+      any each in contests {
+        each.section == clash.section
+          and each.own.part == clash.own_part
+          and each.other.part == clash.other_part
+      }
+    }
+  }
+
+  all
 }
 
-fn clashes_of(a: Plan, b: Plan, name: Text) -> List<Clash> {
-  claim every clash: Clash { result.has(clash) == is_clash_of(a, b, name, clash) }
-
-  conflicts.contested(a, b).map(section => clash_at(a, b, name, section))
-}
-
-fn clash_at(a: Plan, b: Plan, name: Text, section: Text) -> Clash {
+spec fn clash_at(a: Plan, b: Plan, name: Text, section: Text) -> Clash {
   Clash { other: name, section, own_part: a.part_of(section), other_part: b.part_of(section) }
 }

@@ -1,7 +1,7 @@
 // Turns a route into the list of things that its row has to demand.
 import ./control_table { Control }
 import ./flank { Protection }
-import ./layout { PieceId }
+import ./layout { Lock, PieceId }
 import ./routes { Fork, Route }
 import ./walks { Part, Place, Step }
 
@@ -13,12 +13,33 @@ pub type Reason =
 pub data Need { control: Control, place: Place, reason: Reason }
 
 // A route with one fork of its overlap.
-pub data Plan {
-  entry: Text,
-  exit: Text,
-  route: Set<Text>,  // The sections up to the exit.
-  track: Set<Text>,  // Those, and the overlap's.
-  needs: List<Need>,
+pub type Plan {
+  pub readonly entry: Text,
+  pub readonly exit: Text,
+  pub readonly route: Set<Text>,  // The sections up to the exit.
+  pub readonly track: Set<Text>,  // Those, and the overlap's.
+  pub readonly needs: List<Need>,
+  locks: Set<Lock>,
+}
+  claim are_locks_of(@locks, @needs)
+
+spec fn are_locks_of(locks: Set<Lock>, needs: [Need]) -> Bool {
+  opaque
+  every lock: Lock { locks.has(lock) == demands(needs, :lock(lock)) }
+}
+
+// Whether the two need any points or group set opposite ways.
+pub fn Plan.opposes(self, other: Plan) -> Bool {
+  claim result == any one in @needs {
+    any each in other.needs {
+      one.control is :lock(x)
+        and each.control is :lock(y)
+        and x.points == y.points
+        and x.position != y.position
+    }
+  }
+
+  @locks.any(lock => other.locks.has(lock.opposite()))
 }
 
 pub fn Plan.part_of(self, section: Text) -> Part {
@@ -27,19 +48,37 @@ pub fn Plan.part_of(self, section: Text) -> Part {
   if @route.has(section) { :route } else { :overlap }
 }
 
+pub spec fn share_a_route(all: [Plan]) -> Bool {
+  opaque
+  every one in all {
+    every other in all {
+      every section in one.route { other.route.has(section) }
+    }
+  }
+}
+
 pub fn plan(route: Route, fork: Fork) -> Plan {
   claim is_plan_for(result, route, fork)
 
   overlap = fork.overlap.steps
+  needs = path_needs(route.steps, :route, forks_at: Set())
+    + path_needs(overlap, :overlap, fork.overlap.forks_at)
+    + flank_needs(fork.flank)
+
   Plan {
     entry: route.entry,
     exit: route.exit,
     route: walks.sections(route.steps),
     track: walks.sections(route.steps).union(walks.sections(overlap)),
-    needs: path_needs(route.steps, :route, forks_at: Set())
-      + path_needs(overlap, :overlap, fork.overlap.forks_at)
-      + flank_needs(fork.flank),
+    locks: locks_of(needs),
+    needs,
   }
+}
+
+fn locks_of(needs: [Need]) -> Set<Lock> {
+  claim are_locks_of(result, needs)
+
+  Set.of(needs.filter_map(need => if need.control is :lock(lock) { copy lock } else { none }))
 }
 
 // The plan has just the track and the needs of the route and this fork.

@@ -96,7 +96,7 @@ blocks() {
 }
 
 # Whatever the shape, the time goes by the size of the report. With no overlap there are no forks,
-# so that sets the rate. Finding the forks and their flanks makes these some two times slower.
+# so that sets the rate. These are up to three times slower, as their forks have to be found.
 station 0 > none.layout
 timed_check none.layout
 words_per_ms=$(($(wc -w < out) / took))
