@@ -4,8 +4,8 @@ import server/scenarios { CommandResult, run_command, start_command, write_file 
 import ./model_table
 import ./railway
 import ./samples {
-  balloon, crossover, double_slip, junction, passing_loop, scissors, station, station_table,
-  two_sidings, two_ways,
+  balloon, crossover, double_slip, junction, passing_loop, run_off, scissors, station,
+  station_table, two_sidings, two_ways,
 }
 
 const faulty_table: Str = embed "../examples/faulty.table"
@@ -1044,6 +1044,20 @@ test "to hold its own entry signal or bar itself are a row's last mistakes" with
         Audited 2 routes.
         Routes that leave the layout (1) were audited only as far as its edge.
         FAILED: 0 omissions and 4 mistakes in the table.
+
+        """,
+    }
+  })
+}
+
+test "catch points with a run-off track leave a layout complete" with scenarios {
+  with_tool(() => {
+    rows = "route 1 from S1 to e\n  clear X B\n  lock P=normal\n"
+    expect check_of(run_off, rows) == CommandResult {
+      stdout: """
+        Audited 1 route.
+        Routes that leave the layout (1) were audited only as far as its edge.
+        CLEAN: the table has no omissions.
 
         """,
     }

@@ -197,3 +197,18 @@ pub const passing_loop = """
   signal S2 at h into Y
 
   """
+
+// Trailing catch points, whose reverse leg leads to a trap over R1 and R2.
+pub const run_off = """
+  overlap 100
+  boundary w
+  exit e
+  trap z
+  track A from w to a 300
+  points P in X toe b normal a 40 reverse c 40
+  track R1 from c to d 20
+  track R2 from d to z 20
+  track B from b to e 300
+  signal S1 at a into X
+
+  """
