@@ -421,14 +421,28 @@ pub fn Traffic.gaps(self, railway: Railway) -> Set<Text> {
     if not @routed.has(signal) { gaps.add("no route starts at {signal}") }
   }
 
+  run_offs = railway.points().flat_map(part => {
+    [1, 2].flat_map(number => railway.run_off(Port { part, number }))
+  })
+
   for port in railway.links.keys() + railway.ends.keys() {
-    is_leg = railway.parts[port.part].ports == 3 and port.number > 0
-    if not @visited.has(port) and not (is_leg and railway.ends.get(port) == "trap") {
+    if not @visited.has(port) and not run_offs.has(port) {
       gaps.add("no route or approach runs over all of {railway.section(port.part)}")
     }
   }
 
   gaps
+}
+
+// The ports that a runaway goes through from a leg of points, if plain track takes it to a trap.
+fn Railway.run_off(self, leg: Port) -> List<Port> {
+  var ports: List<Port> = [leg], way_out = leg
+  while @links.get(way_out) is some(next) and @parts[next.part].ports == 2 {
+    way_out = @pass([], next).way_out()
+    ports.extend([next, way_out])
+  }
+
+  if @ends.get(way_out) == "trap" { ports } else { [] }
 }
 
 // Whether a vehicle that starts at one of `starts` can run into the side of a run, when the points

@@ -169,12 +169,38 @@ spec fn comes_in(layout: Layout, end: Text, way: Walk) -> Bool {
 // There's one way over it in each direction, where points and crossings have two.
 spec fn is_plain_track(piece: Piece) -> Bool { piece.moves.size == 2 }
 
-// Every end of every piece does, apart from a leg of points that stops in a trap.
+// Every end of every piece does, unless it's in a run-off.
 spec fn needs_a_train(layout: Layout, entrance: Entrance) -> Bool {
-  layout.piece(entrance.piece) is some(piece) and any move in piece.moves {
-    is_leg = move.lock is not none and piece.moves.count(each => each.from == move.from) == 1
-    move.from == entrance.joint and not (is_leg and layout.ends.get(move.from) == :trap)
+  layout.piece(entrance.piece) is some(piece)
+    and any move in piece.moves { move.from == entrance.joint }
+    and not is_in_a_run_off(layout, entrance)
+}
+
+// It's a leg of points that leads to a trap over nothing but plain track, or it's on that track.
+spec fn is_in_a_run_off(layout: Layout, entrance: Entrance) -> Bool {
+  any joint, end in layout.ends { end is :trap and is_run_off_to(layout, joint, entrance) }
+}
+
+spec fn is_run_off_to(layout: Layout, trap: Text, entrance: Entrance) -> Bool {
+  opaque
+  layout.way_in(trap) is some(start) and any way: Walk {
+    walks.is_walk(
+      layout,
+      Start { entrance: start },
+      way,
+      (_, _, piece) => not is_plain_track(piece),
+    )
+      and way.stop is :arrived(leg)
+      and is_leg(layout, leg)
+      and (entrance == leg or walks.passes(way.steps, entrance))
   }
+}
+
+// There's just one way on from it, which is over points.
+spec fn is_leg(layout: Layout, entrance: Entrance) -> Bool {
+  layout.piece(entrance.piece) is some(piece)
+    and piece.moves.filter(move => move.from == entrance.joint) is [only]
+    and only.lock is not none
 }
 
 // A train from a signal or an end runs over this end of the piece, in one direction or the other.

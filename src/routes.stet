@@ -97,6 +97,15 @@ fn unreached_track(layout: Layout, reached: Set<Entrance>) -> List<Gap> {
     every entrance: Entrance { not needs_a_train(layout, entrance) or reached.has(entrance) }
   }
 
+  claim every gap in result {
+    any entrance: Entrance {
+      needs_a_train(layout, entrance)
+        and not reached.has(entrance)
+        and layout.piece(entrance.piece) is some(piece)
+        and gap == :unreached(piece.section)
+    }
+  }
+
   var gaps = List<Gap>()
   for id: PieceId, piece in layout.pieces {
     is_covered = piece.moves.all(move => {
