@@ -30,6 +30,8 @@ None.
 - A route or an overlap over both lines of one crossing counts as a loop, so the layout is incomplete
   until there's a signal between the two lines.
 - A crossover or a branch that no route uses makes a layout incomplete, even if it's worked by hand.
+- A run-off may pass a signal, but no crossing or other points. Track between a trap and a toe, a
+  crossing or another end is a gap if no train runs over it.
 - An overlap may be shorter than its length if it ends at a buffer or in a trap. A length may be 0.
 - A route that ends at a buffer, a boundary or an exit has no overlap.
 - An overlap needs flank protection just as its route does, and so do both sides of a crossing.

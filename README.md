@@ -62,8 +62,9 @@ no overlap length. It's audited, but reported as incomplete, if:
 - nothing can protect a flank
 - a route loops without meeting a signal, or a signal has no route
 - there's track that no train from a signal, a buffer or a boundary runs over. Each leg of points
-  and each line of a crossing counts, apart from a leg that stops in a trap. A way that needs a
-  group both ways can't be set, so no train runs over it
+  and each line of a crossing counts, apart from a run-off, which is a leg that leads to a trap over
+  nothing but plain track, together with that track. A way that needs a group both ways can't be
+  set, so no train runs over it
 
 **Clamped points** are taken to stay as their line says, and `check` lists them before its verdict.
 A way that needs the other position is no route, and is dropped from an overlap. Loops, signals with
@@ -139,8 +140,8 @@ Proved of the layout:
   - No overlap falls short, and no flank was found to be open.
   - A train from a buffer or a boundary gets to a signal over nothing but plain track.
   - If nothing were clamped, every signal would have a route and no way that loops, and trains could
-    run over all the track, apart from any leg that stops in a trap. With the clamps on, a signal may
-    have no route, and that isn't reported.
+    run over all the track, apart from any run-off. With the clamps on, a signal may have no route,
+    and that isn't reported.
 
 Proved of the table:
 - Every row that fits just one route is audited against it, including a route's second row. Any

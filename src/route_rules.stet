@@ -178,29 +178,28 @@ spec fn needs_a_train(layout: Layout, entrance: Entrance) -> Bool {
 
 // It's a leg of points that leads to a trap over nothing but plain track, or it's on that track.
 spec fn is_in_a_run_off(layout: Layout, entrance: Entrance) -> Bool {
-  any joint, end in layout.ends { end is :trap and is_run_off_to(layout, joint, entrance) }
-}
-
-spec fn is_run_off_to(layout: Layout, trap: Text, entrance: Entrance) -> Bool {
   opaque
-  layout.way_in(trap) is some(start) and any way: Walk {
-    walks.is_walk(
-      layout,
-      Start { entrance: start },
-      way,
-      (_, _, piece) => not is_plain_track(piece),
-    )
-      and way.stop is :arrived(leg)
-      and is_leg(layout, leg)
-      and (entrance == leg or walks.passes(way.steps, entrance))
+  any joint, end in layout.ends {
+    end is :trap and any way: Walk {
+      leads_back(layout, joint, way) and joins_a_leg(layout, way, entrance)
+    }
   }
 }
 
-// There's just one way on from it, which is over points.
-spec fn is_leg(layout: Layout, entrance: Entrance) -> Bool {
-  layout.piece(entrance.piece) is some(piece)
-    and piece.moves.filter(move => move.from == entrance.joint) is [only]
+// The way goes from the trap up to the first points or crossing.
+spec fn leads_back(layout: Layout, trap: Text, way: Walk) -> Bool {
+  opaque
+  layout.way_in(trap) is some(entrance)
+    and walks.is_walk(layout, Start { entrance }, way, (_, _, piece) => not is_plain_track(piece))
+}
+
+// The way comes to a leg of points, and the entrance is that leg or is on the way.
+spec fn joins_a_leg(layout: Layout, way: Walk, entrance: Entrance) -> Bool {
+  way.stop is :arrived(leg)
+    and layout.piece(leg.piece) is some(piece)
+    and piece.moves.filter(move => move.from == leg.joint) is [only]
     and only.lock is not none
+    and (entrance == leg or walks.passes(way.steps, entrance))
 }
 
 // A train from a signal or an end runs over this end of the piece, in one direction or the other.

@@ -2,7 +2,7 @@
 part route_rules
 
 import ./flank { Protection }
-import ./layout { Entrance, Layout, Lock, Move, Piece, PieceId, Signal, lock_words }
+import ./layout { Entrance, Layout, Lock, Piece, PieceId, Signal, lock_words }
 import ./overlaps { Overlap, Shortfall }
 import ./walks { Start, Step, Stop, Walk }
 
@@ -106,10 +106,20 @@ fn unreached_track(layout: Layout, reached: Set<Entrance>) -> List<Gap> {
     }
   }
 
+  spared = run_offs(layout)
   var gaps = List<Gap>()
   for id: PieceId, piece in layout.pieces {
+    invariant if gaps.is_empty() {
+      every entrance: Entrance {
+        if Int(entrance.piece) < Int(id) and needs_a_train(layout, entrance) {
+          reached.has(entrance)
+        }
+      }
+    }
+
     is_covered = piece.moves.all(move => {
-      reached.has(Entrance { joint: move.from, piece: id }) or leaves_run_off(layout, piece, move)
+      entrance = Entrance { joint: move.from, piece: id }
+      reached.has(entrance) or spared.has(entrance)
     })
 
     if not is_covered { gaps.push(:unreached(piece.section)) }
@@ -118,11 +128,44 @@ fn unreached_track(layout: Layout, reached: Set<Entrance>) -> List<Gap> {
   gaps
 }
 
-// Whether the move starts on a leg of points that stops in a trap. Catch points have such a leg,
-// which only a runaway ever takes.
-fn leaves_run_off(layout: Layout, piece: Piece, move: Move) -> Bool {
-  is_toe = piece.moves.count(each => each.from == move.from) > 1
-  move.lock is not none and not is_toe and layout.ends.get(move.from) == :trap
+// Catch points have a leg and often some track beyond it, which only a runaway ever takes.
+fn run_offs(layout: Layout) -> Set<Entrance> {
+  claim every entrance: Entrance { result.has(entrance) == is_in_a_run_off(layout, entrance) }
+
+  traps = layout.ends.keys().filter(joint => layout.ends[joint] is :trap)
+  ways = traps.flat_map(trap => ways_back(layout, trap))
+  prove every way: Walk {
+    ways.has(way)
+      == any joint, end in layout.ends { end is :trap and leads_back(layout, joint, way) }
+  }
+
+  var all = Set<Entrance>()
+  for done, way in ways {
+    invariant every entrance: Entrance {
+      all.has(entrance) == any each in ways[..done] { joins_a_leg(layout, each, entrance) }
+    }
+
+    all.add_all(run_off_along(layout, way))
+  }
+
+  all
+}
+
+// The plain track from a trap up to the first points or crossing, whatever signals it passes.
+fn ways_back(layout: Layout, trap: Text) -> List<Walk> {
+  claim every way: Walk { result.has(way) == leads_back(layout, trap, way) }
+
+  start = Start { entrance: layout.entrance_at(trap) }
+  walks.explore(layout, start, (_, _, piece) => not piece.is_plain())
+}
+
+// This is empty unless the way comes to a leg of points.
+fn run_off_along(layout: Layout, way: Walk) -> Set<Entrance> {
+  claim every entrance: Entrance { result.has(entrance) == joins_a_leg(layout, way, entrance) }
+
+  :arrived(leg) = way.stop else return Set()
+  is_leg = layout.moves(leg) is [only] and only.lock is not none
+  if is_leg { walks.entrances(way.steps).union(Set.of([leg])) } else { Set() }
 }
 
 // These take no notice of clamps, since loops, signals with no route and track that no train runs

@@ -1,6 +1,6 @@
 import ./layout
 import ./report
-import ./samples { balloon, crossover, junction, route_of, station, two_ways }
+import ./samples { balloon, crossover, junction, route_of, run_off, station, two_ways }
 
 fn survey_of(text: Str) -> Survey { survey(layout.parse(text)) }
 fn titles(text: Str) -> List<Text> { survey_of(text).routes.map(route => copy route.title) }
@@ -121,6 +121,31 @@ test "no train has to run over a leg that stops in a trap, but one has to run ov
 
   apart = "trap x\ntrap y\ntrap z\npoints Q in B toe x normal y 9 reverse z 9"
   expect survey_of(catch_points + apart).gaps.keys() == [:unreached("B")]
+}
+
+fn unreached(text: Str) -> List<Text> {
+  gaps = survey_of(text).gaps
+  gaps.filter_map(gap => if gap is :unreached(section) { copy section } else { none })
+}
+
+test "a run-off needs no train only if it goes from a leg to a trap over plain track" {
+  expect survey_of(run_off + each("", "clamped P normal")).gaps.is_empty()
+  expect unreached(run_off.replace("trap z", "exit z")) == ["X", "R1", "R2"]
+
+  // Beyond a crossing or a toe, plain track leads to the trap from no leg.
+  first = "track R1 from c to d 20"
+  crossing = "crossing R1 from c to d 20 and m to n 20\ntrap m\ntrap n"
+  trailing = "points Q in R1 toe d normal c 20 reverse n 20\ntrap n"
+  expect unreached(run_off.replace(first, each(crossing, trailing))) == ["X", "R1", "R2"]
+
+  facing = "points Q in R1 toe c normal d 20 reverse n 20\ntrap n"
+  expect unreached(run_off.replace(first, facing)) == ["X", "R1"]
+  expect unreached(run_off + "track T from m to n 9\ntrap m\ntrap n") == ["T"]
+}
+
+test "a signal doesn't end a run-off, but it still has to have a route" {
+  expect survey_of(run_off + "signal S2 at d into R1").gaps.is_empty()
+  expect survey_of(run_off + "signal S2 at d into R2").gaps.keys() == [:no_route("S2")]
 }
 
 test "a way that needs a group both ways is no route, and runs over no track" {

@@ -137,3 +137,12 @@ awk 'BEGIN {
 }' > rounds.layout
 "$PROGRAM" routes rounds.layout > out
 [ "$(sed -n 2p out)" = '    flank: SA SB' ] || { echo "wrong guards: $(sed -n 2p out)"; exit 1; }
+
+# Catch points have a run-off of 100,000 sections.
+awk 'BEGIN {
+  print "overlap 0\nboundary w\nexit e\ntrap j100000\nsignal S at w into X"
+  print "points P in X toe e normal w 9 reverse j0 9"
+  for (i = 0; i < 100000; i++) print "track T" i " from j" i " to j" i + 1 " 10"
+}' > run_off.layout
+"$PROGRAM" routes run_off.layout > out
+expect_last_line '1 route.'
