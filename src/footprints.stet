@@ -20,11 +20,7 @@ pub fn Footprint.of(plans: [Plan]) -> Footprint {
   claim identical(result.plans, plans)
 
   var uses = Uses()
-  for at in 0..plans.size {
-    invariant are_uses_of(uses, plans, at)
-
-    add_uses(edit uses, plans, at)
-  }
+  for at in 0..plans.size { add_uses(edit uses, plans, at) }
 
   Footprint { plans, uses }
 }

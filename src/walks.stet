@@ -62,6 +62,7 @@ pub fn explore(
       is_way(layout, start, each.steps, is_far_enough) and is_tracked(layout, start, each)
     }
 
+    // No walk is lost: each has been found, or begins with a trail that's waiting.
     invariant every walk: Walk {
       if is_walk(layout, start, walk, is_far_enough) {
         walks.has(walk) or is_under_way(walk, trails)
