@@ -162,16 +162,17 @@ Proved of the table:
   No row holds its own entry signal or bars itself. This is stated in src/safety.stet.
 
 Only tested:
-- Finding the flank guards and any flank that's open, and that nothing can then run into a route's
-  side. Of the section that's given for a guard, it's only proved that it's in the route or the
-  overlap, whichever the report names.
+- Finding the flank guards and any flank that's open, which includes passing over points that lead
+  head-on, and that nothing can then run into a route's side. Of the section that's given for a
+  guard, it's only proved that it's in the route or the overlap, whichever the report names.
 - That each gap or mistake that's reported is real, that a gap names the right track, and that no
   route or row is audited twice. So it's only tested that every complete layout has a table that's
   reported clean.
 - Reading the files, which includes joining the track, placing the signals, putting each end in its
   group and noting the clamps.
 - Finding the names in a table that are unknown or are an end's, and the locks that go against a clamp.
-- The text of the report, the other exit codes, and all of the `routes` command.
+- The text of the report and its order, the other exit codes, and all of the `routes` command.
+- That a failing check's time goes by the size of its report, however often the overlaps fork.
 
 Most of that is compared with a separate model, which drives vehicles over some 8,000 made-up layouts
 in every setting of the points. Nearly half of them have groups, and a quarter have clamps. It works
