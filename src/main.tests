@@ -1064,6 +1064,323 @@ test "catch points with a run-off track leave a layout complete" with scenarios 
   })
 }
 
+// The overlap of S1 to S2 forks at P, and each way has a route from S2.
+const forked_line = """
+  overlap 100
+  boundary w
+  exit e1
+  exit e2
+  track A from w to a 300
+  track B from a to b 300
+  points P in X toe b normal c 40 reverse d 40
+  track C from c to e1 300
+  track D from d to e2 300
+  signal S1 at a into B
+  signal S2 at b into X
+
+  """
+
+test "a row that doesn't choose a fork has to bar both onward routes" with scenarios {
+  rows = """
+    route 1 from S1 to S2
+      clear B X C
+    route 2 from S2 to e1
+      clear X C
+      lock P=normal
+      bar 3
+    route 3 from S2 to e2
+      clear X D
+      lock P=reverse
+      bar 2
+
+    """
+
+  with_tool(() => {
+    expect check_of(forked_line, rows) == CommandResult {
+      exit_code: 1,
+      stdout: """
+        Route 1, S1 to S2 (line 1)
+          missing lock P=normal   the overlap forks in X, and the row has to choose one way
+          missing lock P=reverse  the overlap forks in X, and the row has to choose one way
+          missing clear D         the overlap runs over D
+          missing bar 2           both need X (in this route's overlap)
+          missing bar 3           both need X (in this route's overlap)
+
+        Route 2, S2 to e1 (line 3)
+          missing bar 1  both need X (in that route's overlap)
+
+        Route 3, S2 to e2 (line 7)
+          missing bar 1  both need X (in that route's overlap)
+
+        Audited 3 routes.
+        Routes that leave the layout (2) were audited only as far as its edge.
+        FAILED: 7 omissions and 0 mistakes in the table.
+
+        """,
+    }
+  })
+}
+
+test "a signal's own overlap length is used, and the route after the onward one is barred"
+    with scenarios {
+  text = """
+    overlap 250
+    boundary w
+    buffer z
+    track A from w to a 100
+    track B from a to b 100
+    track C from b to c 100
+    track D from c to z 20
+    signal S1 at w into A
+    signal S2 at a into B overlap 150
+    signal S3 at b into C
+    signal S4 at z into D
+
+    """
+
+  rows = """
+    route 1 from S1 to S2
+      clear A B C
+    route 2 from S2 to S3
+      clear B C
+      bar 4
+    route 3 from S3 to z
+      clear C D
+      bar 1 4
+    route 4 from S4 to w
+      clear D C B A
+      bar 1 2 3
+
+    """
+
+  with_tool(() => {
+    expect check_of(text, rows) == CommandResult {
+      exit_code: 1,
+      stdout: """
+        Route 1, S1 to S2 (line 1)
+          missing bar 3  both need C (in this route's overlap)
+          missing bar 4  both need A, and B C (in this route's overlap)
+
+        Route 2, S2 to S3 (line 3)
+          missing clear D  the overlap runs over D
+
+        Audited 4 routes.
+        Routes that leave the layout (1) were audited only as far as its edge.
+        FAILED: 3 omissions and 0 mistakes in the table.
+
+        """,
+    }
+  })
+}
+
+test "a group tells two routes apart, and is given once in a via that fits none" with scenarios {
+  rows = """
+    route N from S1 to S2 via 7=normal
+      clear A B D E
+      lock 7=normal
+    route R from S1 to S2 via 7=reverse
+      clear A C D E
+      lock 7=reverse
+      bar N
+    route E from S2 to e
+      clear E
+    route X from S1 to S2
+    route Y from S2 to e via 7=normal 7=normal
+
+    """
+
+  with_tool(() => {
+    expect check_of(two_ways + "coupled 7 P1 P2\n", rows) == CommandResult {
+      exit_code: 1,
+      stdout: """
+        The table has mistakes
+          row X (line 10): it needs a via that picks one of S1 to S2 via 7=normal; S1 to S2 via 7=reverse
+          row Y (line 11): no route goes from S2 to e via 7=normal
+
+        Route N, S1 to S2 via 7=normal (line 1)
+          missing bar R  both need A D, and E (in both overlaps)
+
+        Audited 3 routes.
+        Routes that leave the layout (1) were audited only as far as its edge.
+        FAILED: 1 omission and 2 mistakes in the table.
+
+        """,
+    }
+  })
+}
+
+test "points with both legs toward a route give way to the signal beyond them" with scenarios {
+  text = """
+    overlap 0
+    boundary w
+    buffer y
+    exit e
+    track A from w to a 300
+    points P1 in X1 toe b normal a 40 reverse m 45
+    points P2 in X2 toe c normal b 40 reverse n 45
+    track B from c to e 300
+    track Y from y to k 200
+    points P3 in Z toe k normal m 20 reverse n 20
+    signal S1 at a into X1
+    signal S2 at k into Z
+
+    """
+
+  rows = """
+    route 1 from S1 to e
+      clear X1 X2 B
+      lock P1=normal P2=normal P3=reverse
+      bar 2 3
+    route 2 from S2 to e via P3=normal
+      clear Z X1 X2 B
+      lock P3=normal P1=reverse P2=normal
+      hold S1
+      bar 1 3
+    route 3 from S2 to e via P3=reverse
+      clear Z X2 B
+      lock P3=reverse P2=reverse
+      bar 1 2
+
+    """
+
+  with_tool(() => {
+    expect check_of(text, rows) == CommandResult {
+      exit_code: 1,
+      stdout: """
+        Route 1, S1 to e (line 1)
+          missing hold S2  protects the flank of the route at X2
+
+        Route 3, S2 to e via P3=reverse (line 10)
+          missing lock P1=normal  protects the flank of the route at Z
+          missing hold S1         protects the flank of the route at X2
+
+        Audited 3 routes.
+        Routes that leave the layout (3) were audited only as far as its edge.
+        FAILED: 3 omissions and 0 mistakes in the table.
+
+        """,
+    }
+  })
+}
+
+test "a siding with no signal leaves a flank open, and each gap is listed in its turn"
+    with scenarios {
+  text = """
+    overlap 100
+    boundary w
+    buffer y
+    exit e
+    track A from w to a 300
+    points P in X toe b normal a 40 reverse c 40
+    track Y from y to c 100
+    track B from b to d 300
+    track C from d to e 60
+    signal S1 at a into X
+    signal S2 at d into C
+
+    """
+
+  with_tool(() => {
+    expect routes_of(text) == CommandResult {
+      exit_code: 2,
+      stdout: """
+        The layout is incomplete
+          the overlap of S1 to S2 needs 40 m of track beyond e
+          nothing can stop a vehicle from y running into the side of S1 to S2 at X
+          a train from y gets to X without meeting a signal
+          no route or approach runs over all of X
+
+        Route S1 to S2: X B with P=normal
+          overlap: C
+            flank: (open to y)
+
+        Route S2 to e: C
+
+        2 routes.
+
+        """,
+    }
+  })
+}
+
+test "a clamp doesn't hide a loop with no signal in it" with scenarios {
+  text = """
+    overlap 100
+    boundary w
+    track A from w to a 300
+    points P in X toe a normal b 40 reverse c 40
+    track L from b to d 300
+    track M from d to c 300
+    signal S1 at a into X
+    clamped P normal
+
+    """
+
+  with_tool(() => {
+    expect routes_of(text) == CommandResult {
+      exit_code: 2,
+      stdout: """
+        The layout is incomplete
+          a train from S1 comes back to X without meeting a signal
+          no route starts at S1
+
+        0 routes.
+
+        """,
+    }
+  })
+}
+
+test "a leg that leads to traps over more points is no run-off" with scenarios {
+  text = """
+    overlap 100
+    boundary w
+    exit e
+    trap z1
+    trap z2
+    track A from w to a 300
+    points P in X toe b normal a 40 reverse c 40
+    points Q in R toe c normal d 20 reverse z2 20
+    track T from d to z1 20
+    track B from b to e 300
+    signal S1 at a into X
+
+    """
+
+  with_tool(() => {
+    expect routes_of(text) == CommandResult {
+      exit_code: 2,
+      stdout: """
+        The layout is incomplete
+          no route or approach runs over all of X
+          no route or approach runs over all of R
+
+        Route S1 to e: X B with P=normal
+
+        1 route.
+
+        """,
+    }
+  })
+}
+
+test "a row that locks points both ways gets no verdict" with scenarios {
+  rows = """
+    route 2 from S2 to e1
+      clear X C
+      lock P=normal
+      lock P=reverse
+
+    """
+
+  with_tool(() => {
+    expect check_of(forked_line, rows) == CommandResult {
+      exit_code: 2,
+      stderr: "interlock: a.table:4: points P are locked both ways\n",
+    }
+  })
+}
+
 // Checks a made-up layout and a damaged table, with their lines and rows in any order, and returns
 // the exit code.
 fn check_against_model(model: railway.Railway, edit rng: random.Rng) -> Int {
