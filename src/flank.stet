@@ -6,24 +6,10 @@ import ./walks { Part, Place, Step }
 pub type Guard =
   | signal(Text)        // Held at danger.
   | points(Lock)        // Set to lead away from the path.
-  | nothing(end: Text)  // A vehicle can get from this end to the path, however things are set.
+  | nothing(end: Text)  // From this end, a vehicle meets no signal, and no points that protect.
 
 // A guard, and the place whose side it protects.
 pub data Protection { guard: Guard, place: Place }
-
-// A guard and the piece where it stands, which tells two ends of a group apart.
-data Post { guard: Guard, piece: PieceId }
-
-type Search {
-  on_path: Set<PieceId>,
-  head: Entrance?,
-  path_locks: Set<Lock>,
-  given_up: Set<Text>,  // Groups that flank protection would need both ways.
-  found: Map<Post, Place> = Map(),
-  legs_met: Set<(PieceId, Position)> = Set(),  // The legs of points that lead to the path.
-  useless: Set<PieceId> = Set(),               // Points that protect nothing.
-  dead_ends: Set<Entrance> = Set(),            // From these, no vehicle gets to the head.
-}
 
 // A guard is put down to the place where a vehicle from it would first hit the path. If points in
 // between could lead it to several, that's the furthest along.
@@ -32,14 +18,21 @@ pub fn protections(layout: Layout, route: [Step], overlap: [Step]) -> List<Prote
   claim can_be_set(result, route, overlap)
   claim obey_clamps(result, layout)
 
-  // What lies beyond the ends of one group may need another both ways, so this can take many
-  // rounds.
-  var given_up = Set<Text>()
+  var facts = Facts {
+    layout,
+    path_pieces: walks.pieces(route).union(walks.pieces(overlap)),
+    path_locks: walks.locks(route).union(walks.locks(overlap)),
+    head: head_of(layout, if overlap.is_empty() { route } else { overlap }),
+  }
+
+  // A group that the guards would need both ways is given up, and the search starts again. What
+  // lies beyond its ends may need another both ways, so this can take many rounds.
+  var dead_ends = DeadEnds()
   loop {
-    found = nearest_guards(layout, route, overlap, given_up)
+    found = nearest_guards(facts, route, overlap, edit dead_ends)
     opposed = needed_both_ways(found)
     if opposed.is_empty() { return found }
-    given_up.extend(opposed)
+    facts.given_up.extend(opposed)
   }
 }
 
@@ -88,42 +81,13 @@ fn needed_both_ways(all: [Protection]) -> List<Text> {
   locks.filter_map(lock => if locks.has(lock.opposite()) { copy lock.points } else { none })
 }
 
-fn nearest_guards(
-  layout: Layout,
-  route: [Step],
-  overlap: [Step],
-  given_up: Set<Text>,
-) -> List<Protection> {
-  claim are_on_path(result, route, overlap)
-  claim agree_with_path(result, route, overlap)
-  claim obey_clamps(result, layout)
-
-  var search = Search {
-    on_path: walks.pieces(route).union(walks.pieces(overlap)),
-    head: head_of(layout, if overlap.is_empty() { route } else { overlap }),
-    path_locks: walks.locks(route).union(walks.locks(overlap)),
-    given_up,
-  }
-
-  spec path_locks = search.path_locks
-  prove every lock: Lock {
-    path_locks.has(lock.opposite())
-      == (walks.runs_against(route, lock) or walks.runs_against(overlap, lock))
-  }
-
-  for step in route { search.protect(layout, step, :route) }
-
-  for step in overlap {
-    invariant identical(search.path_locks, path_locks) and search.can_set_guards(layout)
-    invariant every _, place in search.found { is_on_path(place, route, overlap) }
-
-    search.protect(layout, step, :overlap)
-  }
-
-  search.found.filter_map((post, place) => {
-    if post.guard is :points(_) and search.useless.has(post.piece) { return none }
-    Protection { guard: post.guard, place }
-  })
+// What's settled before a round of the search begins.
+type Facts {
+  layout: read Layout,
+  path_pieces: Set<PieceId>,
+  path_locks: Set<Lock>,
+  head: Entrance?,
+  given_up: Set<Text> = Set(),  // Groups that an earlier round's guards needed both ways.
 }
 
 // Where a vehicle would run head-on into the steps, or none if the track ends or a signal faces it.
@@ -133,19 +97,71 @@ fn head_of(layout: Layout, steps: [Step]) -> Entrance? {
   if layout.signals.has(head) or layout.ends.has(head.joint) { none } else { head }
 }
 
-fn Search.protect(edit self, layout: Layout, step: Step, part: Part) {
-  claim adds_only(@found, old @found, Place { section: step.section, part })
-  claim if (old self).can_set_guards(layout) { @can_set_guards(layout) }
-  claim identical(@path_locks, old @path_locks)
+// The path or a clamp keeps the points in this position.
+fn Facts.is_fixed(self, lock: Lock) -> Bool { @path_locks.has(lock) or @layout.is_clamped(lock) }
 
-  place = Place { section: step.section, part }
-  for side in side_entrances(layout, step) { @trace_back(layout, side, place) }
+// What a round of the search has found so far.
+type Findings {
+  guards: Map<Post, Place> = Map(),
+  legs_met: Set<Leg> = Set(),     // These lead to the path's side.
+  useless: Set<PieceId> = Set(),  // Points that have a weakness.
 }
 
-spec fn Search.can_set_guards(self, layout: Layout) -> Bool {
-  every post, _ in @found {
+// A guard and the piece where it stands, which tells two ends of a group apart.
+data Post { guard: Guard, piece: PieceId }
+
+data Leg { points: PieceId, position: Position }
+
+// One round. It follows the path in order, so that each guard ends up with its furthest place.
+fn nearest_guards(
+  facts: Facts,
+  route: [Step],
+  overlap: [Step],
+  edit dead_ends: DeadEnds,
+) -> List<Protection> {
+  proved require every lock: Lock {
+    facts.path_locks.has(lock) == (walks.sets(route, lock) or walks.sets(overlap, lock))
+  }
+
+  claim are_on_path(result, route, overlap)
+  claim agree_with_path(result, route, overlap)
+  claim obey_clamps(result, facts.layout)
+
+  prove every lock: Lock {
+    facts.path_locks.has(lock.opposite())
+      == (walks.runs_against(route, lock) or walks.runs_against(overlap, lock))
+  }
+
+  var found = Findings {}
+  for step in route { found.protect(facts, step, :route, edit dead_ends) }
+
+  for step in overlap {
+    invariant found.can_set_guards(facts)
+    invariant every _, place in found.guards { is_on_path(place, route, overlap) }
+
+    found.protect(facts, step, :overlap, edit dead_ends)
+  }
+
+  // Points are judged one leg at a time, so they can pass for a guard until the search comes to
+  // them by their other leg. It has then gone on past their toe, and what it found replaces them.
+  found.guards.filter_map((post, place) => {
+    if post.guard is :points(_) and found.useless.has(post.piece) { return none }
+    Protection { guard: post.guard, place }
+  })
+}
+
+fn Findings.protect(edit self, facts: Facts, step: Step, part: Part, edit dead_ends: DeadEnds) {
+  claim adds_only(@guards, old @guards, Place { section: step.section, part })
+  claim if (old self).can_set_guards(facts) { @can_set_guards(facts) }
+
+  place = Place { section: step.section, part }
+  for side in side_entrances(facts.layout, step) { @trace_back(facts, side, place, edit dead_ends) }
+}
+
+spec fn Findings.can_set_guards(self, facts: Facts) -> Bool {
+  every post, _ in @guards {
     not (post.guard is :points(lock)
-      and (@path_locks.has(lock.opposite()) or walks.is_clamped_against(layout, lock)))
+      and (facts.path_locks.has(lock.opposite()) or walks.is_clamped_against(facts.layout, lock)))
   }
 }
 
@@ -164,28 +180,40 @@ fn side_entrances(layout: Layout, step: Step) -> List<Entrance> {
 // Ways only merge at points, which one call passes at most once, so it can't go round in circles.
 // A later call may pass points that protect nothing again, which moves what's beyond them to the
 // later place.
-fn Search.trace_back(edit self, layout: Layout, side: Entrance, place: Place) {
-  claim adds_only(@found, old @found, place)
-  claim if (old self).can_set_guards(layout) { @can_set_guards(layout) }
-  claim identical(@path_locks, old @path_locks)
+fn Findings.trace_back(
+  edit self,
+  facts: Facts,
+  side: Entrance,
+  place: Place,
+  edit dead_ends: DeadEnds,
+) {
+  claim adds_only(@guards, old @guards, place)
+  claim if (old self).can_set_guards(facts) { @can_set_guards(facts) }
 
+  layout = facts.layout
   var threats: List<Entrance> = [side], passed = Set<PieceId>()
   while threats.pop() is some(threat) {
     if layout.signals.get(threat) is some(signal) {
-      @add(:signal(signal.name), threat.piece, place)
+      @add_guard(:signal(signal.name), threat.piece, place)
       continue
     }
 
     match layout.beyond(threat.piece, threat.joint) {
       :end(:trap | :exit) => {}
-      :end(:buffer | :boundary) => @add(:nothing(threat.joint), threat.piece, place)
-      :track(back) if @on_path.has(back.piece) => {}  // That piece has its own protection.
+      :end(:buffer | :boundary) => @add_guard(:nothing(threat.joint), threat.piece, place)
+      :track(back) if facts.path_pieces.has(back.piece) => {}  // It has its own protection.
       :track(back) => {
         moves = layout.moves(back)
         if moves is [only] and only.lock is some(toward) {
-          if @try_to_divert(layout, back.piece, toward, place) or not passed.add(back.piece) {
+          @legs_met.add(Leg { points: back.piece, position: toward.position })
+          if find_weakness(facts, back.piece, toward, @legs_met, edit dead_ends) is none {
+            @add_guard(:points(toward.opposite()), back.piece, place)
             continue
           }
+
+          // The protection has to come from beyond their toe.
+          @useless.add(back.piece)
+          if not passed.add(back.piece) { continue }
         }
 
         for move in reverse moves { threats.push(Entrance { joint: move.to, piece: back.piece }) }
@@ -194,41 +222,48 @@ fn Search.trace_back(edit self, layout: Layout, side: Entrance, place: Place) {
   }
 }
 
-// Sets points away from the leg that leads to the path, or returns false if they protect nothing.
-// The protection then has to come from beyond their toe.
-fn Search.try_to_divert(
-  edit self,
-  layout: Layout,
-  piece: PieceId,
+fn Findings.add_guard(edit self, take guard: Guard, piece: PieceId, place: Place) {
+  @guards[Post { guard, piece }] = place
+}
+
+// Every reason why points protect nothing, when one of their legs leads to the path's side.
+type Weakness =
+  | fixed_toward  // The path or a clamp sets them for that leg.
+  | given_up      // Flank protection would need their group both ways.
+  | both_legs     // The other leg leads to the path's side too, as in a scissors crossover.
+  | head_on       // The other leg can take a vehicle head-on into the path.
+
+// Returns none if the points protect the path when they're set away from the leg `toward`.
+fn find_weakness(
+  facts: Facts,
+  points: PieceId,
   toward: Lock,
-  place: Place,
-) -> Bool {
-  @legs_met.add((piece, toward.position))
-  if not @can_divert(layout, piece, toward) {
-    @useless.add(piece)
-    return false
-  }
+  legs_met: Set<Leg>,
+  edit dead_ends: DeadEnds,
+) -> Weakness? {
+  if facts.is_fixed(toward) { return :fixed_toward }
+  if facts.given_up.has(toward.points) { return :given_up }
 
-  @add(:points(toward.opposite()), piece, place)
-  true
-}
-
-fn Search.can_divert(edit self, layout: Layout, piece: PieceId, toward: Lock) -> Bool {
-  if @is_fixed(layout, toward) or @given_up.has(toward.points) { return false }
-
-  // It's no use if the other leg leads to the path too, either to its side, as in a scissors
-  // crossover, or head-on. But if they're fixed for that leg, no vehicle takes this one, so the
-  // search only goes on from there.
+  // No vehicle takes this leg, and no row has a say in where it goes instead. If the other leg
+  // leads to the path's side, the search comes to them by that one too, as `fixed_toward`.
   away = toward.opposite()
-  @is_fixed(layout, away)
-    or not (@legs_met.has((piece, away.position)) or @leads_head_on(layout, piece, away))
+  if facts.is_fixed(away) { return none }
+
+  if legs_met.has(Leg { points, position: away.position }) { return :both_legs }
+  if leads_head_on(facts, points, away, edit dead_ends) { return :head_on }
+  none
 }
+
+// Entrances from which no vehicle gets to the path's head. This is only a cache, which saves
+// following the same track again. Guards have no bearing on it, so it holds for every round.
+type DeadEnds = Set<Entrance>
 
 // Whether a vehicle that takes this leg of the points can run head-on into the path before it meets
-// a signal. Only the path and the clamps steer it, so the answer doesn't depend on other guards.
-fn Search.leads_head_on(edit self, layout: Layout, points: PieceId, leg: Lock) -> Bool {
-  if @head is none { return false }
+// a signal. Only the path and the clamps steer it.
+fn leads_head_on(facts: Facts, points: PieceId, leg: Lock, edit dead_ends: DeadEnds) -> Bool {
+  if facts.head is none { return false }
 
+  layout = facts.layout
   piece = layout.pieces[points]
   first = piece.moves.first_where(move => move.lock == leg and piece.is_toe(move.from))
     else panic("points have a leg for each position")
@@ -236,26 +271,17 @@ fn Search.leads_head_on(edit self, layout: Layout, points: PieceId, leg: Lock) -
   var ahead: List<Beyond> = [layout.beyond(points, first.to)], seen = Set<Entrance>()
   while ahead.pop() is some(beyond) {
     :track(next) = beyond else continue
-    if next == @head { return true }
-    if layout.signals.has(next) or @on_path.has(next.piece) { continue }
-    if @dead_ends.has(next) or not seen.add(next) { continue }
+    if next == facts.head { return true }
+    if layout.signals.has(next) or facts.path_pieces.has(next.piece) { continue }
+    if dead_ends.has(next) or not seen.add(next) { continue }
 
     moves = layout.moves(next)
     for move in moves {
-      is_shut = moves.size > 1 and move.lock is some(lock) and @is_fixed(layout, lock.opposite())
+      is_shut = moves.size > 1 and move.lock is some(lock) and facts.is_fixed(lock.opposite())
       if not is_shut { ahead.push(layout.beyond(next.piece, move.to)) }
     }
   }
 
-  @dead_ends.add_all(seen)
+  dead_ends.add_all(seen)
   false
-}
-
-// The path or a clamp keeps the points in this position.
-fn Search.is_fixed(self, layout: Layout, lock: Lock) -> Bool {
-  @path_locks.has(lock) or layout.is_clamped(lock)
-}
-
-fn Search.add(edit self, take guard: Guard, piece: PieceId, place: Place) {
-  @found[Post { guard, piece }] = place
 }
