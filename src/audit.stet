@@ -4,7 +4,9 @@ import ./entries { Entry, Misfit, is_pairing_of }
 import ./layout { Layout }
 import ./omissions { Omissions }
 import ./plans
-import ./routes { Gap, Route, Survey }
+import ./gaps { Gap }
+import ./routes { Route }
+import ./surveys { Survey }
 import ./safety
 
 pub data Audit {

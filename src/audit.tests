@@ -1,9 +1,10 @@
 import ./control_table
 import ./samples { crossover, station, station_table }
+import ./surveys
 
 fn audit_of(layout_text: Str, table_text: Str) -> Audit {
   track = layout.parse(layout_text)
-  run(track, routes.survey(track), control_table.parse(table_text))
+  run(track, surveys.survey(track), control_table.parse(table_text))
 }
 
 test "the station's table, which was worked out by hand, is clean" {

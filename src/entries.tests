@@ -1,8 +1,9 @@
 import ./samples { junction, station, two_ways }
+import ./surveys
 
 fn pairing_of(layout_text: Str, table_text: Str) -> Pairing {
   track = layout.parse(layout_text)
-  pair(track, routes.survey(track).routes, control_table.parse(table_text))
+  pair(track, surveys.survey(track).routes, control_table.parse(table_text))
 }
 
 fn row_names(pairing: Pairing) -> List<Text> { pairing.entries.map(entry => copy entry.row.name) }

@@ -1,6 +1,6 @@
 import ./layout
 import ./railway
-import ./routes
+import ./surveys
 
 // The slow way, which compares each plan with each of the others.
 fn pair_by_pair(own: [Plan], other: [Plan]) -> List<Text> {
@@ -23,7 +23,7 @@ test "the sections come in the order in which comparing every pair of forks woul
     if model.signals.is_empty() { continue }
     for _, edit overlap in model.signals { overlap *= 3 }  // Longer overlaps fork more.
 
-    all = routes.survey(layout.parse(model.text())).routes
+    all = surveys.survey(layout.parse(model.text())).routes
       .map(route => route.forks.map(fork => plans.plan(route, fork)))
     for own in all {
       for other in all {

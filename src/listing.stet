@@ -2,7 +2,8 @@
 import ./flank { Guard }
 import ./layout { lock_words }
 import ./report
-import ./routes { Route, Survey }
+import ./routes { Route }
+import ./surveys { Survey }
 import ./walks { Step }
 
 pub fn route_list(survey: Survey) -> Text {

@@ -3,10 +3,11 @@ import cli
 import io
 import ./audit { Verdict }
 import ./control_table { Row }
+import ./gaps
 import ./layout { Layout }
 import ./listing
 import ./report
-import ./routes
+import ./surveys
 import ./safety
 import ./source { Rejected }
 
@@ -46,13 +47,13 @@ fn check_table(layout_file: cli.File, table_file: cli.File) -> Outcome {
 
 fn check(track: Layout, rows: [Row]) -> Outcome {
   // A script that only reads the exit code can rely on it.
-  claim if result.exit.code == 0 and routes.survey(track) returns found {
-    routes.is_complete(track, found.routes) and safety.keeps_trains_safe(track, rows, found.routes)
+  claim if result.exit.code == 0 and surveys.survey(track) returns found {
+    gaps.is_complete(track, found.routes) and safety.keeps_trains_safe(track, rows, found.routes)
   }
 
   claim if result.exit.code == 0 { safety.none_blocks_itself(rows) }
 
-  survey = routes.survey(track)
+  survey = surveys.survey(track)
   found = audit.run(track, survey, rows)
   Outcome {
     output: report.audit_text(track, found, survey.routes),
@@ -67,7 +68,7 @@ table exit_for(verdict: Verdict) -> Exit {
 }
 
 fn list_routes(layout_file: cli.File) -> Outcome {
-  survey = routes.survey(load(layout_file, layout.parse))
+  survey = surveys.survey(load(layout_file, layout.parse))
   exit: Exit = if survey.gaps.is_empty() { :clean } else { :bad_input }
   Outcome { output: listing.route_list(survey), exit }
 }

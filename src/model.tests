@@ -6,7 +6,7 @@ import ./layout
 import ./model_table { Row }
 import ./railway { Flank, Pass, Port, Railway, Run, Spot, all_batches, plain_batches }
 import ./report
-import ./routes { Fork, Route, Survey }
+import ./surveys { Survey }
 import ./walks { Step }
 
 // A fork of a derived route, in the model's terms.
@@ -47,7 +47,7 @@ fn held_signals(guards: [Guard]) -> List<Text> {
 fn for_each_railway(batch: Int, check: fn(Railway, Survey)) {
   for seed in 250 * batch..250 * (batch + 1) {
     model = railway.made_up(seed)
-    if not model.signals.is_empty() { check(model, routes.survey(layout.parse(model.text()))) }
+    if not model.signals.is_empty() { check(model, surveys.survey(layout.parse(model.text()))) }
   }
 }
 

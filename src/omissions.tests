@@ -1,12 +1,12 @@
 import ./control_table
 import ./layout
-import ./routes
+import ./surveys
 import ./samples { station }
 
 // What the first route of the station lacks, which is the one from S1 to S3.
 fn first_route_lacks(table_text: Str) -> Omissions {
   track = layout.parse(station)
-  pairing = entries.pair(track, routes.survey(track).routes, control_table.parse(table_text))
+  pairing = entries.pair(track, surveys.survey(track).routes, control_table.parse(table_text))
   find(track, pairing.entries)[0]
 }
 

@@ -5,7 +5,8 @@ import ./entries { Entry, Fault, Misfit }
 import ./layout { Layout, Lock, lock_words }
 import ./omissions { Clash, Omissions }
 import ./plans { Need }
-import ./routes { Gap, Route }
+import ./gaps { Gap }
+import ./routes { Route }
 import ./walks { Part }
 
 pub fn audit_text(layout: Layout, audit: Audit, all_routes: [Route]) -> Text {

@@ -1,6 +1,7 @@
 import ./layout
 import ./report
 import ./samples { balloon, crossover, junction, route_of, run_off, station, two_ways }
+import ./surveys { Survey, survey }
 
 fn survey_of(text: Str) -> Survey { survey(layout.parse(text)) }
 fn titles(text: Str) -> List<Text> { survey_of(text).routes.map(route => copy route.title) }

@@ -3,9 +3,10 @@ import ./layout
 import ./plans { Plan }
 import ./routes { Route }
 import ./source { Rejected }
+import ./surveys
 
 pub fn route_of(text: Str, title: Str) -> Route {
-  all = routes.survey(layout.parse(text)).routes
+  all = surveys.survey(layout.parse(text)).routes
   all.first_where(each => each.title == title) else panic("no such route")
 }
 
