@@ -287,7 +287,7 @@ type Names {
 fn Names.of(layout: Layout, rows: [Row]) -> Names {
   Names {
     sections: Set.of(layout.pieces.map(piece => copy piece.section)),
-    points: Set.of(layout.pieces.filter_map(piece => copy piece.moves[0].lock?.points)),
+    points: Set.of(layout.pieces.filter_map(piece => piece.points_name())),
     groups: Set.of(layout.groups.values()),
     signals: Set.of(layout.signals.map((_, signal) => copy signal.name)),
     rows: Set.of(rows.map(row => copy row.name)),
@@ -302,7 +302,7 @@ fn Names.faults_in(self, layout: Layout, row: Row) -> List<Fault> {
 }
 
 fn Names.lock_fault(self, layout: Layout, lock: Lock) -> Fault? {
-  if layout.is_clamped(lock.opposite()) { return :locks_against(lock.opposite()) }
+  if layout.clamp_forbids(lock) { return :locks_against(lock.opposite()) }
   if @points.has(lock.points) { return none }
   group = layout.groups.get(lock.points) else return :unknown(:points, lock.points)
   :locks_an_end(lock.points, group)

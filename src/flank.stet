@@ -203,8 +203,7 @@ fn Findings.trace_back(
       :end(:buffer | :boundary) => @add_guard(:nothing(threat.joint), threat.piece, place)
       :track(back) if facts.path_pieces.has(back.piece) => {}  // It has its own protection.
       :track(back) => {
-        moves = layout.moves(back)
-        if moves is [only] and only.lock is some(toward) {
+        if layout.pieces[back.piece].leg_at(back.joint) is some(toward) {
           @legs_met.add(Leg { points: back.piece, position: toward.position })
           if find_weakness(facts, back.piece, toward, @legs_met, edit dead_ends) is none {
             @add_guard(:points(toward.opposite()), back.piece, place)
@@ -216,7 +215,9 @@ fn Findings.trace_back(
           if not passed.add(back.piece) { continue }
         }
 
-        for move in reverse moves { threats.push(Entrance { joint: move.to, piece: back.piece }) }
+        for move in reverse layout.moves(back) {
+          threats.push(Entrance { joint: move.to, piece: back.piece })
+        }
       }
     }
   }
@@ -264,20 +265,17 @@ fn leads_head_on(facts: Facts, points: PieceId, leg: Lock, edit dead_ends: DeadE
   if facts.head is none { return false }
 
   layout = facts.layout
-  piece = layout.pieces[points]
-  first = piece.moves.first_where(move => move.lock == leg and piece.is_toe(move.from))
-    else panic("points have a leg for each position")
-
-  var ahead: List<Beyond> = [layout.beyond(points, first.to)], seen = Set<Entrance>()
+  joint = layout.pieces[points].joint_of_leg(leg)
+  var ahead: List<Beyond> = [layout.beyond(points, joint)], seen = Set<Entrance>()
   while ahead.pop() is some(beyond) {
     :track(next) = beyond else continue
     if next == facts.head { return true }
     if layout.signals.has(next) or facts.path_pieces.has(next.piece) { continue }
     if dead_ends.has(next) or not seen.add(next) { continue }
 
-    moves = layout.moves(next)
-    for move in moves {
-      is_shut = moves.size > 1 and move.lock is some(lock) and facts.is_fixed(lock.opposite())
+    is_facing = layout.pieces[next.piece].is_toe(next.joint)
+    for move in layout.moves(next) {
+      is_shut = is_facing and move.lock is some(lock) and facts.is_fixed(lock.opposite())
       if not is_shut { ahead.push(layout.beyond(next.piece, move.to)) }
     }
   }

@@ -178,6 +178,6 @@ fn run_off_along(layout: Layout, way: Walk) -> Set<Entrance> {
   claim every entrance: Entrance { result.has(entrance) == joins_a_leg(layout, way, entrance) }
 
   :arrived(leg) = way.stop else return Set()
-  is_leg = layout.moves(leg) is [only] and only.lock is not none
-  if is_leg { walks.entrances(way.steps).union(Set.of([leg])) } else { Set() }
+  if layout.pieces[leg.piece].leg_at(leg.joint) is none { return Set() }
+  walks.entrances(way.steps).union(Set.of([leg]))
 }

@@ -33,7 +33,28 @@ pub type PieceId = index of Layout.pieces
 pub data Piece { section: Text, moves: List<Move> }
 
 pub fn Piece.is_plain(self) -> Bool { @moves.size == 2 }
+
+// The toe of points is the only joint from which a train can go more than one way.
 pub fn Piece.is_toe(self, joint: Str) -> Bool { @moves.count(move => move.from == joint) > 1 }
+
+// If the joint is a leg of points, returns the lock that sets them for it.
+pub fn Piece.leg_at(self, joint: Str) -> read Lock? {
+  move = try @moves.first_where(move => move.from == joint)
+  if move.lock is some(lock) and not @is_toe(joint) { lock } else { none }
+}
+
+// The joint at the end of the leg that the lock sets these points for.
+pub fn Piece.joint_of_leg(self, lock: Lock) -> Str {
+  move = @moves.first_where(move => move.lock == lock and @is_toe(move.from))
+    else panic("points have a leg for each position")
+  move.to
+}
+
+// The name that the piece is worked by, or none if it isn't points.
+pub fn Piece.points_name(self) -> Text? {
+  move = try @moves.first_where(move => move.lock is not none)
+  copy move.lock?.points
+}
 
 // One way over a piece, in one direction. Over points, it has the position that leads that way.
 pub data Move { from: Text, to: Text, length: Meters, lock: Lock? = none }
@@ -63,11 +84,23 @@ pub fn Layout.is_clamped(self, lock: Lock) -> Bool {
   @clamps.get(lock.points) is some(position) and position == lock.position
 }
 
+// Whether the points are clamped in the other position, so that the lock can't be set.
+pub fn Layout.clamp_forbids(self, lock: Lock) -> Bool {
+  claim result == @is_clamped(lock.opposite())
+
+  @clamps.get(lock.points) is some(position) and position != lock.position
+}
+
 // There are two moves at the toe of points, and one anywhere else.
-pub fn Layout.moves(self, entrance: Entrance) -> List<Move> {
+pub fn Layout.moves(self, entrance: Entrance) -> List<read Move> {
   claim every move: Move { result.has(move) == @has_move(entrance, move) }
 
-  @pieces[entrance.piece].moves.filter(move => move.from == entrance.joint)
+  var moves = List<read Move>()
+  for move in @pieces[entrance.piece].moves {
+    if move.from == entrance.joint { moves.push(move) }
+  }
+
+  moves
 }
 
 pub spec fn Layout.has_move(self, entrance: Entrance, move: Move) -> Bool {

@@ -15,6 +15,19 @@ test "the pieces of the station are joined up" {
     and layout.moves(next)[0].lock == Lock { points: "P2", position: :reverse }
 }
 
+test "only points have a name, a toe and legs" {
+  layout = parse(scissors)
+  [points, track, ..] = layout.pieces else panic("the scissors begin with points and track")
+  reversed = Lock { points: "A1", position: :reverse }
+  expect points.points_name() == "A1" and points.joint_of_leg(reversed) == "x1"
+  expect points.is_toe("aw") and points.leg_at("aw") is none
+  expect not points.is_toe("x1") and points.leg_at("x1") == reversed
+
+  other = each(track, layout.pieces[6])  // The last piece is the crossing.
+  expect other.points_name() is none
+  expect other.moves.all(move => not other.is_toe(move.from) and other.leg_at(move.from) is none)
+}
+
 test "a signal's own overlap replaces the layout's" {
   layout = parse(siding + "signal T at e into A overlap 0")
   expect layout.signals.values().map(signal => signal.overlap) == [100, 0]

@@ -262,8 +262,7 @@ fn Trail.extended(take self, layout: Layout, start: Start, step: Step) -> Trail 
   claim extends(result, old self, layout, start, step)
 
   if step.move.lock is some(lock) {
-    other_way = lock.opposite()
-    if @locks.has(other_way) or (start.heeds_clamps and layout.is_clamped(other_way)) {
+    if @locks.has(lock.opposite()) or (start.heeds_clamps and layout.clamp_forbids(lock)) {
       @blocked_by = lock.points
     }
 
@@ -280,15 +279,16 @@ fn Trail.extended(take self, layout: Layout, start: Start, step: Step) -> Trail 
 pub fn steps_from(layout: Layout, entrance: Entrance) -> List<Step> {
   claim every step: Step { result.has(step) == is_step_from(layout, entrance, step) }
 
-  moves = layout.moves(entrance)
-  section = layout.pieces[entrance.piece].section
-  moves.map(move => Step { piece: entrance.piece, section, move, is_facing: moves.size > 1 })
+  piece = layout.pieces[entrance.piece]
+  is_facing = piece.is_toe(entrance.joint)
+  layout.moves(entrance)
+    .map(move => Step { piece: entrance.piece, section: piece.section, move, is_facing })
 }
 
 pub fn is_stopped_by_a_clamp(layout: Layout, steps: [Step]) -> Bool {
   claim result == not obeys_clamps(layout, steps)
 
-  steps.any(step => step.move.lock is some(lock) and layout.is_clamped(lock.opposite()))
+  steps.any(step => step.move.lock is some(lock) and layout.clamp_forbids(lock))
 }
 
 // The positions of facing points, which tell a walk from the others with the same start.
