@@ -1,6 +1,6 @@
 // Audits a control table against a layout's routes, and gives the verdict.
 import ./control_table { Row }
-import ./entries { Entry, Misfit, is_pairing_of }
+import ./entries { Entry, Mistake, is_pairing_of }
 import ./layout { Layout }
 import ./omissions { Omissions }
 import ./plans
@@ -11,7 +11,7 @@ import ./safety
 
 pub data Audit {
   gaps: Set<Gap>,
-  misfits: List<Misfit>,
+  mistakes: List<Mistake>,
   entries: List<Entry>,
   omissions: List<Omissions>,  // One for each entry.
 }
@@ -31,8 +31,8 @@ pub fn run(layout: Layout, survey: Survey, rows: [Row]) -> Audit {
   claim every each in result.omissions { asks_for_no_clamp(each, layout) }
   claim (result.verdict() is :clean)
     == (survey.gaps.is_empty()
-      and result.misfits.is_empty()
-      and safety.is_complete(layout, result.entries))
+      and result.mistakes.is_empty()
+      and safety.is_complete_table(layout, result.entries))
 
   claim if result.verdict() is :clean { safety.keeps_trains_safe(layout, rows, survey.routes) }
   claim if result.verdict() is :clean { safety.none_blocks_itself(rows) }
@@ -42,20 +42,25 @@ pub fn run(layout: Layout, survey: Survey, rows: [Row]) -> Audit {
   prove every at in 0..found.size {
     found[at].is_empty() == omissions.lacks_nothing(layout, pairing.entries, at)
   } by {
-    omissions.empty_means_complete(found[at], layout, pairing.entries, at)
+    omissions.empty_means_lacks_nothing(found[at], layout, pairing.entries, at)
   }
 
   prove every at in 0..found.size { asks_for_no_clamp(found[at], layout) } by {
     clamps_are_met(found[at], layout, pairing.entries, at, survey.routes, rows)
   }
 
-  prove if pairing.misfits.is_empty() and safety.is_complete(layout, pairing.entries) {
+  prove if pairing.mistakes.is_empty() and safety.is_complete_table(layout, pairing.entries) {
     safety.keeps_trains_safe(layout, rows, survey.routes)
   } by {
-    safety.complete_is_safe(layout, pairing.entries, survey.routes, rows)
+    safety.complete_table_is_safe(layout, pairing.entries, survey.routes, rows)
   }
 
-  Audit { gaps: survey.gaps, misfits: pairing.misfits, entries: pairing.entries, omissions: found }
+  Audit {
+    gaps: survey.gaps,
+    mistakes: pairing.mistakes,
+    entries: pairing.entries,
+    omissions: found,
+  }
 }
 
 // The row isn't asked to lock clamped points, in either position.
@@ -88,8 +93,8 @@ proof fn clamps_are_met(
 pub fn Audit.verdict(self) -> Verdict {
   if not @gaps.is_empty() { return :layout_incomplete }
 
-  is_complete = @misfits.is_empty()
+  is_clean = @mistakes.is_empty()
     and @entries.all(entry => entry.row.is_written())
     and @omissions.all(each => each.is_empty())
-  if is_complete { :clean } else { :table_at_fault }
+  if is_clean { :clean } else { :table_at_fault }
 }

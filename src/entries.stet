@@ -12,7 +12,7 @@ pub type Entry { pub readonly title: Text, pub readonly row: Row, pub readonly p
   claim share_a_route(@plans)
 
 // Something in a row that doesn't fit the layout or the rest of the table, or that blocks the row.
-pub data Misfit { row: Text, line: Int, fault: Fault }
+pub data Mistake { row: Text, line: Int, fault: Fault }
 
 pub type Fault =
   | no_such_route(entry: Text, exit: Text, via: List<Lock>)
@@ -25,51 +25,51 @@ pub type Fault =
 
 pub type Kind = section | points | signal | row
 
-pub data Pairing { entries: List<Entry>, misfits: List<Misfit> }
+pub data Pairing { entries: List<Entry>, mistakes: List<Mistake> }
 
 pub fn pair(layout: Layout, all_routes: [Route], rows: [Row]) -> Pairing {
   claim is_pairing_of(result.entries, all_routes, rows)
-  claim every row in rows { is_accounted_for(row, all_routes, result.misfits) }
-  claim if result.misfits.is_empty() { safety.none_blocks_itself(rows) }
+  claim every row in rows { is_accounted_for(row, all_routes, result.mistakes) }
+  claim if result.mistakes.is_empty() { safety.none_blocks_itself(rows) }
 
   names = Names.of(layout, rows)
   index = index_by_ends(all_routes)
   Pairing {
     entries: all_entries(all_routes, index, rows),
-    misfits: rows.flat_map(row => misfits_of(layout, row, all_routes, index, names)),
+    mistakes: rows.flat_map(row => mistakes_of(layout, row, all_routes, index, names)),
   }
 }
 
 // No row is dropped in silence: it's for one route, or else it's reported.
-pub spec fn is_accounted_for(row: Row, all_routes: [Route], misfits: [Misfit]) -> Bool {
+pub spec fn is_accounted_for(row: Row, all_routes: [Route], mistakes: [Mistake]) -> Bool {
   any at in 0..all_routes.size { is_row_for(row, all_routes, at) }
-    or any misfit in misfits { misfit.row == row.name }
+    or any mistake in mistakes { mistake.row == row.name }
 }
 
-fn misfits_of(
+fn mistakes_of(
   layout: Layout,
   row: Row,
   all_routes: [Route],
   index: RouteIndex,
   names: Names,
-) -> List<Misfit> {
+) -> List<Mistake> {
   proved require is_index_of(index, all_routes, all_routes.size)
   claim is_accounted_for(row, all_routes, result)
   claim if safety.blocks_itself(row) {
-    any misfit in result { misfit.row == row.name }
+    any mistake in result { mistake.row == row.name }
   }
 
   line = row.line else panic("only written rows are paired")
   var faults = names.faults_in(layout, row)
   match fitting(all_routes, index, row) {
-    [] => faults.insert(0, :no_such_route(row.entry, row.exit, names.groups_once(row.via)))
+    [] => faults.insert(0, :no_such_route(row.entry, row.exit, names.reported_via(row)))
     [_] => {}
     several => faults.insert(0, :ambiguous(several.map(at => copy all_routes[at].title)))
   }
 
   if row.holds.has(row.entry) { faults.push(:holds_its_entry(row.entry)) }
   if row.bars.has(row.name) { faults.push(:bars_itself) }
-  faults.map(fault => Misfit { row: row.name, line, fault })
+  faults.map(fault => Mistake { row: row.name, line, fault })
 }
 
 fn all_entries(all_routes: [Route], index: RouteIndex, rows: [Row]) -> List<Entry> {
@@ -308,10 +308,12 @@ fn Names.lock_fault(self, layout: Layout, lock: Lock) -> Fault? {
   :locks_an_end(lock.points, group)
 }
 
-// A row's `via` as it was written, apart from any repeats of a group's lock.
-fn Names.groups_once(self, via: [Lock]) -> List<Lock> {
+// A row's `via` as the report gives it back. A group stands for several ends, so a row may well
+// have it once for each, and every printed list gives a group once. Other points are never run over
+// twice, so a repeat of those is the row's own, and is given back as it was written.
+fn Names.reported_via(self, row: Row) -> List<Lock> {
   var locks = List<Lock>()
-  for lock in via {
+  for lock in row.via {
     if @groups.has(lock.points) { locks.push_unique(lock) } else { locks.push(lock) }
   }
 

@@ -7,12 +7,12 @@ fn pairing_of(layout_text: Str, table_text: Str) -> Pairing {
 }
 
 fn row_names(pairing: Pairing) -> List<Text> { pairing.entries.map(entry => copy entry.row.name) }
-fn faults(pairing: Pairing) -> List<Fault> { pairing.misfits.map(misfit => copy misfit.fault) }
+fn faults(pairing: Pairing) -> List<Fault> { pairing.mistakes.map(mistake => copy mistake.fault) }
 
 test "via picks one of two routes, and a route with no row gets a blank one" {
   pairing = pairing_of(two_ways, "route B from S1 to S2 via " + each("P1=reverse", "P2=reverse"))
   expect row_names(pairing) == ["S1 to S2 via P1=normal", "B", "S2 to e"]
-  expect pairing.misfits == []
+  expect pairing.mistakes == []
 }
 
 test "a row that fits two routes counts for neither" {

@@ -7,10 +7,10 @@ import ./walks { Part }
 pub data Use { plan: Int, along: Int, part: Part }
 
 // For each section, the plans that take it up, in order.
-type Uses = Map<Text, List<Use>>
+type UsesBySection = Map<Text, List<Use>>
 
 // A row's plans, and all the track that any of them takes up.
-pub type Footprint { pub readonly plans: [Plan], uses: Uses }
+pub type Footprint { pub readonly plans: [Plan], uses: UsesBySection }
   claim are_uses_of(@uses, @plans, @plans.size)
 
 // A section that two rows contest, and the first plans of theirs that do.
@@ -19,13 +19,13 @@ pub data Contest { section: Text, own: Use, other: Use }
 pub fn Footprint.of(plans: [Plan]) -> Footprint {
   claim identical(result.plans, plans)
 
-  var uses = Uses()
+  var uses = UsesBySection()
   for at in 0..plans.size { add_uses(edit uses, plans, at) }
 
   Footprint { plans, uses }
 }
 
-fn add_uses(edit uses: Uses, plans: [Plan], at: Int) {
+fn add_uses(edit uses: UsesBySection, plans: [Plan], at: Int) {
   proved require 0 <= at < plans.size and are_uses_of(uses, plans, at)
   claim are_uses_of(uses, plans, at + 1)
 
@@ -44,19 +44,19 @@ fn add_uses(edit uses: Uses, plans: [Plan], at: Int) {
 }
 
 // Each use is real, and none is left out for the first `count` plans.
-spec fn are_uses_of(uses: Uses, plans: [Plan], count: Int) -> Bool {
+spec fn are_uses_of(uses: UsesBySection, plans: [Plan], count: Int) -> Bool {
   are_real(uses, plans) and 0 <= count <= plans.size and every at in 0..count {
     every section in plans[at].track { lists(uses, section, at) }
   }
 }
 
-spec fn are_real(uses: Uses, plans: [Plan]) -> Bool {
+spec fn are_real(uses: UsesBySection, plans: [Plan]) -> Bool {
   every section, all in uses {
     every use in all { is_use_of(use, plans, section) }
   }
 }
 
-spec fn lists(uses: Uses, section: Text, plan: Int) -> Bool {
+spec fn lists(uses: UsesBySection, section: Text, plan: Int) -> Bool {
   uses.has(section) and any use in uses[section] { use.plan == plan }
 }
 

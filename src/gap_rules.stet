@@ -2,7 +2,7 @@
 part of gaps
 
 // Nothing that README.md calls incomplete is true of the layout.
-pub spec fn is_complete(layout: Layout, all: [Route]) -> Bool {
+pub spec fn is_complete_layout(layout: Layout, all: [Route]) -> Bool {
   every _, signal in layout.signals {
     never_loops(layout, signal) and has_a_route(all, layout, signal)
   }

@@ -1,7 +1,7 @@
 // The railway as a graph: pieces of track that meet at named joints.
 part layout_reader
 
-import ./source { BadLine, Line, Mistake, Rejected }
+import ./source { BadLine, Line, FileError, Rejected }
 
 pub type Meters = Int where it >= 0
 pub type Position = normal | reverse

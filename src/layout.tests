@@ -1,9 +1,9 @@
-import ./samples { crossover, mistakes_of, scissors, station }
+import ./samples { crossover, errors_of, scissors, station }
 
 // A valid layout of five lines, which the cases below add to.
 const siding = "overlap 100\nboundary w\nbuffer e\ntrack A from w to e 50\nsignal S at w into A\n"
 
-fn mistakes_in(text: Str) -> Text { mistakes_of(() => parse(text).pieces.size) }
+fn errors_in(text: Str) -> Text { errors_of(() => parse(text).pieces.size) }
 
 test "the pieces of the station are joined up" {
   layout = parse(station)
@@ -34,48 +34,48 @@ test "a signal's own overlap replaces the layout's" {
 }
 
 test "a line that can't be read is refused" {
-  expect mistakes_in(siding) == ""
-  expect mistakes_in(siding + "track B a b")
+  expect errors_in(siding) == ""
+  expect errors_in(siding + "track B a b")
     == "6: expected: track SECTION from JOINT to JOINT METERS"
-  expect mistakes_in(siding + "bridge B").starts_with("6: bridge isn't one of: overlap, track, ")
-  expect mistakes_in(siding + "track B from a to a 5") == "6: the line names a joint twice"
+  expect errors_in(siding + "bridge B").starts_with("6: bridge isn't one of: overlap, track, ")
+  expect errors_in(siding + "track B from a to a 5") == "6: the line names a joint twice"
 
   length = each("0", "-5", "1.5", "5m", "99999999999999999999")
-  expect mistakes_in(siding + "track B from a to b {length}")
+  expect errors_in(siding + "track B from a to b {length}")
     == "6: expected a whole number of meters, at least 1, but found {length}"
 }
 
 test "nothing may be given twice" {
-  expect mistakes_in(siding + "overlap 5") == "6: the overlap is given twice"
-  expect mistakes_in(siding + "trap e") == "6: the end e is given twice"
-  expect mistakes_in(siding + "signal S at e into A") == "6: signal S is given twice"
-  expect mistakes_in(siding + "signal e at e into A") == "6: e names both a signal and an end"
-  expect mistakes_in(siding + "signal T at w into A")
+  expect errors_in(siding + "overlap 5") == "6: the overlap is given twice"
+  expect errors_in(siding + "trap e") == "6: the end e is given twice"
+  expect errors_in(siding + "signal S at e into A") == "6: signal S is given twice"
+  expect errors_in(siding + "signal e at e into A") == "6: e names both a signal and an end"
+  expect errors_in(siding + "signal T at w into A")
     == "6: S already stands there, facing the same way"
-  expect mistakes_in(siding + "points P in B toe a normal b 5 reverse c 5\n".repeat(2))
+  expect errors_in(siding + "points P in B toe a normal b 5 reverse c 5\n".repeat(2))
     == "7: points P are given twice"
-  expect mistakes_in(siding + "track A from a to b 5\ntrap a\ntrap b")
+  expect errors_in(siding + "track A from a to b 5\ntrap a\ntrap b")
     == "6: this part of section A doesn't touch the rest of it"
 }
 
 test "each joint has to join two things" {
-  expect mistakes_in(siding.replace("buffer e", ""))
+  expect errors_in(siding.replace("buffer e", ""))
     == "4: e is a loose end: join it, or make it a buffer, trap, boundary or exit"
-  expect mistakes_in(siding + "exit x") == "6: x isn't on any track"
-  expect mistakes_in(siding + "track B from e to x 5\nexit x")
+  expect errors_in(siding + "exit x") == "6: x isn't on any track"
+  expect errors_in(siding + "track B from e to x 5\nexit x")
     == "6: e is given as an end, but the track goes on there"
-  expect mistakes_in(station + "track X from j1 to x 5\nexit x")
+  expect errors_in(station + "track X from j1 to x 5\nexit x")
     .ends_with(": j1 joins more than two pieces of track")
 }
 
 test "a signal has to stand at the edge of a section, and have an overlap length" {
-  expect mistakes_in("") == "0: the layout has no signals"
-  expect mistakes_in(siding + "signal T at x into A") == "6: no track has a joint x"
-  expect mistakes_in(siding + "signal T at e into B") == "6: section B doesn't reach e"
-  expect mistakes_in(
+  expect errors_in("") == "0: the layout has no signals"
+  expect errors_in(siding + "signal T at x into A") == "6: no track has a joint x"
+  expect errors_in(siding + "signal T at e into B") == "6: section B doesn't reach e"
+  expect errors_in(
     siding.replace("buffer e", "track A from e to x 5") + "exit x\nsignal T at e into A"
   ) == "7: e is inside section A, and not at its edge"
-  expect mistakes_in(siding.replace("overlap 100", ""))
+  expect errors_in(siding.replace("overlap 100", ""))
     == "5: signal S has no overlap length, and there's no line `overlap METERS`"
 }
 
@@ -92,13 +92,13 @@ test "no name may have = in it" {
     "clamped x=y normal",
   )
 
-  expect mistakes_in(siding + line) == "6: the name x=y can't contain ="
+  expect errors_in(siding + line) == "6: the name x=y can't contain ="
 }
 
 test "a section in two parts is found after one that has several pieces" {
   long_siding = siding.replace("buffer e", "track A from e to x 5") + "buffer x\n"
-  expect mistakes_in(long_siding) == ""
-  expect mistakes_in(long_siding + "track A from a to b 5\ntrap a\ntrap b")
+  expect errors_in(long_siding) == ""
+  expect errors_in(long_siding + "track A from a to b 5\ntrap a\ntrap b")
     == "7: this part of section A doesn't touch the rest of it"
 }
 
@@ -109,28 +109,28 @@ test "the ends of a group are locked by its name, wherever its line comes" {
   expect layout.groups == Map.of_pairs([("P2", "101"), ("P3", "101")])
 }
 
-// The mistakes in some lines that come before a layout with the points A1, A2, B1 and B2.
-fn group_mistakes(lines: Str) -> Text { mistakes_in("{lines}\n{scissors}") }
+// The errors in some lines that come before a layout with the points A1, A2, B1 and B2.
+fn group_errors(lines: Str) -> Text { errors_in("{lines}\n{scissors}") }
 
 test "a group needs two or more ends, which are points that are in no other group" {
-  expect group_mistakes(each("coupled 1 A1 B2\ncoupled 2 B1 A2", "coupled 1 A1 A2 B1 B2")) == ""
-  expect group_mistakes("coupled") == "1: expected: coupled NAME POINTS POINTS ..."
-  expect group_mistakes(each("coupled 1", "coupled 1 A1")) == "1: group 1 needs at least two ends"
-  expect group_mistakes("coupled 1 A1 A1") == "1: the line names A1 twice"
-  expect group_mistakes("coupled 1 A1 B2\ncoupled 2 B1 A1") == "2: A1 is already an end of 1"
-  expect group_mistakes("coupled 1 A1 B2\ncoupled 2 B1 1") == "2: the layout has no points named 1"
-  expect mistakes_in(crossover.replace("101 P1 P2", "101 P1 P9"))
+  expect group_errors(each("coupled 1 A1 B2\ncoupled 2 B1 A2", "coupled 1 A1 A2 B1 B2")) == ""
+  expect group_errors("coupled") == "1: expected: coupled NAME POINTS POINTS ..."
+  expect group_errors(each("coupled 1", "coupled 1 A1")) == "1: group 1 needs at least two ends"
+  expect group_errors("coupled 1 A1 A1") == "1: the line names A1 twice"
+  expect group_errors("coupled 1 A1 B2\ncoupled 2 B1 A1") == "2: A1 is already an end of 1"
+  expect group_errors("coupled 1 A1 B2\ncoupled 2 B1 1") == "2: the layout has no points named 1"
+  expect errors_in(crossover.replace("101 P1 P2", "101 P1 P9"))
     == "14: the layout has no points named P9"
 }
 
 test "a group can't have the name of points or of another group" {
   name = each("A1", "B1")
-  expect group_mistakes("coupled {name} A1 B2") == "1: {name} names both points and a group"
-  expect group_mistakes("coupled 1 A1 B2\ncoupled 1 B1 A2") == "2: group 1 is given twice"
+  expect group_errors("coupled {name} A1 B2") == "1: {name} names both points and a group"
+  expect group_errors("coupled 1 A1 B2\ncoupled 1 B1 A2") == "2: group 1 is given twice"
 }
 
 test "every name that's at fault in a group is given" {
-  expect group_mistakes("coupled 1 P8 A1 P9")
+  expect group_errors("coupled 1 P8 A1 P9")
     == "1: the layout has no points named P8\n1: the layout has no points named P9"
 }
 
@@ -143,26 +143,26 @@ test "clamps are kept in the order of their lines, wherever those come" {
 }
 
 test "a clamp needs points or a group, and a position" {
-  expect group_mistakes(each("clamped", "clamped A1", "clamped A1=normal", "clamped A1 normal A2"))
+  expect group_errors(each("clamped", "clamped A1", "clamped A1=normal", "clamped A1 normal A2"))
     == "1: expected: clamped POINTS-OR-GROUP POSITION"
 
   word = each("left", "Normal")
-  expect group_mistakes("clamped A1 {word}") == "1: expected normal or reverse, but found {word}"
+  expect group_errors("clamped A1 {word}") == "1: expected normal or reverse, but found {word}"
 
   name = each("a1", "TA1", "SA", "aw")
-  expect group_mistakes("clamped {name} normal")
+  expect group_errors("clamped {name} normal")
     == "1: the layout has no points or group named {name}"
-  expect group_mistakes("clamped B2 normal\ncoupled 1 A1 B2")
+  expect group_errors("clamped B2 normal\ncoupled 1 A1 B2")
     == "1: B2 is an end of 1, so name that instead"
 }
 
 test "nothing is clamped twice, even the same way" {
   name = each("A2", "1")
   lines = "coupled 1 A1 B2\nclamped {name} normal\nclamped {name} {each("normal", "reverse")}"
-  expect group_mistakes(lines) == "3: {name} is clamped twice"
+  expect group_errors(lines) == "3: {name} is clamped twice"
 }
 
 test "a clamp isn't blamed for a fault in its group's line" {
-  expect group_mistakes("coupled 1 P8 P9\nclamped 1 normal")
+  expect group_errors("coupled 1 P8 P9\nclamped 1 normal")
     == "1: the layout has no points named P8\n1: the layout has no points named P9"
 }

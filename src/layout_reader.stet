@@ -44,21 +44,21 @@ pub fn parse(text: Str) -> Layout fails Rejected {
   var draft = Draft {}
   source.read_lines(text, line => draft.add_line(line))
 
-  var mistakes = draft.joint_mistakes() + draft.section_mistakes()
-  mistakes.append(draft.form_groups())
-  mistakes.append(draft.fit_clamps())
+  var errors = draft.joint_errors() + draft.section_errors()
+  errors.append(draft.form_groups())
+  errors.append(draft.fit_clamps())
   for name, signal in copy draft.signals {
     draft.place_signal(name, signal) catch bad {
-      mistakes.push(Mistake { line: signal.line, message: bad.message })
+      errors.push(FileError { line: signal.line, message: bad.message })
     }
   }
 
   if draft.signals.is_empty() {
-    mistakes.push(Mistake { line: none, message: "the layout has no signals" })
+    errors.push(FileError { line: none, message: "the layout has no signals" })
   }
 
-  mistakes.sort_by(mistake => mistake.line else 0)
-  if not mistakes.is_empty() { fail Rejected { mistakes } }
+  errors.sort_by(error => error.line else 0)
+  if not errors.is_empty() { fail Rejected { errors } }
 
   draft.layout.lock_by_group()
   draft.layout
@@ -139,10 +139,10 @@ fn Draft.add_signal(edit self, name: Str, take signal: SignalLine) fails BadLine
   @signals[source.name(name)] = signal
 }
 
-fn Draft.joint_mistakes(self) -> List<Mistake> {
+fn Draft.joint_errors(self) -> List<FileError> {
   @joint_lines.filter_map((joint, line) => {
     pieces = @layout.joints.get(joint)?.size else 0
-    Mistake { line, message: "{joint} {try joint_fault(pieces, @layout.ends.has(joint))}" }
+    FileError { line, message: "{joint} {try joint_fault(pieces, @layout.ends.has(joint))}" }
   })
 }
 
@@ -156,13 +156,13 @@ table joint_fault(pieces: Int, is_end: Bool) -> Str? {
 }
 
 // A section's pieces have to touch each other, or else its name was used twice by accident.
-fn Draft.section_mistakes(self) -> List<Mistake> {
-  var mistakes = List<Mistake>(), sections = Set<Text>(), seen = Set<PieceId>()
+fn Draft.section_errors(self) -> List<FileError> {
+  var errors = List<FileError>(), sections = Set<Text>(), seen = Set<PieceId>()
   for id: PieceId, piece in @layout.pieces {
     if not seen.add(id) { continue }
     if not sections.add(piece.section) {
       message = "this part of section {piece.section} doesn't touch the rest of it"
-      mistakes.push(Mistake { line: @piece_lines[Int(id)], message })
+      errors.push(FileError { line: @piece_lines[Int(id)], message })
     }
 
     var waiting: List<PieceId> = [id]
@@ -175,12 +175,12 @@ fn Draft.section_mistakes(self) -> List<Mistake> {
     }
   }
 
-  mistakes
+  errors
 }
 
 // Notes the group of each end, and returns all that's wrong with the `coupled` lines.
-fn Draft.form_groups(edit self) -> List<Mistake> {
-  var mistakes = List<Mistake>(), names = Set<Text>()
+fn Draft.form_groups(edit self) -> List<FileError> {
+  var errors = List<FileError>(), names = Set<Text>()
   for GroupLine { line, name, ends } in @groups {
     var faults = Set<Text>(), seen = Set<Text>()
     if @points.has(name) { faults.add("{name} names both points and a group") }
@@ -199,29 +199,29 @@ fn Draft.form_groups(edit self) -> List<Mistake> {
       }
     }
 
-    mistakes.append(faults.map(message => Mistake { line, message }))
+    errors.append(faults.map(message => FileError { line, message }))
   }
 
-  mistakes
+  errors
 }
 
 // Notes each clamp, once the groups are formed, and returns what's wrong with the `clamped` lines.
-fn Draft.fit_clamps(edit self) -> List<Mistake> {
-  var mistakes = List<Mistake>()
+fn Draft.fit_clamps(edit self) -> List<FileError> {
+  var errors = List<FileError>()
   groups = Set.of(@groups.map(group => copy group.name))
   for ClampLine { line, name, position } in @clamps {
     if @layout.groups.get(name) is some(group) {
-      mistakes.push(Mistake { line, message: "{name} is an end of {group}, so name that instead" })
+      errors.push(FileError { line, message: "{name} is an end of {group}, so name that instead" })
     } else if not @points.has(name) and not groups.has(name) {
-      mistakes.push(Mistake { line, message: "the layout has no points or group named {name}" })
+      errors.push(FileError { line, message: "the layout has no points or group named {name}" })
     } else if @layout.clamps.has(name) {
-      mistakes.push(Mistake { line, message: "{name} is clamped twice" })
+      errors.push(FileError { line, message: "{name} is clamped twice" })
     } else {
       @layout.clamps[name] = position
     }
   }
 
-  mistakes
+  errors
 }
 
 // After this, two ends of a group have the same locks, and only their pieces tell them apart.

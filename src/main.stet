@@ -29,13 +29,13 @@ table Exit       | code: u8 {
 
 data Outcome { output: Text, exit: Exit }
 
-// The failure for a file that can't be used, with a line for the user about each mistake.
+// The failure for a file that can't be used, with a line for the user about each error.
 data BadFile { messages: List<Text> }
 
 fn load<T: Owned>(file: cli.File, parse: fn(Str) -> T fails Rejected) -> T fails BadFile {
   text = io.read_text(file.path()) catch e { fail BadFile { messages: ["{e.unquoted()}"] } }
   parse(text) catch rejected {
-    fail BadFile { messages: rejected.mistakes.map(mistake => mistake.located(file.text())) }
+    fail BadFile { messages: rejected.errors.map(error => error.located(file.text())) }
   }
 }
 
@@ -48,7 +48,8 @@ fn check_table(layout_file: cli.File, table_file: cli.File) -> Outcome {
 fn check(track: Layout, rows: [Row]) -> Outcome {
   // A script that only reads the exit code can rely on it.
   claim if result.exit.code == 0 and surveys.survey(track) returns found {
-    gaps.is_complete(track, found.routes) and safety.keeps_trains_safe(track, rows, found.routes)
+    gaps.is_complete_layout(track, found.routes)
+      and safety.keeps_trains_safe(track, rows, found.routes)
   }
 
   claim if result.exit.code == 0 { safety.none_blocks_itself(rows) }

@@ -40,7 +40,7 @@ test "routes exits with 2 if the layout has a gap" with scenarios {
   })
 }
 
-test "a file that can't be used is named, with each of its mistakes" with scenarios {
+test "a file that can't be used is named, with each of its errors" with scenarios {
   with_tool(() => {
     expect run_command("routes x")
       == CommandResult { exit_code: 2, stderr: "interlock: x: no such file or folder\n" }

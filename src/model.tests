@@ -171,7 +171,7 @@ test "the model's table is clean, and without its bars, just those are reported"
     })
 
     unbarred = audit_of(model, survey, without_bars)
-    expect unbarred.misfits == [] and unbarred.entries.size == rows.size
+    expect unbarred.mistakes == [] and unbarred.entries.size == rows.size
     for row in rows {
       at = unbarred.entries.find_where(entry => entry.row.name == row.name)
         else panic("a row is lost")

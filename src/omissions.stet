@@ -19,35 +19,40 @@ pub fn find(layout: Layout, entries: [Entry]) -> List<Omissions> {
   claim result.size == entries.size
   claim every at in 0..entries.size { is_exact(result[at], layout, entries, at) }
 
-  users = users_by_section(entries)
-  prints = entries.map(entry => Footprint.of(entry.plans))
-  List.filled_by(entries.size, at => omissions_of(layout, entries, at, users, prints))
+  by_section = entries_by_section(entries)
+  footprints = entries.map(entry => Footprint.of(entry.plans))
+  List.filled_by(entries.size, at => omissions_of(layout, entries, at, by_section, footprints))
 }
 
-spec fn are_footprints_of(prints: [Footprint], entries: [Entry]) -> Bool {
-  prints.size == entries.size
-    and every at in 0..entries.size { identical(prints[at].plans, entries[at].plans) }
+spec fn are_footprints_of(footprints: [Footprint], entries: [Entry]) -> Bool {
+  footprints.size == entries.size
+    and every at in 0..entries.size { identical(footprints[at].plans, entries[at].plans) }
 }
 
 fn omissions_of(
   layout: Layout,
   entries: [Entry],
   at: Int,
-  users: Users,
-  prints: [Footprint],
+  by_section: EntriesBySection,
+  footprints: [Footprint],
 ) -> Omissions {
-  proved require 0 <= at < entries.size and lists_all(users, entries)
-  proved require are_footprints_of(prints, entries)
+  proved require 0 <= at < entries.size and lists_all(by_section, entries)
+  proved require are_footprints_of(footprints, entries)
   claim is_exact(result, layout, entries, at)
 
-  near = neighbors(prints[at], users)
+  near = neighbors(footprints[at], by_section)
   Omissions {
     unmet: unmet_needs(layout, entries[at]),
-    unbarred: unbarred_clashes(entries, prints, at, near),
+    unbarred: unbarred_clashes(entries, footprints, at, near),
   }
 }
 
-pub proof fn empty_means_complete(found: Omissions, layout: Layout, entries: [Entry], at: Int) {
+pub proof fn empty_means_lacks_nothing(
+  found: Omissions,
+  layout: Layout,
+  entries: [Entry],
+  at: Int,
+) {
   require is_exact(found, layout, entries, at)
   claim found.is_empty() == lacks_nothing(layout, entries, at)
 
@@ -155,57 +160,62 @@ fn unmet_needs(layout: Layout, entry: Entry) -> Set<Need> {
 
 // For each section, the positions of the entries that need it. With this, a row is only compared
 // with those that are near it.
-type Users = Map<Text, Set<Int>>
+type EntriesBySection = Map<Text, Set<Int>>
 
-spec fn lists_all(users: Users, entries: [Entry]) -> Bool {
+spec fn lists_all(by_section: EntriesBySection, entries: [Entry]) -> Bool {
   every at in 0..entries.size {
     every plan in entries[at].plans {
-      every section in plan.track { lists(users, section, at) }
+      every section in plan.track { lists(by_section, section, at) }
     }
   }
 }
 
-spec fn lists(users: Users, section: Text, at: Int) -> Bool {
-  users.has(section) and users[section].has(at)
+spec fn lists(by_section: EntriesBySection, section: Text, at: Int) -> Bool {
+  by_section.has(section) and by_section[section].has(at)
 }
 
-fn users_by_section(entries: [Entry]) -> Users {
+fn entries_by_section(entries: [Entry]) -> EntriesBySection {
   claim lists_all(result, entries)
 
-  var users = Users()
-  for at, entry in entries { add_user(edit users, at, entry) }
+  var by_section = EntriesBySection()
+  for at, entry in entries { index_entry(edit by_section, at, entry) }
 
-  users
+  by_section
 }
 
-fn add_user(edit users: Users, at: Int, entry: Entry) {
+fn index_entry(edit by_section: EntriesBySection, at: Int, entry: Entry) {
   claim every plan in entry.plans {
-    every section in plan.track { lists(users, section, at) }
+    every section in plan.track { lists(by_section, section, at) }
   }
 
   claim every section: Text, other: Int {
-    if lists(old users, section, other) { lists(users, section, other) }
+    if lists(old by_section, section, other) { lists(by_section, section, other) }
   }
 
   for plan in entry.plans {
-    for section in plan.track { users.get_or_insert(section, Set()).add(at) }
+    for section in plan.track { by_section.get_or_insert(section, Set()).add(at) }
   }
 }
 
-fn neighbors(print: Footprint, users: Users) -> List<Int> {
-  claim every plan in print.plans {
+fn neighbors(footprint: Footprint, by_section: EntriesBySection) -> List<Int> {
+  claim every plan in footprint.plans {
     every section in plan.track {
       every other: Int {
-        if lists(users, section, other) { result.has(other) }
+        if lists(by_section, section, other) { result.has(other) }
       }
     }
   }
 
-  Set.of(print.sections().flat_map(section => users[section].keys())).keys().sorted()
+  Set.of(footprint.sections().flat_map(section => by_section[section].keys())).keys().sorted()
 }
 
-fn unbarred_clashes(entries: [Entry], prints: [Footprint], at: Int, others: [Int]) -> Set<Clash> {
-  proved require are_footprints_of(prints, entries)
+fn unbarred_clashes(
+  entries: [Entry],
+  footprints: [Footprint],
+  at: Int,
+  others: [Int],
+) -> Set<Clash> {
+  proved require are_footprints_of(footprints, entries)
   claim every clash: Clash {
     result.has(clash) == any other in others { fails_to_bar(entries, at, other, clash) }
   }
@@ -217,7 +227,7 @@ fn unbarred_clashes(entries: [Entry], prints: [Footprint], at: Int, others: [Int
     }
 
     if other != at and not entries[at].row.bars.has(entries[other].row.name) {
-      unbarred.extend(clashes_between(prints[at], prints[other], entries[other].row.name))
+      unbarred.extend(clashes_between(footprints[at], footprints[other], entries[other].row.name))
     }
   }
 

@@ -28,7 +28,7 @@ pub fn beyond(layout: Layout, route: [Step], exit: Signal) -> List<Overlap> {
   var ways = walks.explore(
     layout,
     Start { entrance: exit.entrance, behind: route, heeds_clamps: true },
-    (steps, next, piece) => is_complete(steps, piece, exit.overlap) or on_route.has(next.piece),
+    (steps, next, piece) => has_full_length(steps, piece, exit.overlap) or on_route.has(next.piece),
   )
 
   prove every way: Walk { ways.has(way) == is_overrun(layout, route, exit, way) }
@@ -127,7 +127,7 @@ spec fn is_overrun(layout: Layout, route: [Step], exit: Signal, way: Walk) -> Bo
     Start { entrance: exit.entrance, behind: route, heeds_clamps: true },
     way,
     (steps, next, piece) => is_long_enough(steps, piece, exit.overlap)
-      or walks.runs_over(route, next.piece),
+      or walks.runs_over_piece(route, next.piece),
   )
 }
 
@@ -153,7 +153,7 @@ spec fn is_long_enough(steps: [Step], next: Piece, length: Meters) -> Bool {
 spec fn meters(steps: [Step]) -> Int { steps.sum(step => step.move.length) }
 
 // Only a whole section can be shown to be clear, so an overlap runs on to the end of its last one.
-fn is_complete(steps: [Step], next: Piece, length: Meters) -> Bool {
+fn has_full_length(steps: [Step], next: Piece, length: Meters) -> Bool {
   claim result == is_long_enough(steps, next, length)
 
   if meters_left(steps, length) > 0 { return false }
@@ -184,7 +184,7 @@ fn overlap_along(layout: Layout, way: Walk, length: Meters) -> Overlap {
 fn shortfall_of(layout: Layout, way: Walk, length: Meters) -> Shortfall? {
   missing = meters_left(way.steps, length)
   match way.stop {
-    :arrived(next) if is_complete(way.steps, layout.pieces[next.piece], length) => none
+    :arrived(next) if has_full_length(way.steps, layout.pieces[next.piece], length) => none
     :arrived(next) => :turns_back(layout.pieces[next.piece].section)
     :looped(section) => :turns_back(section)
     :blocked(points) if layout.clamps.get(points) is some(position) =>

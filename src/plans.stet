@@ -85,18 +85,20 @@ fn locks_of(needs: [Need]) -> Set<Lock> {
 pub spec fn is_plan_for(plan: Plan, route: Route, fork: Fork) -> Bool {
   plan.entry == route.entry
     and plan.exit == route.exit
-    and every section: Text { plan.route.has(section) == runs_over(route.steps, section) }
+    and every section: Text {
+      plan.route.has(section) == runs_over_section(route.steps, section)
+    }
     and every section: Text { plan.track.has(section) == takes_up(route, fork, section) }
     and every need: Need { plan.needs.has(need) == is_needed(route, fork, need) }
     and leaves_nothing_out(plan, route, fork)
 }
 
-pub spec fn runs_over(steps: [Step], section: Text) -> Bool {
+pub spec fn runs_over_section(steps: [Step], section: Text) -> Bool {
   any step in steps { step.section == section }
 }
 
 pub spec fn takes_up(route: Route, fork: Fork, section: Text) -> Bool {
-  runs_over(route.steps, section) or runs_over(fork.overlap.steps, section)
+  runs_over_section(route.steps, section) or runs_over_section(fork.overlap.steps, section)
 }
 
 // Something in the route or this fork calls for the need, which names the track that causes it.

@@ -1,7 +1,7 @@
 // What the check command prints.
 import unicode
 import ./audit { Audit }
-import ./entries { Entry, Fault, Misfit }
+import ./entries { Entry, Fault, Mistake }
 import ./layout { Layout, Lock, lock_words }
 import ./omissions { Clash, Omissions }
 import ./plans { Need }
@@ -10,7 +10,7 @@ import ./routes { Route }
 import ./walks { Part }
 
 pub fn audit_text(layout: Layout, audit: Audit, all_routes: [Route]) -> Text {
-  var text = gap_list(audit.gaps) + misfit_list(audit.misfits), omission_count = 0
+  var text = gap_list(audit.gaps) + mistake_list(audit.mistakes), omission_count = 0
   for at, entry in audit.entries {
     lines = omission_lines(entry, audit.omissions[at])
     if lines.is_empty() { continue }
@@ -77,8 +77,8 @@ table overlap_note(own: Part, other: Part) -> Str {
   :overlap | :overlap => " (in both overlaps)"
 }
 
-fn misfit_list(misfits: [Misfit]) -> Text {
-  lines = misfits.map(each => "row {each.row} (line {each.line}): {fault_words(each.fault)}")
+fn mistake_list(mistakes: [Mistake]) -> Text {
+  lines = mistakes.map(each => "row {each.row} (line {each.line}): {fault_words(each.fault)}")
   headed_list("The table has mistakes", lines)
 }
 
@@ -148,7 +148,7 @@ fn clamp_list(layout: Layout) -> Text {
 
 fn verdict_line(audit: Audit, omission_count: Int) -> Text {
   omitted = omission_count.with_noun("omission", "omissions")
-  counts = "{omitted} and {audit.misfits.size.with_noun("mistake", "mistakes")} in the table"
+  counts = "{omitted} and {audit.mistakes.size.with_noun("mistake", "mistakes")} in the table"
   match audit.verdict() {
     :clean => "CLEAN: the table has no omissions.\n"
     :table_at_fault => "FAILED: {counts}.\n"

@@ -5,7 +5,7 @@ import ./control_table { Row }
 import ./entries { Entry, fits, is_pairing_of, is_row_for, leaves_open }
 import ./layout { Layout, Lock }
 import ./omissions { lacks_nothing }
-import ./plans { Need, is_needed, is_plan_for, runs_over, takes_up }
+import ./plans { Need, is_needed, is_plan_for, runs_over_section, takes_up }
 import ./routes { Fork, Route }
 import ./walks { Step }
 
@@ -79,7 +79,7 @@ spec fn never_meet(a: Train, b: Train) -> Bool {
 }
 
 spec fn lends(first: Route, onward: Route, section: Text) -> Bool {
-  onward.entry == first.exit and not runs_over(first.steps, section)
+  onward.entry == first.exit and not runs_over_section(first.steps, section)
 }
 
 spec fn points_agree(a: Train, b: Train) -> Bool {
@@ -96,12 +96,12 @@ spec fn points_agree(a: Train, b: Train) -> Bool {
 
 // Every entry has a written row, which demands all that it needs and bars all that conflict with
 // it.
-pub spec fn is_complete(layout: Layout, all: [Entry]) -> Bool {
+pub spec fn is_complete_table(layout: Layout, all: [Entry]) -> Bool {
   every at in 0..all.size { all[at].row.is_written() and lacks_nothing(layout, all, at) }
 }
 
-pub proof fn complete_is_safe(layout: Layout, all: [Entry], routes: [Route], rows: [Row]) {
-  require is_pairing_of(all, routes, rows) and is_complete(layout, all)
+pub proof fn complete_table_is_safe(layout: Layout, all: [Entry], routes: [Route], rows: [Row]) {
+  require is_pairing_of(all, routes, rows) and is_complete_table(layout, all)
   require every row in rows {
     any at in 0..routes.size { is_row_for(row, routes, at) }
   }
@@ -142,7 +142,9 @@ spec fn is_audited(train: Train, all: [Entry]) -> Bool {
 }
 
 proof fn has_a_row(layout: Layout, all: [Entry], routes: [Route], rows: [Row], at: Int) {
-  require is_pairing_of(all, routes, rows) and is_complete(layout, all) and 0 <= at < routes.size
+  require is_pairing_of(all, routes, rows)
+    and is_complete_table(layout, all)
+    and 0 <= at < routes.size
   claim any row in rows { fits(row, routes[at]) }
 }
 
@@ -153,12 +155,12 @@ proof fn has_an_entry(train: Train, all: [Entry], routes: [Route], rows: [Row]) 
 }
 
 proof fn audited_is_secured(layout: Layout, train: Train, all: [Entry]) {
-  require is_complete(layout, all) and is_audited(train, all)
+  require is_complete_table(layout, all) and is_audited(train, all)
   claim is_secured(layout, train)
 }
 
 proof fn audited_never_meet(layout: Layout, a: Train, b: Train, all: [Entry]) {
-  require is_complete(layout, all)
+  require is_complete_table(layout, all)
     and is_audited(a, all)
     and is_audited(b, all)
     and fails_to_bar(a, b)

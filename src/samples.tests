@@ -15,10 +15,10 @@ pub fn plans_of(text: Str, title: Str) -> List<Plan> {
   route.forks.map(fork => plans.plan(route, fork))
 }
 
-// The mistakes that a reader finds, one to a line.
-pub fn mistakes_of(parse: fn() -> Int fails Rejected) -> Text {
+// The errors that a reader finds, one to a line.
+pub fn errors_of(parse: fn() -> Int fails Rejected) -> Text {
   _ = parse() catch rejected {
-    return rejected.mistakes.map(each => "{each.line else 0}: {each.message}").join("\n")
+    return rejected.errors.map(each => "{each.line else 0}: {each.message}").join("\n")
   }
 
   ""

@@ -3,26 +3,26 @@
 pub data Line { number: Int, words: List<Str> }
 
 // Something wrong in a file. It has no line if the fault is in the file as a whole.
-pub data Mistake { line: Int?, message: Text }
+pub data FileError { line: Int?, message: Text }
 
-pub fn Mistake.located(self, file: Str) -> Text {
+pub fn FileError.located(self, file: Str) -> Text {
   if @line is some(line) { "{file}:{line}: {@message}" } else { "{file}: {@message}" }
 }
 
-// The failure for a file that can't be used. It holds all the mistakes that were found.
-pub data Rejected { mistakes: List<Mistake> }
+// The failure for a file that can't be used. It holds all the errors that were found.
+pub data Rejected { errors: List<FileError> }
 
 // The failure for one line, whose number the caller knows.
 pub data BadLine { message: Text }
 
 // Passes each line that has any words to `handle`. If some lines are bad, it still tries the rest.
 pub fn read_lines(text: Str, handle: fn(Line) fails BadLine) fails Rejected {
-  var mistakes = List<Mistake>()
+  var errors = List<FileError>()
   for index, line in text.trim_prefix("\u{feff}").lines() {
     number = index + 1
     if line.trim().char_list().any(is_odd_line_break) {
       message = "the line has a line break that isn't LF or CR LF"
-      mistakes.push(Mistake { line: number, message })
+      errors.push(FileError { line: number, message })
       continue
     }
 
@@ -31,16 +31,16 @@ pub fn read_lines(text: Str, handle: fn(Line) fails BadLine) fails Rejected {
     if words.is_empty() { continue }
 
     if words.any(word => word.char_list().any(char => char.is_unsafe_to_print())) {
-      mistakes.push(Mistake { line: number, message: "the line has a control character" })
+      errors.push(FileError { line: number, message: "the line has a control character" })
       continue
     }
 
     handle(Line { number, words }) catch bad {
-      mistakes.push(Mistake { line: number, message: bad.message })
+      errors.push(FileError { line: number, message: bad.message })
     }
   }
 
-  if not mistakes.is_empty() { fail Rejected { mistakes } }
+  if not errors.is_empty() { fail Rejected { errors } }
 }
 
 // Some editors start a new line at these, and others don't, so a comment could hide what follows.
@@ -65,18 +65,18 @@ test "comments, blank lines and a byte-order mark are skipped" {
 
 test "every bad line is reported" {
   expect read_lines("a=b\nok\nx\u{1b}", line => { _ = name(line.words[0]) }) fails Rejected {
-    mistakes: [
-      Mistake { line: 1, message: "the name a=b can't contain =" },
-      Mistake { line: 3, message: "the line has a control character" },
+    errors: [
+      FileError { line: 1, message: "the name a=b can't contain =" },
+      FileError { line: 3, message: "the line has a control character" },
     ],
   }
 }
 
 test "a control character is refused in any word, and the lines after it are still read" {
   expect read_lines("ok x\u{1b}\na=b", line => { _ = name(line.words[0]) }) fails Rejected {
-    mistakes: [
-      Mistake { line: 1, message: "the line has a control character" },
-      Mistake { line: 2, message: "the name a=b can't contain =" },
+    errors: [
+      FileError { line: 1, message: "the line has a control character" },
+      FileError { line: 2, message: "the name a=b can't contain =" },
     ],
   }
 }

@@ -9,7 +9,7 @@ pub data Survey { routes: List<Route> = [], gaps: Set<Gap> = Set() }
 pub fn survey(layout: Layout) -> Survey {
   claim every _, signal in layout.signals { has_its_routes(result.routes, layout, signal) }
   claim every route in result.routes { is_real(route, layout) }
-  claim if result.gaps.is_empty() { gaps.is_complete(layout, result.routes) }
+  claim if result.gaps.is_empty() { gaps.is_complete_layout(layout, result.routes) }
   claim every route in result.routes { never_needs_both_ways(route) }
   claim every route in result.routes { never_moves_a_clamp(route, layout) }
 

@@ -157,7 +157,7 @@ spec fn goes_on(
     and ahead_of(layout, start, before) is some(:track(next))
     and layout.piece(next.piece) is some(piece)
     and not is_far_enough(before, next, piece)
-    and not runs_over(before, next.piece)
+    and not runs_over_piece(before, next.piece)
     and is_step_from(layout, next, step)
 }
 
@@ -179,7 +179,7 @@ spec fn stops(
     :looped(section) => ahead is some(:track(next))
       and layout.piece(next.piece) is some(piece)
       and not is_far_enough(steps, next, piece)
-      and runs_over(steps, next.piece)
+      and runs_over_piece(steps, next.piece)
       and piece.section == section
   }
 }
@@ -222,7 +222,7 @@ pub spec fn is_clamped_against(layout: Layout, lock: Lock) -> Bool {
   layout.clamps.get(lock.points) is some(position) and position != lock.position
 }
 
-pub spec fn runs_over(steps: [Step], piece: PieceId) -> Bool {
+pub spec fn runs_over_piece(steps: [Step], piece: PieceId) -> Bool {
   any step in steps { step.piece == piece }
 }
 

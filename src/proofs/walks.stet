@@ -4,7 +4,7 @@ part of walks
 // What the trail keeps beside its steps agrees with them.
 spec fn is_tracked(layout: Layout, start: Start, trail: Trail) -> Bool {
   ahead_of(layout, start, trail.steps) == trail.ahead
-    and every piece: PieceId { trail.seen.has(piece) == runs_over(trail.steps, piece) }
+    and every piece: PieceId { trail.seen.has(piece) == runs_over_piece(trail.steps, piece) }
     and if trail.steps.last() is some(last) { last.move.to == trail.joint } else { true }
     and has_locks(trail.locks, start, trail.steps)
     and (trail.blocked_by is none) == is_open(layout, start, trail.steps)
