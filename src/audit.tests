@@ -1,5 +1,5 @@
 import ./control_table
-import ./samples { crossover, station, station_table }
+import ./samples { crossover, plain_line, station, station_table }
 import ./surveys
 
 fn audit_of(layout_text: Str, table_text: Str) -> Audit {
@@ -78,10 +78,9 @@ test "a layout that has lost any one line is never clean" {
 }
 
 test "a table that fits an incomplete layout perfectly isn't clean" {
-  line = "overlap 0\nboundary w\nexit e\ntrack A from w to e 9\nsignal S at w into A"
   row = "route R from S to e\nclear A"
-  expect audit_of(line, row).verdict() == :clean
-  expect audit_of(line.replace("exit", "boundary"), row).verdict() == :layout_incomplete
+  expect audit_of(plain_line, row).verdict() == :clean
+  expect audit_of(plain_line.replace("exit", "boundary"), row).verdict() == :layout_incomplete
 }
 
 test "a layout isn't clean if no train runs over a leg of points, or a line of a crossing" {
@@ -119,10 +118,9 @@ test "a row may hold its exit signal, but not its entry signal, and may not bar 
 }
 
 test "two rows for the same route have to bar each other" {
-  line = "overlap 0\nboundary w\nexit e\ntrack A from w to e 9\nsignal S at w into A"
   rows = "route R from S to e\nclear A\nbar Q\nroute Q from S to e\nclear A\n"
-  expect mends(audit_of(line, rows)) == ["Q: bar R"]
-  expect audit_of(line, rows + "bar R").verdict() == :clean
+  expect mends(audit_of(plain_line, rows)) == ["Q: bar R"]
+  expect audit_of(plain_line, rows + "bar R").verdict() == :clean
 }
 
 test "no row has to lock clamped points, in its route, its overlap or its flank" {

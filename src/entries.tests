@@ -1,4 +1,4 @@
-import ./samples { junction, station, two_ways }
+import ./samples { junction, ring, station, two_ways }
 import ./surveys
 
 fn pairing_of(layout_text: Str, table_text: Str) -> Pairing {
@@ -38,7 +38,6 @@ test "a name has to be of the kind that its line asks for" {
 }
 
 test "a row may not hold its entry signal, even if that's its exit too, or it fits no route" {
-  ring = "overlap 0\ntrack A from a to b 9\ntrack B from b to a 9\nsignal S at a into A"
   expect faults(pairing_of(ring, "route R from S to S\nhold S")) == [:holds_its_entry("S")]
   expect faults(pairing_of(ring, "route R from S to e\nbar R\nhold S"))
     == [:no_such_route("S", "e", []), :holds_its_entry("S"), :bars_itself]

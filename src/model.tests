@@ -5,7 +5,7 @@ import ./flank { Guard, Protection }
 import ./layout
 import ./model_table { Row }
 import ./railway { Flank, Pass, Port, Railway, Run, Spot, all_batches, plain_batches }
-import ./report
+import ./samples { gap_lines, survey_of }
 import ./surveys { Survey }
 import ./walks { Step }
 
@@ -47,7 +47,7 @@ fn held_signals(guards: [Guard]) -> List<Text> {
 fn for_each_railway(batch: Int, check: fn(Railway, Survey)) {
   for seed in 250 * batch..250 * (batch + 1) {
     model = railway.made_up(seed)
-    if not model.signals.is_empty() { check(model, surveys.survey(layout.parse(model.text()))) }
+    if not model.signals.is_empty() { check(model, survey_of(model.text())) }
   }
 }
 
@@ -64,8 +64,7 @@ test "the routes and overlaps are just those that trains take, however the point
 test "the gaps that are reported are just those that trains run into" {
   set_time_limit(180s)
   for_each_railway(each(0..all_batches), (model, survey) => {
-    reported = report.gap_list(survey.gaps).lines().filter_map(line => line.strip_prefix("  "))
-    expect reported.map(line => "{line}").sorted() == model.traffic().gaps(model).keys().sorted()
+    expect gap_lines(survey).sorted() == model.traffic().gaps(model).keys().sorted()
   })
 }
 

@@ -1,13 +1,21 @@
 // Layouts and helpers that several modules' tests share.
 import ./layout
 import ./plans { Plan }
+import ./report
 import ./routes { Route }
 import ./source { Rejected }
-import ./surveys
+import ./surveys { Survey }
+
+pub fn survey_of(text: Str) -> Survey { surveys.survey(layout.parse(text)) }
+pub fn titles(text: Str) -> List<Text> { survey_of(text).routes.map(route => copy route.title) }
+
+// The gaps, as a report words them.
+pub fn gap_lines(survey: Survey) -> List<Text> {
+  report.gap_list(survey.gaps).lines().filter_map(line => copy line.strip_prefix("  "))
+}
 
 pub fn route_of(text: Str, title: Str) -> Route {
-  all = surveys.survey(layout.parse(text)).routes
-  all.first_where(each => each.title == title) else panic("no such route")
+  survey_of(text).routes.first_where(each => each.title == title) else panic("no such route")
 }
 
 pub fn plans_of(text: Str, title: Str) -> List<Plan> {
@@ -26,6 +34,12 @@ pub fn errors_of(parse: fn() -> Int fails Rejected) -> Text {
 
 pub const station: Str = embed "../examples/station.layout"
 pub const station_table: Str = embed "../examples/station.table"
+
+// One section, with one route over it.
+pub const plain_line = "overlap 0\nboundary w\nexit e\ntrack A from w to e 9\nsignal S at w into A"
+
+// A circle of track, whose one route ends at the signal where it began.
+pub const ring = "overlap 0\ntrack A from a to b 9\ntrack B from b to a 9\nsignal S at a into A"
 
 // Two ways from S1 to S2, with no signal on either.
 pub const two_ways = """
