@@ -1,6 +1,5 @@
-import ./layout
-import ./railway
-import ./surveys
+import ./model/made_up
+import ./samples { survey_of }
 
 // The slow way, which compares each plan with each of the others.
 fn pair_by_pair(own: [Plan], other: [Plan]) -> List<Text> {
@@ -17,13 +16,11 @@ fn pair_by_pair(own: [Plan], other: [Plan]) -> List<Text> {
 }
 
 test "the sections come in the order in which comparing every pair of forks would find them" {
-  batch = each(0..railway.all_batches)
-  for seed in 250 * batch..250 * (batch + 1) {
-    var model = railway.made_up(seed)
-    if model.signals.is_empty() { continue }
+  var models = made_up.railways(each(0..made_up.all_batches))
+  for edit model in models {
     for _, edit overlap in model.signals { overlap *= 3 }  // Longer overlaps fork more.
 
-    all = surveys.survey(layout.parse(model.text())).routes
+    all = survey_of(model.text()).routes
       .map(route => route.forks.map(fork => plans.plan(route, fork)))
     for own in all {
       for other in all {

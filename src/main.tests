@@ -1,8 +1,10 @@
 // These tests run the real main on a simulated machine.
 import random
 import server/scenarios { CommandResult, run_command, start_command, write_file }
-import ./model_table
-import ./railway
+import ./model/made_up
+import ./model/railway
+import ./model/tables
+import ./model/trains
 import ./samples {
   balloon, crossover, double_slip, junction, passing_loop, run_off, scissors, station,
   station_table, two_sidings, two_ways,
@@ -1385,17 +1387,17 @@ test "a row that locks points both ways gets no verdict" with scenarios {
 // the exit code.
 fn check_against_model(model: railway.Railway, edit rng: random.Rng) -> Int {
   var lines = model.text().lines().map(line => "{line}")
-  var rows = model_table.damaged_table(model, edit rng)
+  var rows = tables.damaged_table(model, edit rng)
   rng.shuffle(edit lines)
   write_file("made-up.layout", lines.join("\n"))
-  write_file("made-up.table", model_table.write_table(model, edit rows))
+  write_file("made-up.table", tables.write_table(model, edit rows))
   result = run_command("check made-up.layout made-up.table")
 
-  expected = model_table.findings(model, rows)
-  expect model_table.read_report(result.stdout) == expected
+  expected = tables.findings(model, rows)
+  expect tables.read_report(result.stdout) == expected
 
   counts = "{expected.line_count.with_noun("omission", "omissions")} and 0 mistakes in the table"
-  gaps = model.traffic().gaps(model)
+  gaps = trains.traffic_on(model).gaps(model)
   (exit_code, verdict) = if not gaps.is_empty() {
     (2, "INCOMPLETE: mend the layout and check again. So far, {counts}.")
   } else if expected.line_count > 0 {
@@ -1412,13 +1414,10 @@ fn check_against_model(model: railway.Railway, edit rng: random.Rng) -> Int {
 
 test "the report on a damaged table says just what the model says" with scenarios {
   set_time_limit(300s)
-  batch = each(0..railway.all_batches)
+  batch = each(0..made_up.all_batches)
   with_tool(() => {
     var rng = random.new(batch), exit_codes = Set<Int>()
-    for seed in 250 * batch..250 * (batch + 1) {
-      model = railway.made_up(seed)
-      if not model.signals.is_empty() { exit_codes.add(check_against_model(model, edit rng)) }
-    }
+    for model in made_up.railways(batch) { exit_codes.add(check_against_model(model, edit rng)) }
 
     expect exit_codes == Set.of([0, 1, 2])
   })

@@ -1,13 +1,16 @@
 // Compares the checker with the model railway, on made-up layouts.
-import ./audit { Audit }
-import ./control_table
-import ./flank { Guard, Protection }
-import ./layout
-import ./model_table { Row }
-import ./railway { Flank, Pass, Port, Railway, Run, Spot, all_batches, plain_batches }
-import ./samples { gap_lines, survey_of }
-import ./surveys { Survey }
-import ./walks { Step }
+import ../audit { Audit }
+import ../control_table
+import ../flank { Guard, Protection }
+import ../layout
+import ../samples { gap_lines, survey_of }
+import ../surveys { Survey }
+import ../walks { Step }
+import ./flanks { Flank }
+import ./made_up { all_batches, plain_batches }
+import ./railway { Pass, Port, Railway, Run, Spot }
+import ./tables { Row }
+import ./trains
 
 // A fork of a derived route, in the model's terms.
 data Derived { run: Run, flank: List<Protection> }
@@ -43,18 +46,14 @@ fn held_signals(guards: [Guard]) -> List<Text> {
   guards.filter_map(guard => if guard is :signal(name) { copy name } else { none })
 }
 
-// Runs a check on many layouts, leaving out the few that have no signal, which are refused.
 fn for_each_railway(batch: Int, check: fn(Railway, Survey)) {
-  for seed in 250 * batch..250 * (batch + 1) {
-    model = railway.made_up(seed)
-    if not model.signals.is_empty() { check(model, survey_of(model.text())) }
-  }
+  for model in made_up.railways(batch) { check(model, survey_of(model.text())) }
 }
 
 test "the routes and overlaps are just those that trains take, however the points are set" {
   set_time_limit(180s)
   for_each_railway(each(0..all_batches), (model, survey) => {
-    traffic = model.traffic()
+    traffic = trains.traffic_on(model)
     runs = derive(model, survey).map(each => copy each.run)
     expect Set.of(runs) == Set.of(traffic.runs)
     expect runs.size == traffic.runs.size
@@ -64,7 +63,7 @@ test "the routes and overlaps are just those that trains take, however the point
 test "the gaps that are reported are just those that trains run into" {
   set_time_limit(180s)
   for_each_railway(each(0..all_batches), (model, survey) => {
-    expect gap_lines(survey).sorted() == model.traffic().gaps(model).keys().sorted()
+    expect gap_lines(survey).sorted() == trains.traffic_on(model).gaps(model).keys().sorted()
   })
 }
 
@@ -72,7 +71,7 @@ test "the gaps that are reported are just those that trains run into" {
 fn sources(model: Railway) -> List<Port> { model.signals.keys() + model.ways_in() }
 
 fn can_hit(model: Railway, run: Run, starts: [Port], guards: [Guard]) -> Bool {
-  model.can_hit_side(run, starts, flank_locks(guards), held_signals(guards))
+  flanks.can_hit_side(model, run, starts, flank_locks(guards), held_signals(guards))
 }
 
 // The points that the flank locks set so as to aim a vehicle head-on at the run.
@@ -81,7 +80,7 @@ fn aiming(model: Railway, derived: Derived) -> List<Int> {
   model.links.keys().filter_map(leg => {
     lock = try model.lock(Pass { part: leg.part, from: 0, to: leg.number })
     is_set = leg.number > 0 and locks.has(lock)
-    if is_set and model.aims_head_on(derived.run, leg) { leg.part } else { none }
+    if is_set and flanks.aims_head_on(model, derived.run, leg) { leg.part } else { none }
   })
 }
 
@@ -95,7 +94,8 @@ test "with its flank protection, nothing runs into a route's side, or else the l
       // does an end that turns it head-on, as it follows the lock on another end.
       expect is_hit == is_open
         or (is_open
-          and not (model.given_up(each.run).is_empty() and aiming(model, each).is_empty()))
+          and not (flanks.groups_given_up(model, each.run).is_empty()
+            and aiming(model, each).is_empty()))
       if is_open { expect survey.gaps.any(gap => gap is :open_flank(_, _, _)) }
     }
   })
@@ -141,14 +141,14 @@ test "the guards are just the nearest ones, and each is put down to the track th
         }
       }
 
-      expect found == model.flank(each.run)
+      expect found == flanks.of_run(model, each.run)
       expect each.flank.size == found.holds.size + found.locks.values().sum() + found.open_ends.size
     }
   })
 }
 
 fn audit_of(model: Railway, survey: Survey, take rows: List<Row>) -> Audit {
-  text = model_table.write_table(model, edit rows)
+  text = tables.write_table(model, edit rows)
   audit.run(layout.parse(model.text()), survey, control_table.parse(text))
 }
 
@@ -156,7 +156,7 @@ test "the model's table is clean, and without its bars, just those are reported"
   set_time_limit(180s)
   var clean_count = 0
   for_each_railway(each(0..all_batches), (model, survey) => {
-    rows = model_table.complete_table(model, model_table.duties(model))
+    rows = tables.complete_table(model, tables.duties(model))
     verdict = audit_of(model, survey, rows).verdict()
     expect verdict == if survey.gaps.is_empty() { :clean } else { :layout_incomplete }
     if verdict is :clean { clean_count += 1 }

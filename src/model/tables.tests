@@ -1,7 +1,9 @@
 // Control tables for the model railway, and what a report has to say about one. Like the model,
 // this shares nothing with the checker.
 import random
+import ./flanks
 import ./railway { Pass, Railway, Run, Spot }
+import ./trains
 
 // The words that a row has to have, such as "hold S1", and the reason that a report gives.
 data Demand { words: Text, cause: Text }
@@ -10,7 +12,7 @@ data Demand { words: Text, cause: Text }
 pub data Duty { run: Run, title: Text, forks: List<Pass>, demands: List<Demand> }
 
 pub fn duties(model: Railway) -> List<Duty> {
-  traffic = model.traffic()
+  traffic = trains.traffic_on(model)
   traffic.runs.map(run => Duty {
     run,
     title: traffic.title(model, run),
@@ -34,7 +36,7 @@ fn demands(model: Railway, run: Run, forks: [Pass]) -> List<Demand> {
     all.push(Demand { words: "lock {lock}", cause })
   }
 
-  flank = model.flank(run)
+  flank = flanks.of_run(model, run)
   for signal, spot in flank.holds { all.push(protecting(spot, "hold {signal}")) }
   for (lock, spot), _ in flank.locks { all.push(protecting(spot, "lock {lock}")) }
   all.filter(demand => not model.clamp_locks().any(lock => demand.words == "lock {lock}"))
