@@ -1,6 +1,7 @@
 // These tests run the real main on a simulated machine.
 import random
-import server/scenarios { CommandResult, run_command, start_command, write_file }
+import server/scenarios { CommandResult, start_command }
+import ./commands/tool { check_of, result_of, routes_of }
 import ./model/made_up
 import ./model/railway
 import ./model/tables
@@ -12,51 +13,38 @@ import ./samples {
 
 const faulty_table: Str = embed "../examples/faulty.table"
 
-fn with_tool(scene: fn()) {
-  files = [("station", station), ("table", station_table), ("faulty", faulty_table)]
-  scenarios.run(main, autostart: false, files: files.map(x => (x.0, x.1.bytes)), scene)
-}
-
 const station_routes: Str = embed "../test/station.routes"
 
 test "routes lists the station's routes" with scenarios {
-  with_tool(() => {
-    expect run_command("routes station") == CommandResult { stdout: station_routes }
-  })
+  expect routes_of(station) == CommandResult { stdout: station_routes }
 }
 
 test "routes exits with 2 if the layout has a gap" with scenarios {
-  with_tool(() => {
-    write_file("balloon", balloon)
-    expect run_command("routes balloon") == CommandResult {
-      exit_code: 2,
-      stdout: """
-        The layout is incomplete
-          a train from S1 comes back to B without meeting a signal
-          no route starts at S1
+  expect routes_of(balloon) == CommandResult {
+    exit_code: 2,
+    stdout: """
+      The layout is incomplete
+        a train from S1 comes back to B without meeting a signal
+        no route starts at S1
 
-        0 routes.
+      0 routes.
 
-        """,
-    }
-  })
+      """,
+  }
 }
 
 test "a file that can't be used is named, with each of its errors" with scenarios {
-  with_tool(() => {
-    expect run_command("routes x")
-      == CommandResult { exit_code: 2, stderr: "interlock: x: no such file or folder\n" }
+  expect result_of("routes x", station, "")
+    == CommandResult { exit_code: 2, stderr: "interlock: x: no such file or folder\n" }
 
-    write_file("x", "exit e")
-    expect run_command("routes x") == CommandResult {
-      exit_code: 2,
-      stderr: "interlock: x: the layout has no signals\ninterlock: x:1: e isn't on any track\n",
-    }
-  })
+  expect routes_of("exit e") == CommandResult {
+    exit_code: 2,
+    stderr: "interlock: a.layout: the layout has no signals\ninterlock: a.layout:1: e isn't on any track\n",
+  }
 }
 
 test "output that's lost isn't a success" with scenarios {
-  with_tool(() => {
+  scenarios.run(main, autostart: false, files: [("station", station.bytes)], () => {
     process = start_command("routes station")
     process.close_output()
     expect process.wait_for_exit(1m) == 3
@@ -64,314 +52,275 @@ test "output that's lost isn't a success" with scenarios {
 }
 
 test "a complete table is clean" with scenarios {
-  with_tool(() => {
-    expect run_command("check station table") == CommandResult {
-      stdout: """
-        Audited 8 routes.
-        Routes that leave the layout (4) were audited only as far as its edge.
-        CLEAN: the table has no omissions.
+  expect check_of(station, station_table) == CommandResult {
+    stdout: """
+      Audited 8 routes.
+      Routes that leave the layout (4) were audited only as far as its edge.
+      CLEAN: the table has no omissions.
 
-        """,
-    }
-  })
+      """,
+  }
 }
 
 test "each omission is reported with its route and its track" with scenarios {
-  with_tool(() => {
-    expect run_command("check station faulty") == CommandResult {
-      exit_code: 1,
-      stdout: """
-        The table has mistakes
-          row 6W (line 52): the layout has no signal named S44
+  expect check_of(station, faulty_table) == CommandResult {
+    exit_code: 1,
+    stdout: """
+      The table has mistakes
+        row 6W (line 52): the layout has no signal named S44
 
-        Route 1M, S1 to S3 (line 3)
-          missing clear TH        the overlap runs over TH
-          missing lock P3=normal  protects the flank of the overlap at TF
-          missing bar 5E          both need TF TH (in this route's overlap)
+      Route 1M, S1 to S3 (line 3)
+        missing clear TH        the overlap runs over TH
+        missing lock P3=normal  protects the flank of the overlap at TF
+        missing bar 5E          both need TF TH (in this route's overlap)
 
-        Route 6W, S6 to west (line 52)
-          missing lock P1=reverse  the route runs over these points in TC (the row has P1=normal)
-          missing hold S4          protects the flank of the route at TC
+      Route 6W, S6 to west (line 52)
+        missing lock P1=reverse  the route runs over these points in TC (the row has P1=normal)
+        missing hold S4          protects the flank of the route at TC
 
-        Audited 8 routes.
-        Routes that leave the layout (4) were audited only as far as its edge.
-        FAILED: 5 omissions and 1 mistake in the table.
+      Audited 8 routes.
+      Routes that leave the layout (4) were audited only as far as its edge.
+      FAILED: 5 omissions and 1 mistake in the table.
 
-        """,
-    }
-  })
+      """,
+  }
 }
 
 test "an incomplete layout is reported first, and the audit still goes on" with scenarios {
-  with_tool(() => {
-    write_file("short", two_ways.replace("overlap 100", "overlap 130"))
-    write_file(
-      "rows",
-      """
-        route N from S1 to S2 via P1=normal
-          clear A B D E
-          lock P1=normal P2=normal
-          bar R
-        route R from S1 to S2
-        route X from S2 to e via P2=normal
-        route E from S2 to e
-        """,
-    )
+  rows = """
+    route N from S1 to S2 via P1=normal
+      clear A B D E
+      lock P1=normal P2=normal
+      bar R
+    route R from S1 to S2
+    route X from S2 to e via P2=normal
+    route E from S2 to e
+    """
 
-    expect run_command("check short rows") == CommandResult {
-      exit_code: 2,
-      stdout: """
-        The layout is incomplete
-          the overlap of S1 to S2 via P1=normal needs 30 m of track beyond e
-          the overlap of S1 to S2 via P1=reverse needs 30 m of track beyond e
+  expect check_of(two_ways.replace("overlap 100", "overlap 130"), rows) == CommandResult {
+    exit_code: 2,
+    stdout: """
+      The layout is incomplete
+        the overlap of S1 to S2 via P1=normal needs 30 m of track beyond e
+        the overlap of S1 to S2 via P1=reverse needs 30 m of track beyond e
 
-        The table has mistakes
-          row R (line 5): it needs a via that picks one of S1 to S2 via P1=normal; S1 to S2 via P1=reverse
-          row X (line 6): no route goes from S2 to e via P2=normal
+      The table has mistakes
+        row R (line 5): it needs a via that picks one of S1 to S2 via P1=normal; S1 to S2 via P1=reverse
+        row X (line 6): no route goes from S2 to e via P2=normal
 
-        Route N, S1 to S2 via P1=normal (line 1)
-          missing bar S1 to S2 via P1=reverse  both need A D, and E (in both overlaps)
+      Route N, S1 to S2 via P1=normal (line 1)
+        missing bar S1 to S2 via P1=reverse  both need A D, and E (in both overlaps)
 
-        Route S1 to S2 via P1=reverse
-          missing row              so it lacks all that follows
-          missing clear A          the route runs over A
-          missing lock P1=reverse  the route runs over these points in A
-          missing clear C          the route runs over C
-          missing clear D          the route runs over D
-          missing lock P2=reverse  the route runs over these points in D
-          missing clear E          the overlap runs over E
-          missing bar N            both need A D, and E (in both overlaps)
+      Route S1 to S2 via P1=reverse
+        missing row              so it lacks all that follows
+        missing clear A          the route runs over A
+        missing lock P1=reverse  the route runs over these points in A
+        missing clear C          the route runs over C
+        missing clear D          the route runs over D
+        missing lock P2=reverse  the route runs over these points in D
+        missing clear E          the overlap runs over E
+        missing bar N            both need A D, and E (in both overlaps)
 
-        Route E, S2 to e (line 7)
-          missing clear E  the route runs over E
+      Route E, S2 to e (line 7)
+        missing clear E  the route runs over E
 
-        Audited 3 routes.
-        Routes that leave the layout (1) were audited only as far as its edge.
-        INCOMPLETE: mend the layout and check again. So far, 10 omissions and 2 mistakes in the table.
+      Audited 3 routes.
+      Routes that leave the layout (1) were audited only as far as its edge.
+      INCOMPLETE: mend the layout and check again. So far, 10 omissions and 2 mistakes in the table.
 
-        """,
-    }
-  })
+      """,
+  }
 }
 
 test "a row that leaves the overlap's fork open is audited for both ways" with scenarios {
-  with_tool(() => {
-    write_file("open", station_table.replace("P1=reverse P3=normal", "P1=reverse"))
-    expect run_command("check station open").stdout.starts_with("""
-      Route 1L, S1 to S5 (line 10)
-        missing lock P3=normal   the overlap forks in TG, and the row has to choose one way
-        missing lock P3=reverse  the overlap forks in TG, and the row has to choose one way
-        missing clear TF         the overlap runs over TF
-        missing lock P2=reverse  the overlap runs over these points in TF (the row has P2=normal)
-        missing clear TH         the overlap runs over TH
-        missing hold S3          protects the flank of the overlap at TF
-        missing bar 3E           both need TF TH (in this route's overlap)
+  rows = station_table.replace("P1=reverse P3=normal", "P1=reverse")
+  expect check_of(station, rows).stdout.starts_with("""
+    Route 1L, S1 to S5 (line 10)
+      missing lock P3=normal   the overlap forks in TG, and the row has to choose one way
+      missing lock P3=reverse  the overlap forks in TG, and the row has to choose one way
+      missing clear TF         the overlap runs over TF
+      missing lock P2=reverse  the overlap runs over these points in TF (the row has P2=normal)
+      missing clear TH         the overlap runs over TH
+      missing hold S3          protects the flank of the overlap at TF
+      missing bar 3E           both need TF TH (in this route's overlap)
 
-      Route 3E, S3 to east (line 35)
-        missing bar 1L  both need TF TH (in that route's overlap)
+    Route 3E, S3 to east (line 35)
+      missing bar 1L  both need TF TH (in that route's overlap)
 
-      """)
-  })
+    """)
 }
 
 test "a table that can't be read gets no verdict" with scenarios {
-  with_tool(() => {
-    write_file("x", "clear TA")
-    expect run_command("check station x") == CommandResult {
-      exit_code: 2,
-      stderr: "interlock: x:1: a route line has to come before this\n",
-    }
-  })
+  expect check_of(station, "clear TA") == CommandResult {
+    exit_code: 2,
+    stderr: "interlock: a.table:1: a route line has to come before this\n",
+  }
 }
 
 test "a line that's hidden behind a comment and a lone CR isn't lost" with scenarios {
-  with_tool(() => {
-    write_file("x", "# A new signal.\rsignal S7 at j2 into TC\n" + station)
-    write_file("y", station_table.replace("\n", "\r"))
-    message = "the line has a line break that isn't LF or CR LF"
-    expect run_command("check x table")
-      == CommandResult { exit_code: 2, stderr: "interlock: x:1: {message}\n" }
-    expect run_command("check station y")
-      == CommandResult { exit_code: 2, stderr: "interlock: y:1: {message}\n" }
-  })
+  message = "the line has a line break that isn't LF or CR LF"
+  expect check_of("# A new signal.\rsignal S7 at j2 into TC\n" + station, station_table)
+    == CommandResult { exit_code: 2, stderr: "interlock: a.layout:1: {message}\n" }
+  expect check_of(station, station_table.replace("\n", "\r"))
+    == CommandResult { exit_code: 2, stderr: "interlock: a.table:1: {message}\n" }
 }
 
 test "a missing bar names every section that both routes need" with scenarios {
-  with_tool(() => {
-    write_file("x", station_table.replace("1M 1L 1T 2L 3E 5E 6W", "1L 1T 2L 3E 5E 6W"))
-    expect run_command("check station x").stdout.starts_with("""
-      Route 2M, S2 to S4 (line 23)
-        missing bar 1M  both need TH TF (in that route's overlap), and TD, and TC TB (in this route's overlap)
+  without_1m = station_table.replace("1M 1L 1T 2L 3E 5E 6W", "1L 1T 2L 3E 5E 6W")
+  expect check_of(station, without_1m).stdout.starts_with("""
+    Route 2M, S2 to S4 (line 23)
+      missing bar 1M  both need TH TF (in that route's overlap), and TD, and TC TB (in this route's overlap)
 
-      """)
+    """)
 
-    write_file("x", station_table.replace("1M 1L 2M 2L 3E\n", "1M 1L 2M 2L\n"))
-    expect run_command("check station x").stdout.starts_with("""
-      Route 5E, S5 to east (line 46)
-        missing bar 3E  both need TF TH TJ
+  without_3e = station_table.replace("1M 1L 2M 2L 3E\n", "1M 1L 2M 2L\n")
+  expect check_of(station, without_3e).stdout.starts_with("""
+    Route 5E, S5 to east (line 46)
+      missing bar 3E  both need TF TH TJ
 
-      """)
-  })
+    """)
 }
 
 test "each mistake in a table is named, and names are case-sensitive" with scenarios {
-  with_tool(() => {
-    write_file(
-      "x",
-      station_table + "clear ta\nlock p1=normal\nbar 1m\nroute Z from S1 to s3\nhold s6",
-    )
-    expect run_command("check station x") == CommandResult {
-      exit_code: 1,
-      stdout: """
-        The table has mistakes
-          row 6W (line 52): the layout has no section named ta
-          row 6W (line 52): the layout has no points named p1
-          row 6W (line 52): it bars 1m, but no row has that name
-          row Z (line 60): no route goes from S1 to s3
-          row Z (line 60): the layout has no signal named s6
+  rows = station_table + "clear ta\nlock p1=normal\nbar 1m\nroute Z from S1 to s3\nhold s6"
+  expect check_of(station, rows) == CommandResult {
+    exit_code: 1,
+    stdout: """
+      The table has mistakes
+        row 6W (line 52): the layout has no section named ta
+        row 6W (line 52): the layout has no points named p1
+        row 6W (line 52): it bars 1m, but no row has that name
+        row Z (line 60): no route goes from S1 to s3
+        row Z (line 60): the layout has no signal named s6
 
-        Audited 8 routes.
-        Routes that leave the layout (4) were audited only as far as its edge.
-        FAILED: 0 omissions and 5 mistakes in the table.
+      Audited 8 routes.
+      Routes that leave the layout (4) were audited only as far as its edge.
+      FAILED: 0 omissions and 5 mistakes in the table.
 
-        """,
-    }
-  })
+      """,
+  }
 }
 
 test "the report follows the layout's signals, and mentions no edge if no route leaves"
     with scenarios {
-  with_tool(() => {
-    write_file(
-      "shuttle",
-      "overlap 0\nbuffer w\nbuffer e\ntrack A from w to e 9\nsignal Z at e into A\nsignal B at w into A",
-    )
+  shuttle = """
+    overlap 0
+    buffer w
+    buffer e
+    track A from w to e 9
+    signal Z at e into A
+    signal B at w into A
+    """
 
-    write_file("x", "route 1 from B to e\nbar 2\nroute 2 from Z to w\nbar 1")
-    expect run_command("check shuttle x") == CommandResult {
-      exit_code: 1,
-      stdout: """
-        Route 2, Z to w (line 3)
-          missing clear A  the route runs over A
+  rows = "route 1 from B to e\nbar 2\nroute 2 from Z to w\nbar 1"
+  expect check_of(shuttle, rows) == CommandResult {
+    exit_code: 1,
+    stdout: """
+      Route 2, Z to w (line 3)
+        missing clear A  the route runs over A
 
-        Route 1, B to e (line 1)
-          missing clear A  the route runs over A
+      Route 1, B to e (line 1)
+        missing clear A  the route runs over A
 
-        Audited 2 routes.
-        FAILED: 2 omissions and 0 mistakes in the table.
+      Audited 2 routes.
+      FAILED: 2 omissions and 0 mistakes in the table.
 
-        """,
-    }
-  })
+      """,
+  }
 }
 
 test "routes shows a flank that's open" with scenarios {
-  with_tool(() => {
-    write_file(
-      "x",
-      "overlap 0\nboundary w\nbuffer n\nexit e\nexit s\ncrossing X from w to e 9 and n to s 9\nsignal S at w into X",
-    )
-    expect run_command("routes x") == CommandResult {
-      exit_code: 2,
-      stdout: """
-        The layout is incomplete
-          nothing can stop a vehicle from n running into the side of S to e at X
-          a train from n gets to X without meeting a signal
-          no route or approach runs over all of X
+  text = """
+    overlap 0
+    boundary w
+    buffer n
+    exit e
+    exit s
+    crossing X from w to e 9 and n to s 9
+    signal S at w into X
+    """
 
-        Route S to e: X
-            flank: (open to n)
+  expect routes_of(text) == CommandResult {
+    exit_code: 2,
+    stdout: """
+      The layout is incomplete
+        nothing can stop a vehicle from n running into the side of S to e at X
+        a train from n gets to X without meeting a signal
+        no route or approach runs over all of X
 
-        1 route.
+      Route S to e: X
+          flank: (open to n)
 
-        """,
-    }
-  })
+      1 route.
+
+      """,
+  }
 }
 
 test "a command line that can't be used exits with 2, and gets no verdict" with scenarios {
-  with_tool(() => {
-    result = run_command(each("check station", "audit station table"))
-    expect result.exit_code == 2 and result.stdout == ""
-  })
-}
-
-fn routes_of(layout_text: Str) -> CommandResult {
-  write_file("a.layout", layout_text)
-  run_command("routes a.layout")
-}
-
-fn check_of(layout_text: Str, table_text: Str) -> CommandResult {
-  write_file("a.layout", layout_text)
-  write_file("a.table", table_text)
-  run_command("check a.layout a.table")
+  result = result_of(each("check a.layout", "audit a.layout a.table"), station, station_table)
+  expect result.exit_code == 2 and result.stdout == ""
 }
 
 test "a group with an unknown end is refused" with scenarios {
-  with_tool(() => {
-    expect routes_of(crossover.replace("101 P1 P2", "101 P1 P9")) == CommandResult {
-      exit_code: 2,
-      stderr: "interlock: a.layout:14: the layout has no points named P9\n",
-    }
-  })
+  expect routes_of(crossover.replace("101 P1 P2", "101 P1 P9")) == CommandResult {
+    exit_code: 2,
+    stderr: "interlock: a.layout:14: the layout has no points named P9\n",
+  }
 }
 
 test "routes names a group in place of its ends" with scenarios {
-  with_tool(() => {
-    expect routes_of("coupled 101 P2 P3\n" + station) == CommandResult {
-      stdout: """
-        Route S1 to S3: TB TC TD with P1=normal
-          overlap: TF TH with 101=normal
-            flank: S6 101=normal
+  expect routes_of("coupled 101 P2 P3\n" + station) == CommandResult {
+    stdout: """
+      Route S1 to S3: TB TC TD with P1=normal
+        overlap: TF TH with 101=normal
+          flank: S6 101=normal
 
-        Route S1 to S5: TB TC TE with P1=reverse
-          overlap: TG with 101=normal
-            flank: S4 101=normal
-          overlap: TG TF TH with 101=reverse
-            flank: S4 S3
+      Route S1 to S5: TB TC TE with P1=reverse
+        overlap: TG with 101=normal
+          flank: S4 101=normal
+        overlap: TG TF TH with 101=reverse
+          flank: S4 S3
 
-        Route S2 to S4: TH TF TD with 101=normal
-          overlap: TC TB with P1=normal
-            flank: 101=normal S6
+      Route S2 to S4: TH TF TD with 101=normal
+        overlap: TC TB with P1=normal
+          flank: 101=normal S6
 
-        Route S2 to S6: TH TF TG TE with 101=reverse
-          overlap: TC TB with P1=reverse
-            flank: S3 S4
+      Route S2 to S6: TH TF TG TE with 101=reverse
+        overlap: TC TB with P1=reverse
+          flank: S3 S4
 
-        Route S3 to east: TF TH TJ with 101=normal
-            flank: 101=normal
+      Route S3 to east: TF TH TJ with 101=normal
+          flank: 101=normal
 
-        Route S4 to west: TC TB TA with P1=normal
-            flank: S6
+      Route S4 to west: TC TB TA with P1=normal
+          flank: S6
 
-        Route S5 to east: TG TF TH TJ with 101=reverse
-            flank: S3
+      Route S5 to east: TG TF TH TJ with 101=reverse
+          flank: S3
 
-        Route S6 to west: TC TB TA with P1=reverse
-            flank: S4
+      Route S6 to west: TC TB TA with P1=reverse
+          flank: S4
 
-        8 routes.
+      8 routes.
 
-        """,
-    }
-  })
+      """,
+  }
 }
 
 test "a group that guards a flank twice is listed once, and missed for each cause" with scenarios {
-  with_tool(() => {
-    text = scissors + "coupled 101 B1 B2"
-    expect routes_of(text).stdout.starts_with("""
-      Route SA to ae: TA1 AM TA2 with A1=normal A2=normal
-          flank: 101=normal
+  text = scissors + "coupled 101 B1 B2"
+  expect routes_of(text).stdout.starts_with("""
+    Route SA to ae: TA1 AM TA2 with A1=normal A2=normal
+        flank: 101=normal
 
-      """)
+    """)
 
-    row = "route R from SA to ae\nclear TA1 AM TA2\nlock A1=normal A2=normal"
-    expect check_of(text, row).stdout.lines()[1..3].map(line => line.words().list().join(" ")) == [
-      "missing lock 101=normal protects the flank of the route at TA1",
-      "missing lock 101=normal protects the flank of the route at TA2",
-    ]
-  })
+  row = "route R from SA to ae\nclear TA1 AM TA2\nlock A1=normal A2=normal"
+  expect check_of(text, row).stdout.lines()[1..3].map(line => line.words().list().join(" ")) == [
+    "missing lock 101=normal protects the flank of the route at TA1",
+    "missing lock 101=normal protects the flank of the route at TA2",
+  ]
 }
 
 test "an end's name in a lock is a mistake, and locks nothing" with scenarios {
@@ -392,28 +341,26 @@ test "an end's name in a lock is a mistake, and locks nothing" with scenarios {
 
     """
 
-  with_tool(() => {
-    expect check_of(crossover, rows) == CommandResult {
-      exit_code: 1,
-      stdout: """
-        The table has mistakes
-          row 1B (line 5): P2 is an end of 101, so name that instead
+  expect check_of(crossover, rows) == CommandResult {
+    exit_code: 1,
+    stdout: """
+      The table has mistakes
+        row 1B (line 5): P2 is an end of 101, so name that instead
 
-        Route 1B, S1 to e2 (line 5)
-          missing lock 101=reverse  the route runs over these points in X1
-          missing lock 101=reverse  the route runs over these points in X2
+      Route 1B, S1 to e2 (line 5)
+        missing lock 101=reverse  the route runs over these points in X1
+        missing lock 101=reverse  the route runs over these points in X2
 
-        Route 2A, S2 to e2 (line 10)
-          missing lock 101=normal  the route runs over these points in X2 (the row has 101=reverse)
-          missing lock 101=normal  protects the flank of the route at X2 (the row has 101=reverse)
+      Route 2A, S2 to e2 (line 10)
+        missing lock 101=normal  the route runs over these points in X2 (the row has 101=reverse)
+        missing lock 101=normal  protects the flank of the route at X2 (the row has 101=reverse)
 
-        Audited 3 routes.
-        Routes that leave the layout (3) were audited only as far as its edge.
-        FAILED: 4 omissions and 1 mistake in the table.
+      Audited 3 routes.
+      Routes that leave the layout (3) were audited only as far as its edge.
+      FAILED: 4 omissions and 1 mistake in the table.
 
-        """,
-    }
-  })
+      """,
+  }
 }
 
 test "an overlap with no way that can be set makes the layout incomplete" with scenarios {
@@ -439,30 +386,28 @@ test "an overlap with no way that can be set makes the layout incomplete" with s
 
     """
 
-  with_tool(() => {
-    expect routes_of(text) == CommandResult {
-      exit_code: 2,
-      stdout: """
-        The layout is incomplete
-          the overlap of S1 to S3 needs 101 both ways
-          no route or approach runs over all of X2
+  expect routes_of(text) == CommandResult {
+    exit_code: 2,
+    stdout: """
+      The layout is incomplete
+        the overlap of S1 to S3 needs 101 both ways
+        no route or approach runs over all of X2
 
-        Route S1 to S3: X1 B with 101=normal
-          overlap: C
+      Route S1 to S3: X1 B with 101=normal
+        overlap: C
 
-        Route S1 to e3: X1 X2 with 101=reverse
+      Route S1 to e3: X1 X2 with 101=reverse
 
-        Route S2 to e1: X3 D with 101=normal
-            flank: S3
+      Route S2 to e1: X3 D with 101=normal
+          flank: S3
 
-        Route S3 to e1: C X3 D with 101=reverse
-            flank: S2
+      Route S3 to e1: C X3 D with 101=reverse
+          flank: S2
 
-        4 routes.
+      4 routes.
 
-        """,
-    }
-  })
+      """,
+  }
 }
 
 // The rows for the junction that come after the one from S1 to S3.
@@ -489,40 +434,36 @@ const junction_rows = """
 
 test "an onward route can't share an overlap if it takes another end the other way" with scenarios {
   row = "route 1A from S1 to S3\n  clear X1 B C\n  lock 101=normal\n  bar 1B\n"
-  with_tool(() => {
-    expect check_of(junction.replace("c to d 10", "c to d 100"), row + junction_rows)
-      == CommandResult {
-        exit_code: 1,
-        stdout: """
-          Route 1A, S1 to S3 (line 1)
-            missing bar 3A  both need C (in this route's overlap)
+  expect check_of(junction.replace("c to d 10", "c to d 100"), row + junction_rows)
+    == CommandResult {
+      exit_code: 1,
+      stdout: """
+        Route 1A, S1 to S3 (line 1)
+          missing bar 3A  both need C (in this route's overlap)
 
-          Audited 5 routes.
-          Routes that leave the layout (4) were audited only as far as its edge.
-          FAILED: 1 omission and 0 mistakes in the table.
+        Audited 5 routes.
+        Routes that leave the layout (4) were audited only as far as its edge.
+        FAILED: 1 omission and 0 mistakes in the table.
 
-          """,
-      }
-  })
+        """,
+    }
 }
 
 test "facing points where the overlap doesn't fork are just run over" with scenarios {
   row = "route 1A from S1 to S3\n  clear X1 B C X2 X3 D\n  lock 101=normal P2=normal\n  bar 1B 3A\n"
-  with_tool(() => {
-    expect check_of(junction, row + junction_rows) == CommandResult {
-      exit_code: 1,
-      stdout: """
-        Route 1A, S1 to S3 (line 1)
-          missing lock P2=reverse  the overlap runs over these points in X2 (the row has P2=normal)
-          missing clear E          the overlap runs over E
+  expect check_of(junction, row + junction_rows) == CommandResult {
+    exit_code: 1,
+    stdout: """
+      Route 1A, S1 to S3 (line 1)
+        missing lock P2=reverse  the overlap runs over these points in X2 (the row has P2=normal)
+        missing clear E          the overlap runs over E
 
-        Audited 5 routes.
-        Routes that leave the layout (4) were audited only as far as its edge.
-        FAILED: 2 omissions and 0 mistakes in the table.
+      Audited 5 routes.
+      Routes that leave the layout (4) were audited only as far as its edge.
+      FAILED: 2 omissions and 0 mistakes in the table.
 
-        """,
-    }
-  })
+      """,
+  }
 }
 
 test "at a double slip, the signal on the other line is demanded" with scenarios {
@@ -549,86 +490,78 @@ test "at a double slip, the signal on the other line is demanded" with scenarios
 
     """
 
-  with_tool(() => {
-    expect check_of(double_slip, rows) == CommandResult {
-      exit_code: 1,
-      stdout: """
-        Route 1A, S1 to e1 (line 1)
-          missing hold S2  protects the flank of the route at X
+  expect check_of(double_slip, rows) == CommandResult {
+    exit_code: 1,
+    stdout: """
+      Route 1A, S1 to e1 (line 1)
+        missing hold S2  protects the flank of the route at X
 
-        Audited 4 routes.
-        Routes that leave the layout (4) were audited only as far as its edge.
-        FAILED: 1 omission and 0 mistakes in the table.
+      Audited 4 routes.
+      Routes that leave the layout (4) were audited only as far as its edge.
+      FAILED: 1 omission and 0 mistakes in the table.
 
-        """,
-    }
-  })
+      """,
+  }
 }
 
 test "a group that flank protection would need both ways gives way to signals" with scenarios {
-  with_tool(() => {
-    expect routes_of(two_sidings) == CommandResult {
-      stdout: """
-        Route S1 to e: X1 X2 B with Q1=normal Q2=normal
-            flank: S2 S3
+  expect routes_of(two_sidings) == CommandResult {
+    stdout: """
+      Route S1 to e: X1 X2 B with Q1=normal Q2=normal
+          flank: S2 S3
 
-        Route S2 to e: Z1 X1 X2 B with 101=reverse Q1=reverse Q2=normal
-            flank: S1 101=reverse
+      Route S2 to e: Z1 X1 X2 B with 101=reverse Q1=reverse Q2=normal
+          flank: S1 101=reverse
 
-        Route S3 to e: Z2 X2 B with 101=normal Q2=reverse
-            flank: S1 101=normal
+      Route S3 to e: Z2 X2 B with 101=normal Q2=reverse
+          flank: S1 101=normal
 
-        3 routes.
+      3 routes.
 
-        """,
-    }
-  })
+      """,
+  }
 }
 
 test "a clamp on an end is refused, and so is a second clamp" with scenarios {
-  with_tool(() => {
-    expect routes_of(crossover + "clamped P2 normal\n") == CommandResult {
-      exit_code: 2,
-      stderr: "interlock: a.layout:15: P2 is an end of 101, so name that instead\n",
-    }
+  expect routes_of(crossover + "clamped P2 normal\n") == CommandResult {
+    exit_code: 2,
+    stderr: "interlock: a.layout:15: P2 is an end of 101, so name that instead\n",
+  }
 
-    expect routes_of(crossover + "clamped 101 normal\nclamped 101 reverse\n")
-      == CommandResult { exit_code: 2, stderr: "interlock: a.layout:16: 101 is clamped twice\n" }
-  })
+  expect routes_of(crossover + "clamped 101 normal\nclamped 101 reverse\n")
+    == CommandResult { exit_code: 2, stderr: "interlock: a.layout:16: 101 is clamped twice\n" }
 }
 
 const clamped_station: Text = station + "clamped P3 normal\n"
 
 test "routes leaves out what a clamp stops, and names clamped points like others" with scenarios {
-  with_tool(() => {
-    expect routes_of(clamped_station) == CommandResult {
-      stdout: """
-        Route S1 to S3: TB TC TD with P1=normal
-          overlap: TF TH with P2=normal
-            flank: S6 P3=normal
+  expect routes_of(clamped_station) == CommandResult {
+    stdout: """
+      Route S1 to S3: TB TC TD with P1=normal
+        overlap: TF TH with P2=normal
+          flank: S6 P3=normal
 
-        Route S1 to S5: TB TC TE with P1=reverse
-          overlap: TG with P3=normal
-            flank: S4 P2=normal
+      Route S1 to S5: TB TC TE with P1=reverse
+        overlap: TG with P3=normal
+          flank: S4 P2=normal
 
-        Route S2 to S4: TH TF TD with P2=normal
-          overlap: TC TB with P1=normal
-            flank: P3=normal S6
+      Route S2 to S4: TH TF TD with P2=normal
+        overlap: TC TB with P1=normal
+          flank: P3=normal S6
 
-        Route S3 to east: TF TH TJ with P2=normal
-            flank: P3=normal
+      Route S3 to east: TF TH TJ with P2=normal
+          flank: P3=normal
 
-        Route S4 to west: TC TB TA with P1=normal
-            flank: S6
+      Route S4 to west: TC TB TA with P1=normal
+          flank: S6
 
-        Route S6 to west: TC TB TA with P1=reverse
-            flank: S4
+      Route S6 to west: TC TB TA with P1=reverse
+          flank: S4
 
-        6 routes.
+      6 routes.
 
-        """,
-    }
-  })
+      """,
+  }
 }
 
 // The table for the clamped station, in which just one row locks P3.
@@ -666,17 +599,15 @@ const clamped_rows = """
   """
 
 test "a table needn't lock clamped points, and the report lists them" with scenarios {
-  with_tool(() => {
-    expect check_of(clamped_station, clamped_rows) == CommandResult {
-      stdout: """
-        Audited 6 routes.
-        Routes that leave the layout (3) were audited only as far as its edge.
-        Taken to be clamped: P3=normal.
-        CLEAN: the table has no omissions.
+  expect check_of(clamped_station, clamped_rows) == CommandResult {
+    stdout: """
+      Audited 6 routes.
+      Routes that leave the layout (3) were audited only as far as its edge.
+      Taken to be clamped: P3=normal.
+      CLEAN: the table has no omissions.
 
-        """,
-    }
-  })
+      """,
+  }
 }
 
 test "a lock against a clamp is a mistake, and so is a row for a way that it stops" with scenarios {
@@ -685,26 +616,24 @@ test "a lock against a clamp is a mistake, and so is a row for a way that it sto
       .replace("lock P2=normal\n", "lock P2=normal P3=reverse\n")
     + "route 5E from S5 to east\n  clear TG TF TH TJ\n"
 
-  with_tool(() => {
-    expect check_of(clamped_station, rows) == CommandResult {
-      exit_code: 1,
-      stdout: """
-        The table has mistakes
-          row 3E (line 16): P3 is clamped normal
-          row 5E (line 30): no route goes from S5 to east
+  expect check_of(clamped_station, rows) == CommandResult {
+    exit_code: 1,
+    stdout: """
+      The table has mistakes
+        row 3E (line 16): P3 is clamped normal
+        row 5E (line 30): no route goes from S5 to east
 
-        Route 1L, S1 to S5 (line 6)
-          missing clear TG        the overlap runs over TG
-          missing lock P2=normal  protects the flank of the overlap at TG
+      Route 1L, S1 to S5 (line 6)
+        missing clear TG        the overlap runs over TG
+        missing lock P2=normal  protects the flank of the overlap at TG
 
-        Audited 6 routes.
-        Routes that leave the layout (3) were audited only as far as its edge.
-        Taken to be clamped: P3=normal.
-        FAILED: 2 omissions and 2 mistakes in the table.
+      Audited 6 routes.
+      Routes that leave the layout (3) were audited only as far as its edge.
+      Taken to be clamped: P3=normal.
+      FAILED: 2 omissions and 2 mistakes in the table.
 
-        """,
-    }
-  })
+      """,
+  }
 }
 
 test "a route with no row lacks no lock on clamped points, and clamps keep their order"
@@ -730,42 +659,38 @@ test "a route with no row lacks no lock on clamped points, and clamps keep their
 
     """
 
-  with_tool(() => {
-    expect check_of(text, "route 3 from S3 to e2\n  clear X3 E\n") == CommandResult {
-      exit_code: 1,
-      stdout: """
-        Route S1 to S3
-          missing row       so it lacks all that follows
-          missing clear X1  the route runs over X1
-          missing clear B   the route runs over B
-          missing clear X2  the route runs over X2
-          missing clear X3  the overlap runs over X3
-          missing clear E   the overlap runs over E
+  expect check_of(text, "route 3 from S3 to e2\n  clear X3 E\n") == CommandResult {
+    exit_code: 1,
+    stdout: """
+      Route S1 to S3
+        missing row       so it lacks all that follows
+        missing clear X1  the route runs over X1
+        missing clear B   the route runs over B
+        missing clear X2  the route runs over X2
+        missing clear X3  the overlap runs over X3
+        missing clear E   the overlap runs over E
 
-        Audited 2 routes.
-        Routes that leave the layout (1) were audited only as far as its edge.
-        Taken to be clamped: P3=reverse 101=normal.
-        FAILED: 6 omissions and 0 mistakes in the table.
+      Audited 2 routes.
+      Routes that leave the layout (1) were audited only as far as its edge.
+      Taken to be clamped: P3=reverse 101=normal.
+      FAILED: 6 omissions and 0 mistakes in the table.
 
-        """,
-    }
-  })
+      """,
+  }
 }
 
 test "a via may name a clamped group" with scenarios {
   text = crossover.replace("B1", "C").replace("B2", "D") + "clamped 101 normal\n"
   rows = "route 1 from S1 to e1 via 101=normal\n  clear X1 C\nroute 2 from S2 to e2\n  clear X2 D\n"
-  with_tool(() => {
-    expect check_of(text, rows) == CommandResult {
-      stdout: """
-        Audited 2 routes.
-        Routes that leave the layout (2) were audited only as far as its edge.
-        Taken to be clamped: 101=normal.
-        CLEAN: the table has no omissions.
+  expect check_of(text, rows) == CommandResult {
+    stdout: """
+      Audited 2 routes.
+      Routes that leave the layout (2) were audited only as far as its edge.
+      Taken to be clamped: 101=normal.
+      CLEAN: the table has no omissions.
 
-        """,
-    }
-  })
+      """,
+  }
 }
 
 test "an overlap that a clamp stops makes the layout incomplete" with scenarios {
@@ -788,47 +713,43 @@ test "an overlap that a clamp stops makes the layout incomplete" with scenarios 
     """
 
   rows = "route 1 from S1 to S3\n  clear B C\nroute 2 from S2 to e\n  clear X D\n  hold S3\n"
-  with_tool(() => {
-    expect check_of(text, rows) == CommandResult {
-      exit_code: 2,
-      stdout: """
-        The layout is incomplete
-          the overlap of S1 to S3 needs P1=reverse, but P1 is clamped normal
+  expect check_of(text, rows) == CommandResult {
+    exit_code: 2,
+    stdout: """
+      The layout is incomplete
+        the overlap of S1 to S3 needs P1=reverse, but P1 is clamped normal
 
-        Audited 2 routes.
-        Routes that leave the layout (1) were audited only as far as its edge.
-        Taken to be clamped: P1=normal.
-        INCOMPLETE: mend the layout and check again. So far, 0 omissions and 0 mistakes in the table.
+      Audited 2 routes.
+      Routes that leave the layout (1) were audited only as far as its edge.
+      Taken to be clamped: P1=normal.
+      INCOMPLETE: mend the layout and check again. So far, 0 omissions and 0 mistakes in the table.
 
-        """,
-    }
-  })
+      """,
+  }
 }
 
 test "routes gives the guard beyond points that lead head-on into an overlap" with scenarios {
-  with_tool(() => {
-    expect routes_of(passing_loop) == CommandResult {
-      stdout: """
-        Route S1 to S3: X M with P1=normal
-          overlap: N
-            flank: S2
+  expect routes_of(passing_loop) == CommandResult {
+    stdout: """
+      Route S1 to S3: X M with P1=normal
+        overlap: N
+          flank: S2
 
-        Route S1 to e: X L Y E with P1=reverse P2=reverse
-            flank: S3
+      Route S1 to e: X L Y E with P1=reverse P2=reverse
+          flank: S3
 
-        Route S3 to e: N Y E with P2=normal
-            flank: P1=normal
+      Route S3 to e: N Y E with P2=normal
+          flank: P1=normal
 
-        Route S2 to w via P2=normal: Y N M X A with P2=normal P1=normal
+      Route S2 to w via P2=normal: Y N M X A with P2=normal P1=normal
 
-        Route S2 to w via P2=reverse: Y L X A with P2=reverse P1=reverse
-            flank: S3
+      Route S2 to w via P2=reverse: Y L X A with P2=reverse P1=reverse
+          flank: S3
 
-        5 routes.
+      5 routes.
 
-        """,
-    }
-  })
+      """,
+  }
 }
 
 test "a lock that aims a vehicle at the train doesn't pass as flank protection" with scenarios {
@@ -858,51 +779,47 @@ test "a lock that aims a vehicle at the train doesn't pass as flank protection" 
 
     """
 
-  with_tool(() => {
-    expect check_of(passing_loop, rows) == CommandResult {
-      exit_code: 1,
-      stdout: """
-        Route 1A, S1 to S3 (line 1)
-          missing hold S2  protects the flank of the route at X
+  expect check_of(passing_loop, rows) == CommandResult {
+    exit_code: 1,
+    stdout: """
+      Route 1A, S1 to S3 (line 1)
+        missing hold S2  protects the flank of the route at X
 
-        Audited 5 routes.
-        Routes that leave the layout (4) were audited only as far as its edge.
-        FAILED: 1 omission and 0 mistakes in the table.
+      Audited 5 routes.
+      Routes that leave the layout (4) were audited only as far as its edge.
+      FAILED: 1 omission and 0 mistakes in the table.
 
-        """,
-    }
-  })
+      """,
+  }
 }
 
 test "points protect a flank if a signal stops the way head-on" with scenarios {
-  with_tool(() => {
-    expect routes_of(passing_loop + "signal S4 at f into N\n") == CommandResult {
-      stdout: """
-        Route S1 to S3: X M with P1=normal
-          overlap: N
-            flank: P2=normal
+  expect routes_of(passing_loop + "signal S4 at f into N\n") == CommandResult {
+    stdout: """
+      Route S1 to S3: X M with P1=normal
+        overlap: N
+          flank: P2=normal
 
-        Route S1 to e: X L Y E with P1=reverse P2=reverse
-            flank: S4 S3
+      Route S1 to e: X L Y E with P1=reverse P2=reverse
+          flank: S4 S3
 
-        Route S3 to e: N Y E with P2=normal
-            flank: P1=normal
+      Route S3 to e: N Y E with P2=normal
+          flank: P1=normal
 
-        Route S2 to S4: Y with P2=normal
-          overlap: N
-            flank: P1=normal
+      Route S2 to S4: Y with P2=normal
+        overlap: N
+          flank: P1=normal
 
-        Route S2 to w: Y L X A with P2=reverse P1=reverse
-            flank: S3 S4
+      Route S2 to w: Y L X A with P2=reverse P1=reverse
+          flank: S3 S4
 
-        Route S4 to w: N M X A with P1=normal
-            flank: P2=normal
+      Route S4 to w: N M X A with P1=normal
+          flank: P2=normal
 
-        6 routes.
+      6 routes.
 
-        """,
-    }
-  })
+      """,
+  }
 }
 
 test "a row isn't asked for a head-on lock, and so to bar its onward route" with scenarios {
@@ -942,36 +859,32 @@ test "a row isn't asked for a head-on lock, and so to bar its onward route" with
 
     """
 
-  with_tool(() => {
-    expect check_of(text, rows) == CommandResult {
-      stdout: """
-        Audited 4 routes.
-        Routes that leave the layout (3) were audited only as far as its edge.
-        CLEAN: the table has no omissions.
+  expect check_of(text, rows) == CommandResult {
+    stdout: """
+      Audited 4 routes.
+      Routes that leave the layout (3) were audited only as far as its edge.
+      CLEAN: the table has no omissions.
 
-        """,
-    }
-  })
+      """,
+  }
 }
 
 test "points that are clamped for the way head-on still protect a flank" with scenarios {
-  with_tool(() => {
-    expect routes_of(passing_loop + "clamped P2 normal\n") == CommandResult {
-      stdout: """
-        Route S1 to S3: X M with P1=normal
-          overlap: N
-            flank: P2=normal
+  expect routes_of(passing_loop + "clamped P2 normal\n") == CommandResult {
+    stdout: """
+      Route S1 to S3: X M with P1=normal
+        overlap: N
+          flank: P2=normal
 
-        Route S3 to e: N Y E with P2=normal
-            flank: P1=normal
+      Route S3 to e: N Y E with P2=normal
+          flank: P1=normal
 
-        Route S2 to w: Y N M X A with P2=normal P1=normal
+      Route S2 to w: Y N M X A with P2=normal P1=normal
 
-        3 routes.
+      3 routes.
 
-        """,
-    }
-  })
+      """,
+  }
 }
 
 test "the far end of a crossover is locked, though only an exit is beyond it" with scenarios {
@@ -992,20 +905,18 @@ test "the far end of a crossover is locked, though only an exit is beyond it" wi
 
     """
 
-  with_tool(() => {
-    expect check_of(crossover.replace("coupled 101 P1 P2\n", ""), rows) == CommandResult {
-      exit_code: 1,
-      stdout: """
-        Route 1A, S1 to e1 (line 1)
-          missing lock P2=normal  protects the flank of the route at X1
+  expect check_of(crossover.replace("coupled 101 P1 P2\n", ""), rows) == CommandResult {
+    exit_code: 1,
+    stdout: """
+      Route 1A, S1 to e1 (line 1)
+        missing lock P2=normal  protects the flank of the route at X1
 
-        Audited 3 routes.
-        Routes that leave the layout (3) were audited only as far as its edge.
-        FAILED: 1 omission and 0 mistakes in the table.
+      Audited 3 routes.
+      Routes that leave the layout (3) were audited only as far as its edge.
+      FAILED: 1 omission and 0 mistakes in the table.
 
-        """,
-    }
-  })
+      """,
+  }
 }
 
 test "to hold its own entry signal or bar itself are a row's last mistakes" with scenarios {
@@ -1033,37 +944,33 @@ test "to hold its own entry signal or bar itself are a row's last mistakes" with
 
     """
 
-  with_tool(() => {
-    expect check_of(text, rows) == CommandResult {
-      exit_code: 1,
-      stdout: """
-        The table has mistakes
-          row 1 (line 1): it bars 9, but no row has that name
-          row 1 (line 1): it holds S1, its own entry signal
-          row 1 (line 1): it bars itself
-          row 3 (line 5): it bars itself
+  expect check_of(text, rows) == CommandResult {
+    exit_code: 1,
+    stdout: """
+      The table has mistakes
+        row 1 (line 1): it bars 9, but no row has that name
+        row 1 (line 1): it holds S1, its own entry signal
+        row 1 (line 1): it bars itself
+        row 3 (line 5): it bars itself
 
-        Audited 2 routes.
-        Routes that leave the layout (1) were audited only as far as its edge.
-        FAILED: 0 omissions and 4 mistakes in the table.
+      Audited 2 routes.
+      Routes that leave the layout (1) were audited only as far as its edge.
+      FAILED: 0 omissions and 4 mistakes in the table.
 
-        """,
-    }
-  })
+      """,
+  }
 }
 
 test "catch points with a run-off track leave a layout complete" with scenarios {
-  with_tool(() => {
-    rows = "route 1 from S1 to e\n  clear X B\n  lock P=normal\n"
-    expect check_of(run_off, rows) == CommandResult {
-      stdout: """
-        Audited 1 route.
-        Routes that leave the layout (1) were audited only as far as its edge.
-        CLEAN: the table has no omissions.
+  rows = "route 1 from S1 to e\n  clear X B\n  lock P=normal\n"
+  expect check_of(run_off, rows) == CommandResult {
+    stdout: """
+      Audited 1 route.
+      Routes that leave the layout (1) were audited only as far as its edge.
+      CLEAN: the table has no omissions.
 
-        """,
-    }
-  })
+      """,
+  }
 }
 
 // The overlap of S1 to S2 forks at P, and each way has a route from S2.
@@ -1097,30 +1004,28 @@ test "a row that doesn't choose a fork has to bar both onward routes" with scena
 
     """
 
-  with_tool(() => {
-    expect check_of(forked_line, rows) == CommandResult {
-      exit_code: 1,
-      stdout: """
-        Route 1, S1 to S2 (line 1)
-          missing lock P=normal   the overlap forks in X, and the row has to choose one way
-          missing lock P=reverse  the overlap forks in X, and the row has to choose one way
-          missing clear D         the overlap runs over D
-          missing bar 2           both need X (in this route's overlap)
-          missing bar 3           both need X (in this route's overlap)
+  expect check_of(forked_line, rows) == CommandResult {
+    exit_code: 1,
+    stdout: """
+      Route 1, S1 to S2 (line 1)
+        missing lock P=normal   the overlap forks in X, and the row has to choose one way
+        missing lock P=reverse  the overlap forks in X, and the row has to choose one way
+        missing clear D         the overlap runs over D
+        missing bar 2           both need X (in this route's overlap)
+        missing bar 3           both need X (in this route's overlap)
 
-        Route 2, S2 to e1 (line 3)
-          missing bar 1  both need X (in that route's overlap)
+      Route 2, S2 to e1 (line 3)
+        missing bar 1  both need X (in that route's overlap)
 
-        Route 3, S2 to e2 (line 7)
-          missing bar 1  both need X (in that route's overlap)
+      Route 3, S2 to e2 (line 7)
+        missing bar 1  both need X (in that route's overlap)
 
-        Audited 3 routes.
-        Routes that leave the layout (2) were audited only as far as its edge.
-        FAILED: 7 omissions and 0 mistakes in the table.
+      Audited 3 routes.
+      Routes that leave the layout (2) were audited only as far as its edge.
+      FAILED: 7 omissions and 0 mistakes in the table.
 
-        """,
-    }
-  })
+      """,
+  }
 }
 
 test "a signal's own overlap length is used, and the route after the onward one is barred"
@@ -1155,24 +1060,22 @@ test "a signal's own overlap length is used, and the route after the onward one 
 
     """
 
-  with_tool(() => {
-    expect check_of(text, rows) == CommandResult {
-      exit_code: 1,
-      stdout: """
-        Route 1, S1 to S2 (line 1)
-          missing bar 3  both need C (in this route's overlap)
-          missing bar 4  both need A, and B C (in this route's overlap)
+  expect check_of(text, rows) == CommandResult {
+    exit_code: 1,
+    stdout: """
+      Route 1, S1 to S2 (line 1)
+        missing bar 3  both need C (in this route's overlap)
+        missing bar 4  both need A, and B C (in this route's overlap)
 
-        Route 2, S2 to S3 (line 3)
-          missing clear D  the overlap runs over D
+      Route 2, S2 to S3 (line 3)
+        missing clear D  the overlap runs over D
 
-        Audited 4 routes.
-        Routes that leave the layout (1) were audited only as far as its edge.
-        FAILED: 3 omissions and 0 mistakes in the table.
+      Audited 4 routes.
+      Routes that leave the layout (1) were audited only as far as its edge.
+      FAILED: 3 omissions and 0 mistakes in the table.
 
-        """,
-    }
-  })
+      """,
+  }
 }
 
 test "a group tells two routes apart, and is given once in a via that fits none" with scenarios {
@@ -1191,24 +1094,22 @@ test "a group tells two routes apart, and is given once in a via that fits none"
 
     """
 
-  with_tool(() => {
-    expect check_of(two_ways + "coupled 7 P1 P2\n", rows) == CommandResult {
-      exit_code: 1,
-      stdout: """
-        The table has mistakes
-          row X (line 10): it needs a via that picks one of S1 to S2 via 7=normal; S1 to S2 via 7=reverse
-          row Y (line 11): no route goes from S2 to e via 7=normal
+  expect check_of(two_ways + "coupled 7 P1 P2\n", rows) == CommandResult {
+    exit_code: 1,
+    stdout: """
+      The table has mistakes
+        row X (line 10): it needs a via that picks one of S1 to S2 via 7=normal; S1 to S2 via 7=reverse
+        row Y (line 11): no route goes from S2 to e via 7=normal
 
-        Route N, S1 to S2 via 7=normal (line 1)
-          missing bar R  both need A D, and E (in both overlaps)
+      Route N, S1 to S2 via 7=normal (line 1)
+        missing bar R  both need A D, and E (in both overlaps)
 
-        Audited 3 routes.
-        Routes that leave the layout (1) were audited only as far as its edge.
-        FAILED: 1 omission and 2 mistakes in the table.
+      Audited 3 routes.
+      Routes that leave the layout (1) were audited only as far as its edge.
+      FAILED: 1 omission and 2 mistakes in the table.
 
-        """,
-    }
-  })
+      """,
+  }
 }
 
 test "points with both legs toward a route give way to the signal beyond them" with scenarios {
@@ -1245,24 +1146,22 @@ test "points with both legs toward a route give way to the signal beyond them" w
 
     """
 
-  with_tool(() => {
-    expect check_of(text, rows) == CommandResult {
-      exit_code: 1,
-      stdout: """
-        Route 1, S1 to e (line 1)
-          missing hold S2  protects the flank of the route at X2
+  expect check_of(text, rows) == CommandResult {
+    exit_code: 1,
+    stdout: """
+      Route 1, S1 to e (line 1)
+        missing hold S2  protects the flank of the route at X2
 
-        Route 3, S2 to e via P3=reverse (line 10)
-          missing lock P1=normal  protects the flank of the route at Z
-          missing hold S1         protects the flank of the route at X2
+      Route 3, S2 to e via P3=reverse (line 10)
+        missing lock P1=normal  protects the flank of the route at Z
+        missing hold S1         protects the flank of the route at X2
 
-        Audited 3 routes.
-        Routes that leave the layout (3) were audited only as far as its edge.
-        FAILED: 3 omissions and 0 mistakes in the table.
+      Audited 3 routes.
+      Routes that leave the layout (3) were audited only as far as its edge.
+      FAILED: 3 omissions and 0 mistakes in the table.
 
-        """,
-    }
-  })
+      """,
+  }
 }
 
 test "a siding with no signal leaves a flank open, and each gap is listed in its turn"
@@ -1282,27 +1181,25 @@ test "a siding with no signal leaves a flank open, and each gap is listed in its
 
     """
 
-  with_tool(() => {
-    expect routes_of(text) == CommandResult {
-      exit_code: 2,
-      stdout: """
-        The layout is incomplete
-          the overlap of S1 to S2 needs 40 m of track beyond e
-          nothing can stop a vehicle from y running into the side of S1 to S2 at X
-          a train from y gets to X without meeting a signal
-          no route or approach runs over all of X
+  expect routes_of(text) == CommandResult {
+    exit_code: 2,
+    stdout: """
+      The layout is incomplete
+        the overlap of S1 to S2 needs 40 m of track beyond e
+        nothing can stop a vehicle from y running into the side of S1 to S2 at X
+        a train from y gets to X without meeting a signal
+        no route or approach runs over all of X
 
-        Route S1 to S2: X B with P=normal
-          overlap: C
-            flank: (open to y)
+      Route S1 to S2: X B with P=normal
+        overlap: C
+          flank: (open to y)
 
-        Route S2 to e: C
+      Route S2 to e: C
 
-        2 routes.
+      2 routes.
 
-        """,
-    }
-  })
+      """,
+  }
 }
 
 test "a clamp doesn't hide a loop with no signal in it" with scenarios {
@@ -1318,19 +1215,17 @@ test "a clamp doesn't hide a loop with no signal in it" with scenarios {
 
     """
 
-  with_tool(() => {
-    expect routes_of(text) == CommandResult {
-      exit_code: 2,
-      stdout: """
-        The layout is incomplete
-          a train from S1 comes back to X without meeting a signal
-          no route starts at S1
+  expect routes_of(text) == CommandResult {
+    exit_code: 2,
+    stdout: """
+      The layout is incomplete
+        a train from S1 comes back to X without meeting a signal
+        no route starts at S1
 
-        0 routes.
+      0 routes.
 
-        """,
-    }
-  })
+      """,
+  }
 }
 
 test "a leg that leads to traps over more points is no run-off" with scenarios {
@@ -1349,21 +1244,19 @@ test "a leg that leads to traps over more points is no run-off" with scenarios {
 
     """
 
-  with_tool(() => {
-    expect routes_of(text) == CommandResult {
-      exit_code: 2,
-      stdout: """
-        The layout is incomplete
-          no route or approach runs over all of X
-          no route or approach runs over all of R
+  expect routes_of(text) == CommandResult {
+    exit_code: 2,
+    stdout: """
+      The layout is incomplete
+        no route or approach runs over all of X
+        no route or approach runs over all of R
 
-        Route S1 to e: X B with P=normal
+      Route S1 to e: X B with P=normal
 
-        1 route.
+      1 route.
 
-        """,
-    }
-  })
+      """,
+  }
 }
 
 test "a row that locks points both ways gets no verdict" with scenarios {
@@ -1375,12 +1268,10 @@ test "a row that locks points both ways gets no verdict" with scenarios {
 
     """
 
-  with_tool(() => {
-    expect check_of(forked_line, rows) == CommandResult {
-      exit_code: 2,
-      stderr: "interlock: a.table:4: points P are locked both ways\n",
-    }
-  })
+  expect check_of(forked_line, rows) == CommandResult {
+    exit_code: 2,
+    stderr: "interlock: a.table:4: points P are locked both ways\n",
+  }
 }
 
 // Checks a made-up layout and a damaged table, with their lines and rows in any order, and returns
@@ -1389,9 +1280,7 @@ fn check_against_model(model: railway.Railway, edit rng: random.Rng) -> Int {
   var lines = model.text().lines().map(line => "{line}")
   var rows = tables.damaged_table(model, edit rng)
   rng.shuffle(edit lines)
-  write_file("made-up.layout", lines.join("\n"))
-  write_file("made-up.table", tables.write_table(model, edit rows))
-  result = run_command("check made-up.layout made-up.table")
+  result = check_of(lines.join("\n"), tables.write_table(model, edit rows))
 
   expected = tables.findings(model, rows)
   expect tables.read_report(result.stdout) == expected
@@ -1415,10 +1304,8 @@ fn check_against_model(model: railway.Railway, edit rng: random.Rng) -> Int {
 test "the report on a damaged table says just what the model says" with scenarios {
   set_time_limit(300s)
   batch = each(0..made_up.all_batches)
-  with_tool(() => {
-    var rng = random.new(batch), exit_codes = Set<Int>()
-    for model in made_up.railways(batch) { exit_codes.add(check_against_model(model, edit rng)) }
+  var rng = random.new(batch), exit_codes = Set<Int>()
+  for model in made_up.railways(batch) { exit_codes.add(check_against_model(model, edit rng)) }
 
-    expect exit_codes == Set.of([0, 1, 2])
-  })
+  expect exit_codes == Set.of([0, 1, 2])
 }
