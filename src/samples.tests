@@ -227,3 +227,19 @@ pub const run_off = """
   signal S1 at a into X
 
   """
+
+// The overlap of S1 to S2 forks at P, and each way has a route from S2.
+pub const forked_line = """
+  overlap 100
+  boundary w
+  exit e1
+  exit e2
+  track A from w to a 300
+  track B from a to b 300
+  points P in X toe b normal c 40 reverse d 40
+  track C from c to e1 300
+  track D from d to e2 300
+  signal S1 at a into B
+  signal S2 at b into X
+
+  """

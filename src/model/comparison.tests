@@ -1,4 +1,4 @@
-// Compares the checker with the model railway, on made-up layouts.
+// Compares what the checker derives with the model railway, on made-up layouts.
 import ../audit { Audit }
 import ../control_table
 import ../flank { Guard, Protection }
