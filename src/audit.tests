@@ -11,20 +11,35 @@ test "the station's table, which was worked out by hand, is clean" {
   expect audit_of(station, station_table).verdict() == :clean
 }
 
+// A table's text, and the one word that it has lost from a row's column.
+data Damaged { text: Text, row: Text, column: Text, word: Text }
+
+fn without_each_word(table_text: Str) -> List<Damaged> {
+  var all = List<Damaged>(), row = ""
+  for at, line in table_text.lines() {
+    words = line.words().list()
+    if words is ["route", name, ..] { row = name }
+    if words is not ["clear" | "lock" | "hold" | "bar", ..] { continue }
+
+    for word in words[1..] {
+      var lines = table_text.lines()
+      shorter = words.filter(other => other != word).join(" ")
+      lines[at] = shorter
+      all.push(Damaged { text: lines.join("\n"), row, column: words[0], word })
+    }
+  }
+
+  expect not all.is_empty()
+  all
+}
+
 const slip: Str = embed "../examples/slip.layout"
 const slip_table: Str = embed "../examples/slip.table"
 
 test "so is the table for the crossover and the double slip, which has no word to spare" {
   expect audit_of(slip, slip_table).verdict() == :clean
-  for at, line in slip_table.lines() {
-    words = line.words().list()
-    if words is not ["clear" | "lock" | "hold" | "bar", ..] { continue }
-    for word in words[1..] {
-      var damaged = slip_table.lines()
-      shorter = words.filter(other => other != word).join(" ")
-      damaged[at] = shorter
-      expect audit_of(slip, damaged.join("\n")).verdict() == :table_at_fault
-    }
+  for damaged in without_each_word(slip_table) {
+    expect audit_of(slip, damaged.text).verdict() == :table_at_fault
   }
 }
 
@@ -40,25 +55,13 @@ fn mends(audit: Audit) -> List<Text> {
 }
 
 test "any one word that's dropped from the table is reported" {
-  lines = station_table.lines()
-  var row = ""
-  for at, line in lines {
-    words = line.words().list()
-    if words is ["route", name, ..] { row = name }
-    [column, ..] = words else continue
-    if column is "route" | "#" { continue }
+  for Damaged { text, row, column, word } in without_each_word(station_table) {
+    audit = audit_of(station, text)
+    expect audit.verdict() == :table_at_fault
+    expect mends(audit).has("{row}: {column} {word}")
 
-    for word in words[1..] {
-      var damaged = copy lines
-      shorter = words.filter(other => other != word).join(" ")
-      damaged[at] = shorter
-      audit = audit_of(station, damaged.join("\n"))
-      expect audit.verdict() == :table_at_fault
-      expect mends(audit).has("{row}: {column} {word}")
-
-      // Without its lock on P3, a row into the loop is audited for the other overlap too.
-      expect mends(audit).size == 1 or (row is "1L" | "1T" and word.starts_with("P3="))
-    }
+    // Without its lock on P3, a row into the loop is audited for the other overlap too.
+    expect mends(audit).size == 1 or (row is "1L" | "1T" and word.starts_with("P3="))
   }
 }
 

@@ -5,6 +5,9 @@ const siding = "overlap 100\nboundary w\nbuffer e\ntrack A from w to e 50\nsigna
 
 fn errors_in(text: Str) -> Text { errors_of(() => parse(text).pieces.size) }
 
+// The errors in some lines that come before a layout with the points A1, A2, B1 and B2.
+fn errors_in_lines(lines: Str) -> Text { errors_in("{lines}\n{scissors}") }
+
 test "the pieces of the station are joined up" {
   layout = parse(station)
   s5 = layout.signals.values()[4]
@@ -109,28 +112,25 @@ test "the ends of a group are locked by its name, wherever its line comes" {
   expect layout.groups == Map.of_pairs([("P2", "101"), ("P3", "101")])
 }
 
-// The errors in some lines that come before a layout with the points A1, A2, B1 and B2.
-fn group_errors(lines: Str) -> Text { errors_in("{lines}\n{scissors}") }
-
 test "a group needs two or more ends, which are points that are in no other group" {
-  expect group_errors(each("coupled 1 A1 B2\ncoupled 2 B1 A2", "coupled 1 A1 A2 B1 B2")) == ""
-  expect group_errors("coupled") == "1: expected: coupled NAME POINTS POINTS ..."
-  expect group_errors(each("coupled 1", "coupled 1 A1")) == "1: group 1 needs at least two ends"
-  expect group_errors("coupled 1 A1 A1") == "1: the line names A1 twice"
-  expect group_errors("coupled 1 A1 B2\ncoupled 2 B1 A1") == "2: A1 is already an end of 1"
-  expect group_errors("coupled 1 A1 B2\ncoupled 2 B1 1") == "2: the layout has no points named 1"
+  expect errors_in_lines(each("coupled 1 A1 B2\ncoupled 2 B1 A2", "coupled 1 A1 A2 B1 B2")) == ""
+  expect errors_in_lines("coupled") == "1: expected: coupled NAME POINTS POINTS ..."
+  expect errors_in_lines(each("coupled 1", "coupled 1 A1")) == "1: group 1 needs at least two ends"
+  expect errors_in_lines("coupled 1 A1 A1") == "1: the line names A1 twice"
+  expect errors_in_lines("coupled 1 A1 B2\ncoupled 2 B1 A1") == "2: A1 is already an end of 1"
+  expect errors_in_lines("coupled 1 A1 B2\ncoupled 2 B1 1") == "2: the layout has no points named 1"
   expect errors_in(crossover.replace("101 P1 P2", "101 P1 P9"))
     == "14: the layout has no points named P9"
 }
 
 test "a group can't have the name of points or of another group" {
   name = each("A1", "B1")
-  expect group_errors("coupled {name} A1 B2") == "1: {name} names both points and a group"
-  expect group_errors("coupled 1 A1 B2\ncoupled 1 B1 A2") == "2: group 1 is given twice"
+  expect errors_in_lines("coupled {name} A1 B2") == "1: {name} names both points and a group"
+  expect errors_in_lines("coupled 1 A1 B2\ncoupled 1 B1 A2") == "2: group 1 is given twice"
 }
 
 test "every name that's at fault in a group is given" {
-  expect group_errors("coupled 1 P8 A1 P9")
+  expect errors_in_lines("coupled 1 P8 A1 P9")
     == "1: the layout has no points named P8\n1: the layout has no points named P9"
 }
 
@@ -143,26 +143,26 @@ test "clamps are kept in the order of their lines, wherever those come" {
 }
 
 test "a clamp needs points or a group, and a position" {
-  expect group_errors(each("clamped", "clamped A1", "clamped A1=normal", "clamped A1 normal A2"))
+  expect errors_in_lines(each("clamped", "clamped A1", "clamped A1=normal", "clamped A1 normal A2"))
     == "1: expected: clamped POINTS-OR-GROUP POSITION"
 
   word = each("left", "Normal")
-  expect group_errors("clamped A1 {word}") == "1: expected normal or reverse, but found {word}"
+  expect errors_in_lines("clamped A1 {word}") == "1: expected normal or reverse, but found {word}"
 
   name = each("a1", "TA1", "SA", "aw")
-  expect group_errors("clamped {name} normal")
+  expect errors_in_lines("clamped {name} normal")
     == "1: the layout has no points or group named {name}"
-  expect group_errors("clamped B2 normal\ncoupled 1 A1 B2")
+  expect errors_in_lines("clamped B2 normal\ncoupled 1 A1 B2")
     == "1: B2 is an end of 1, so name that instead"
 }
 
 test "nothing is clamped twice, even the same way" {
   name = each("A2", "1")
   lines = "coupled 1 A1 B2\nclamped {name} normal\nclamped {name} {each("normal", "reverse")}"
-  expect group_errors(lines) == "3: {name} is clamped twice"
+  expect errors_in_lines(lines) == "3: {name} is clamped twice"
 }
 
 test "a clamp isn't blamed for a fault in its group's line" {
-  expect group_errors("coupled 1 P8 P9\nclamped 1 normal")
+  expect errors_in_lines("coupled 1 P8 P9\nclamped 1 normal")
     == "1: the layout has no points named P8\n1: the layout has no points named P9"
 }
