@@ -1,17 +1,11 @@
 #!/bin/sh
 # Runs the built program on inputs that are far larger than any real interlocking.
 set -eu
+. "$(dirname "$0")/helpers.sh"
 examples=$(dirname "$0")/../examples
 
-# Checks a layout and a table that's at fault, and saves the report in the file out.
-check_faulty() {
-  code=0
-  "$PROGRAM" check "$1" "$2" > out || code=$?
-  [ "$code" = 1 ] || { echo "$1: expected exit code 1, but got $code"; exit 1; }
-}
-
 expect_last_line() {
-  [ "$(tail -n 1 out)" = "$1" ] || { echo "expected '$1', but got: $(tail -n 1 out)"; exit 1; }
+  [ "$(tail -n 1 out)" = "$1" ] || fail "expected '$1', but got: $(tail -n 1 out)"
 }
 
 # Prints 2,000 copies of a file, with the copy's number added to each name.
@@ -31,28 +25,28 @@ repeat() {
 # 16,000 routes, with a complete table, and then with a signal left out of two rows.
 { echo 'overlap 180'; repeat "$examples/station.layout"; } > many.layout
 repeat "$examples/station.table" > many.table
-"$PROGRAM" check many.layout many.table > out
+expect_exit 0 check many.layout many.table
 grep -qx 'Audited 16,000 routes.' out
 expect_last_line 'CLEAN: the table has no omissions.'
 
 sed 's/hold  S3.1234 S4.1234$/hold  S4.1234/' many.table > slip.table
-check_faulty many.layout slip.table
+expect_exit 1 check many.layout slip.table
 expect_last_line 'FAILED: 2 omissions and 0 mistakes in the table.'
 
 # 2,000 clamps leave 12,000 routes. With an empty table, none is asked to lock the clamped points.
 { cat many.layout; echo 'clamped P3 normal' | repeat -; } > clamped.layout
 : > empty.table
-check_faulty clamped.layout empty.table
+expect_exit 1 check clamped.layout empty.table
 grep -qx 'Audited 12,000 routes.' out
-[ "$(grep '^Taken to be clamped: ' out | wc -w)" = 2004 ] || { echo "a clamp isn't listed"; exit 1; }
-if grep -q 'missing lock P3' out; then echo "a row is asked to lock clamped points"; exit 1; fi
+[ "$(grep '^Taken to be clamped: ' out | wc -w)" = 2004 ] || fail "a clamp isn't listed"
+if grep -q 'missing lock P3' out; then fail "a row is asked to lock clamped points"; fi
 
 # One route over 100,000 sections, with an empty table.
 awk 'BEGIN {
   print "overlap 0\nboundary j0\nexit j100000\nsignal S at j0 into T0"
   for (i = 0; i < 100000; i++) print "track T" i " from j" i " to j" i + 1 " 10"
 }' > long.layout
-check_faulty long.layout empty.table
+expect_exit 1 check long.layout empty.table
 expect_last_line 'FAILED: 100,001 omissions and 0 mistakes in the table.'
 
 # Eight loops in a row make 256 routes, and each conflicts with all of the others. Each lacks its
@@ -65,7 +59,7 @@ awk 'BEGIN {
     print "points Q" i " in B" i " toe j" i + 1 " normal c" i " 30 reverse d" i " 30"
   }
 }' > dense.layout
-check_faulty dense.layout empty.table
+expect_exit 1 check dense.layout empty.table
 expect_last_line 'FAILED: 75,776 omissions and 0 mistakes in the table.'
 
 # However many sections two routes contest, the report names them all. Here a line of 1,000 has a
@@ -74,9 +68,9 @@ awk 'BEGIN {
   print "overlap 0\nboundary j0\nboundary j1000\nsignal S at j0 into T0\nsignal N at j1000 into T999"
   for (i = 0; i < 1000; i++) print "track T" i " from j" i " to j" i + 1 " 10"
 }' > both_ways.layout
-check_faulty both_ways.layout empty.table
+expect_exit 1 check both_ways.layout empty.table
 sections=$(awk 'BEGIN { for (i = 0; i < 1000; i++) printf " T" i }')
-grep -qxF "  missing bar N to j0  both need$sections" out || { echo "a section isn't named"; exit 1; }
+grep -qxF "  missing bar N to j0  both need$sections" out || fail "a section isn't named"
 
 # 200 loops in a row, with all of their points in one group, make just two routes. The ways that
 # can't be set have to be dropped as they're met, since there are 2^200 of them.
@@ -89,7 +83,7 @@ awk 'BEGIN {
   }
   print "coupled 1" ends
 }' > one_group.layout
-"$PROGRAM" routes one_group.layout > out
+expect_exit 0 routes one_group.layout
 expect_last_line '2 routes.'
 
 # An overlap over 14 loops has 16,384 forks, and as many ways again are dropped at the last points.
@@ -102,10 +96,8 @@ awk 'BEGIN {
     print "points Q" i " in B" i " toe j" i + 1 " normal a" i " 30 reverse b" i " 30"
   }
 }' > forks.layout
-code=0
-"$PROGRAM" routes forks.layout > out || code=$?
-[ "$code" = 2 ] || { echo "X only leads into traps, but the exit code is $code"; exit 1; }
-[ "$(grep -c '^  overlap: .* 1=normal$' out)" = 16384 ] || { echo "a fork is lost"; exit 1; }
+expect_exit 2 routes forks.layout  # X only leads into traps.
+[ "$(grep -c '^  overlap: .* 1=normal$' out)" = 16384 ] || fail "a fork is lost"
 
 # An overlap over 200 clamped loops has just one way. The others have to be dropped as they're met.
 # Each loop has its own signal, since the ways from a signal are followed as if nothing were clamped.
@@ -119,8 +111,8 @@ awk 'BEGIN {
     print "signal Y" i " at j" i " into " (i ? "B" i - 1 : "W")
   }
 }' > clamped_loops.layout
-"$PROGRAM" routes clamped_loops.layout > out
-[ "$(grep -c '^  overlap: ' out)" = 1 ] || { echo "expected just one overlap"; exit 1; }
+expect_exit 0 routes clamped_loops.layout
+[ "$(grep -c '^  overlap: ' out)" = 1 ] || fail "expected just one overlap"
 grep -q '^  overlap: A0 .* P199=reverse Q199=reverse$' out
 
 # Two sidings each have 500 trap points in a row, which are coupled in pairs so that one is open
@@ -135,8 +127,8 @@ awk 'BEGIN {
     print "coupled " i " P" i " Q" i
   }
 }' > rounds.layout
-"$PROGRAM" routes rounds.layout > out
-[ "$(sed -n 2p out)" = '    flank: SA SB' ] || { echo "wrong guards: $(sed -n 2p out)"; exit 1; }
+expect_exit 0 routes rounds.layout
+[ "$(sed -n 2p out)" = '    flank: SA SB' ] || fail "wrong guards: $(sed -n 2p out)"
 
 # Catch points have a run-off of 100,000 sections.
 awk 'BEGIN {
@@ -144,5 +136,5 @@ awk 'BEGIN {
   print "points P in X toe e normal w 9 reverse j0 9"
   for (i = 0; i < 100000; i++) print "track T" i " from j" i " to j" i + 1 " 10"
 }' > run_off.layout
-"$PROGRAM" routes run_off.layout > out
+expect_exit 0 routes run_off.layout
 expect_last_line '1 route.'

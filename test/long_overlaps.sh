@@ -1,6 +1,7 @@
 #!/bin/sh
 # A long overlap forks many ways. That mustn't slow down a failing check, or change its report.
 set -eu
+. "$(dirname "$0")/helpers.sh"
 
 # Prints a station with 12 platforms and 6 lines, which has two ladders of crossovers at each end.
 station() {
@@ -40,15 +41,13 @@ station() {
 # Checks a layout against an empty table, and saves the report in the file out. It sets `took` to
 # the processor time in milliseconds, which other work on the machine hardly changes.
 timed_check() {
-  code=0
-  ("$PROGRAM" check "$1" /dev/null > out || code=$?; times > spent; exit "$code") || code=$?
-  [ "$code" = 1 ] || { echo "$1: expected exit code 1, but got $code"; exit 1; }
+  (expect_exit 1 check "$1" /dev/null; times > spent)
   took=$(awk -F '[ms]' 'NR == 2 { printf "%d", 1000 * (60 * $1 + $2) }' spent)
 }
 
 # The sums are those of the reports that were found by comparing every fork with every other.
 expect_report() {
-  [ "$(cksum < out)" = "$1" ] || { echo "another report, ending: $(tail -n 1 out)"; exit 1; }
+  [ "$(cksum < out)" = "$1" ] || fail "another report, ending: $(tail -n 1 out)"
 }
 
 station 180 > short.layout
@@ -59,7 +58,7 @@ short=$took
 station 500 > long.layout
 timed_check long.layout
 expect_report '4277086181 129891228'
-[ "$took" -le $((3 * short)) ] || { echo "overlap 500 took $took ms, and 180 took $short ms"; exit 1; }
+[ "$took" -le $((3 * short)) ] || fail "overlap 500 took $took ms, and 180 took $short ms"
 
 # Prints some lines that run east through some blocks, each of which has ladders of crossovers. An
 # overlap takes in the next block, so a route and its onward route both have many forks.
@@ -106,7 +105,7 @@ while read -r lines blocks ladders sum; do
   timed_check blocks.layout
   expect_report "$sum"
   allowed=$((8 * $(wc -w < out) / words_per_ms))
-  [ "$took" -le "$allowed" ] || { echo "$lines lines took $took ms, and not $allowed"; exit 1; }
+  [ "$took" -le "$allowed" ] || fail "$lines lines took $took ms, and not $allowed"
 done << END
 2 3 7 101207845 7440357
 3 4 4 290857520 18207772
