@@ -58,8 +58,8 @@ fn of_fork(title: Text, fork: Fork) -> List<Gap> {
   gaps
 }
 
-// Returns a gap for each end from which a train could come in without meeting a signal. The
-// track that such trains run over is added to `reached`.
+// Returns a gap for each end from which a train could come in without meeting a signal. Whether
+// it meets one or not, the track of its approach is added to `reached`.
 pub fn of_approaches(layout: Layout, edit reached: Set<Entrance>) -> List<Gap> {
   proved require are_reached(layout, reached)
   claim are_reached(layout, reached)
